@@ -27,3 +27,11 @@ pub fn enroll(teacher: TestClient, name: Str) -> TestClient {
   expect join(invite(teacher, name).text_at("invitation"), "{name} password").status() == 204
   log_in(name)
 }
+
+pub fn form_team(teacher: TestClient, round: Int, team: Str, students: [Str]) -> Reply {
+  names: List<Text> = students.map(name => "{name}")
+  teacher.post(
+    "/rounds/{round}/teams",
+    json.object().put("team", team).put("students", names).finish(),
+  )
+}

@@ -11,10 +11,12 @@ import server/saved_state
 import ./accounts
 import ./rounds
 import ./state { database }
+import ./teams
 
 fn add_routes(edit router: http.Router<Text>) {
   accounts.add_routes(edit router)
   rounds.add_routes(edit router)
+  teams.add_routes(edit router)
   router.health("/healthz", () => true)
 }
 

@@ -1,16 +1,32 @@
 // The routes for rounds. A round is one exercise, with its own teams, datasets and assignments.
 import error
 import json { Json }
-import server/http { Created, Reply, Request, Response, Staff }
+import server/http { Created, Reply, Request, Response, SignedIn, Staff }
 import server/verbs { Verbs }
+import ./access
 import ./state { database, Phase, Round, Settings }
 
-pub fn add_routes(edit router: http.Router<Text>) { router.write("POST /rounds", create) }
+pub fn add_routes(edit router: http.Router<Text>) {
+  router.read("GET /rounds", list)
+  router.write("POST /rounds", create)
+}
 
-data RoundView is Json { round: Int, phase: Phase, settings: Settings }
+data RoundView is Json { round: Int, phase: Phase, settings: Settings, my_team: Text? = none }
+data RoundList is Json { rounds: List<RoundView> }
 
 fn view(number: Int, round: Round) -> RoundView {
   RoundView { round: number, phase: round.phase, settings: round.settings }
+}
+
+// The teacher sees every round, and a student sees those that they have a seat in.
+fn list(caller: SignedIn<Text>, request: Request) -> RoundList {
+  database.read(request, state => RoundList {
+    rounds: state.rounds.all().to_list().filter_map(((number, round)) => {
+      my_team = state.seats.get((number, caller.id))?.team
+      if my_team is none and not access.viewer_for(caller).is_teacher { return none }
+      RoundView { ..view(number, round), my_team }
+    }),
+  })
 }
 
 fn create(teacher: Staff<Text>, request: Request, settings: Settings) -> Response {

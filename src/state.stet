@@ -1,4 +1,5 @@
 // The stored data, and the rules that every change to it has to pass.
+import error
 import json { Json }
 import server/saved_state { Tx }
 import server/store
@@ -21,8 +22,20 @@ pub type Phase = collecting | exchanging | closed
 
 pub data Round { settings: Settings, phase: Phase = :collecting }
 
+pub type TeamKey = (Int, Text)  // a round, and the team's name
+pub type SeatKey = (Int, Text)  // a round, and the student's id
+
+// A student's place in a round.
+pub data Seat { student_name: Text, team: Text }
+pub data SeatIndexes { team: store.Index<TeamKey> }
+
+pub SeatIndexes is store.Indexes<SeatKey, Seat> {
+  fn add_keys(edit self, key: SeatKey, seat: Seat) { @team.add((key.0, seat.team)) }
+}
+
 pub type State {
   pub rounds: store.Table<Int, Round> = store.Table(),  // numbered from 1
+  pub seats: store.Table<SeatKey, Seat, store.InMemory, SeatIndexes> = store.Table(),
 }
 
 pub State is store.Tables
@@ -36,12 +49,26 @@ pub fn State.current_round(self) -> Int? {
   if round.phase is :closed { none } else { latest }
 }
 
+// Fails unless the round's teams and datasets may still change.
+pub fn State.open_round(self, number: Int) -> Round {
+  round = error.found(@rounds.get(number))
+  if round.phase is :closed {
+    fail error.conflict("the round is closed", code: "round_closed")
+  }
+
+  round
+}
+
+pub fn State.seats_of(self, team: TeamKey) -> List<(SeatKey, Seat)> {
+  @seats.all_with_key(it => it.team, team).to_list()
+}
+
 pub State is saved_state.Stored {
   keeps_members = true
 
   // This runs after every change, and nothing is saved if a rule is broken.
   fn rules(before: State, after: State, edit tx: Tx) {
-    State { rounds } = after  // A new table won't compile until it's listed here.
+    State { rounds, seats: _ } = after  // A new table won't compile until it's listed here.
 
     // Earlier rounds are then fixed history, which a hand-out can rely on.
     one_at_a_time = rounds.all_changes(before.rounds, (number, was, _) => match was {

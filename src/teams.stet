@@ -1,0 +1,47 @@
+// Who is on which team. Teams belong to one round, and exist as long as they have a seat.
+import error
+import json { Json }
+import server/http { Request, Response, Staff }
+import server/verbs { Verbs }
+import ./accounts
+import ./state { database, Seat, State, TeamKey }
+
+// Each change works out the round's assignments again, and has to do so in well under a second.
+const max_seats = 500
+
+pub fn add_routes(edit router: http.Router<Text>) {
+  router.write("POST /rounds/:round/teams", add_students)
+}
+
+// Puts a student on a team, and takes them off any other in that round.
+pub fn seat_student(edit state: State, team: TeamKey, student: Str, student_name: Str) {
+  round = team.0
+  _ = state.open_round(round)
+  state.seats.put((round, student), Seat { student_name, team: team.1 })
+  if state.seats.count_under(round) > max_seats {
+    fail error.conflict("a round has at most {max_seats} students", code: "round_full")
+  }
+}
+
+fn is_team_name(name: Str) -> Bool {
+  1 <= name.size <= 40 and name.bytes.all(byte => byte is 'a'..='z' | '0'..='9' | '-')
+}
+
+type TeamName = Text where is_team_name(it), "must be 1 to 40 of a-z, 0-9 and -"
+type StudentNames = List<Text> where not it.is_empty(), "can't be empty"
+data NewMembers is Json { team: TeamName, students: StudentNames }
+data TeamView is Json { team: Text, students: List<Text> }
+
+fn add_students(teacher: Staff<Text>, request: Request, round: Int, new: NewMembers) -> Response {
+  database.write(request, teacher, (state, tx) => {
+    team: TeamKey = (round, new.team)
+    for index, name in new.students {
+      student = accounts.find_student(tx.members, name)
+        else fail error.bad_request("students[{index}] isn't in the class", code: "unknown_student")
+      seat_student(edit state, team, student.id, student.name)
+    }
+
+    students = state.seats_of(team).map(((_, seat)) => seat.student_name).sorted()
+    http.json_of(200, TeamView { team: new.team, students })
+  })
+}
