@@ -1,5 +1,6 @@
 // Helpers for the scenes, which run the real server on a simulated network, disk and clock.
 import json
+import multipart
 import server/scenarios { Reply, TestClient, anonymous, as_user }
 import ./main
 
@@ -34,4 +35,36 @@ pub fn form_team(teacher: TestClient, round: Int, team: Str, students: [Str]) ->
     "/rounds/{round}/teams",
     json.object().put("team", team).put("students", names).finish(),
   )
+}
+
+pub fn send_form(client: TestClient, method: Str, path: Str, parts: [multipart.Part]) -> Reply {
+  form = multipart.encode(parts) catch _ { panic("the form can't be encoded") }
+  client.with_header("content-type", form.content_type).call_with_bytes(method, path, form.body)
+}
+
+// The file is named after its sender, as students' files often are.
+pub fn hand_in(client: TestClient, round: Int, team: Str, contents: Str, notes: Str = "") -> Reply {
+  file_name = "{client.name} of the {team}.csv"
+  send_form(client, "PUT", "/rounds/{round}/teams/{team}/dataset", [
+    :file("data", file_name, "text/csv", contents),
+    :field("notes", notes),
+  ])
+}
+
+pub data Class { teacher: TestClient, students: Map<Text, TestClient> }
+
+// Enrolls the teams' students, and seats them in a first round that has these settings.
+pub fn Class.new(settings: Str, teams: [(Str, List<Str>)]) -> Class {
+  var class = Class { teacher: log_in("teacher"), students: Map() }
+  expect class.teacher.post("/rounds", settings).status() == 201
+  for (team, names) in teams {
+    for name in names { class.students[name] = enroll(class.teacher, name) }
+    expect form_team(class.teacher, 1, team, names).status() == 200
+  }
+
+  class
+}
+
+pub fn Class.student(self, name: Str) -> TestClient {
+  @students.get(name) else panic("no such student")
 }

@@ -9,6 +9,7 @@ import server/http
 import server/members
 import server/saved_state
 import ./accounts
+import ./datasets
 import ./rounds
 import ./state { database }
 import ./teams
@@ -17,6 +18,7 @@ fn add_routes(edit router: http.Router<Text>) {
   accounts.add_routes(edit router)
   rounds.add_routes(edit router)
   teams.add_routes(edit router)
+  datasets.add_routes(edit router)
   router.health("/healthz", () => true)
 }
 

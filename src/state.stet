@@ -3,8 +3,10 @@ import error
 import json { Json }
 import server/saved_state { Tx }
 import server/store
+import ./uploads { Upload }
 
 pub type Title = Text where 1 <= it.size <= 200
+pub type Notes = Text where it.size <= 20_000
 pub type ReadsPerStudent = Int where 1 <= it <= 5
 pub type ReadersWanted = Int where 1 <= it <= 100
 pub type RecentRounds = Int where 0 <= it <= 10
@@ -33,9 +35,26 @@ pub SeatIndexes is store.Indexes<SeatKey, Seat> {
   fn add_keys(edit self, key: SeatKey, seat: Seat) { @team.add((key.0, seat.team)) }
 }
 
+pub type VersionKey = (Int, Text, Int)  // a round, a team, and the version's number from 1
+
+// One dataset and its notes, exactly as a team handed them in.
+pub data Version { upload: Upload, notes: Notes }
+pub data VersionIndexes { sha256: store.Index<Text> }
+
+pub VersionIndexes is store.Indexes<VersionKey, Version> {
+  fn add_keys(edit self, _key: VersionKey, version: Version) {
+    @sha256.add(version.upload.file.sha256)
+  }
+}
+
+// A team has one of these from its first upload on.
+pub data Dataset { latest_version: Int, is_withdrawn: Bool = false }
+
 pub type State {
   pub rounds: store.Table<Int, Round> = store.Table(),  // numbered from 1
   pub seats: store.Table<SeatKey, Seat, store.InMemory, SeatIndexes> = store.Table(),
+  pub datasets: store.Table<TeamKey, Dataset> = store.Table(),
+  pub versions: store.Table<VersionKey, Version, store.InMemory, VersionIndexes> = store.Table(),
 }
 
 pub State is store.Tables
@@ -63,12 +82,24 @@ pub fn State.seats_of(self, team: TeamKey) -> List<(SeatKey, Seat)> {
   @seats.all_with_key(it => it.team, team).to_list()
 }
 
+// Rows only refer to versions that exist, and a version is never removed.
+pub fn State.version(self, key: VersionKey) -> Version {
+  @versions.get(key) else panic("a row refers to a version that isn't stored")
+}
+
+// Every version, in any round, whose file has these bytes.
+pub fn State.versions_with(self, sha256: Str) -> List<VersionKey> {
+  @versions.all_with_key(it => it.sha256, sha256).keys()
+}
+
 pub State is saved_state.Stored {
   keeps_members = true
+  keeps_files = true
 
   // This runs after every change, and nothing is saved if a rule is broken.
   fn rules(before: State, after: State, edit tx: Tx) {
-    State { rounds, seats: _ } = after  // A new table won't compile until it's listed here.
+    // A new table won't compile until it's listed here.
+    State { rounds, seats, datasets: _, versions } = after
 
     // Earlier rounds are then fixed history, which a hand-out can rely on.
     one_at_a_time = rounds.all_changes(before.rounds, (number, was, _) => match was {
@@ -77,5 +108,15 @@ pub State is saved_state.Stored {
     })
 
     tx.guard_rule("only the latest round is open, and a closed one stays closed", one_at_a_time)
+
+    // Otherwise a student could move away from their own file, and then be handed it.
+    authors_stay = seats.all_changes(before.seats, ((round, _), was, now) => match was {
+      some(seat) => now?.team == seat.team or not before.datasets.has((round, seat.team))
+      none => true
+    })
+
+    tx.guard_rule("nobody leaves a team that has handed in", authors_stay)
+
+    tx.guard_rule("a version never changes", versions.all_old_rows(before.versions, _ => false))
   }
 }

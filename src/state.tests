@@ -1,5 +1,6 @@
 // These tests break each rule in `State.rules` on purpose. The routes never do, so nothing else
 // would notice if a rule were weakened or removed.
+import server/attachments { fake_file }
 
 // Returns the name of the rule that refuses this edit, or none if it's allowed.
 fn refusal(before: State, make_edit: fn(edit State)) -> Text? {
@@ -21,4 +22,43 @@ test "only the latest round is open, and a closed one stays closed" {
   before.rounds.put(1, round_in(:closed))
   expect refusal(before, state => state.rounds.put(2, round_in(:collecting))) is none
   expect refusal(before, state => state.rounds.put(1, round_in(:exchanging))) == rule
+}
+
+fn upload_of(contents: Str) -> Upload {
+  Upload { file: fake_file(contents), format: :csv, at: Moment.epoch() }
+}
+
+fn hand_in(edit state: State, round: Int, team: Str, number: Int, contents: Str) {
+  state.datasets.put((round, team), Dataset { latest_version: number })
+  state.versions.put((round, team, number), Version { upload: upload_of(contents), notes: "" })
+}
+
+fn seat(edit state: State, round: Int, student: Str, team: Str) {
+  state.seats.put((round, student), Seat { student_name: student, team })
+}
+
+// Ann's owls and Bo's wrens have handed in, and Cy's larks haven't.
+fn class() -> State {
+  var state = State {}
+  for (student, team) in [("ann", "owls"), ("bo", "wrens"), ("cy", "larks")] {
+    seat(edit state, 1, student, team)
+  }
+
+  hand_in(edit state, 1, "owls", 1, "owl data")
+  hand_in(edit state, 1, "wrens", 1, "wren data")
+  state
+}
+
+test "nobody leaves a team that has handed in" {
+  rule = "nobody leaves a team that has handed in"
+  expect refusal(class(), state => seat(edit state, 1, "cy", "owls")) is none
+  expect refusal(class(), state => seat(edit state, 1, "ann", "larks")) == rule
+  expect refusal(class(), state => state.seats.remove((1, "ann"))) == rule
+}
+
+test "a version never changes" {
+  rule = "a version never changes"
+  expect refusal(class(), state => hand_in(edit state, 1, "owls", 2, "better")) is none
+  expect refusal(class(), state => hand_in(edit state, 1, "owls", 1, "better")) == rule
+  expect refusal(class(), state => state.versions.remove((1, "owls", 1))) == rule
 }

@@ -17,6 +17,12 @@ pub fn add_routes(edit router: http.Router<Text>) {
 pub fn seat_student(edit state: State, team: TeamKey, student: Str, student_name: Str) {
   round = team.0
   _ = state.open_round(round)
+  if state.seats.get((round, student)) is some(seat)
+      and seat.team != team.1
+      and state.datasets.has((round, seat.team)) {
+    fail error.conflict("a student can't leave a team that has handed in", code: "team_handed_in")
+  }
+
   state.seats.put((round, student), Seat { student_name, team: team.1 })
   if state.seats.count_under(round) > max_seats {
     fail error.conflict("a round has at most {max_seats} students", code: "round_full")
