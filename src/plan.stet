@@ -16,9 +16,12 @@ pub data Problem {
 
 pub type Plan {
   pub readonly problem: Frozen<Problem>,
-  pub readonly hands: List<List<Size>>,  // each reader's datasets
+  pub readonly hands: List<List<Size>>,    // each reader's datasets
   pub readonly holders: List<List<Size>>,  // each dataset's readers
-  links: List<u16>,  // for each team and dataset, how many of the one read the other
+
+  // For each team and dataset: how many of the team read it, and whether they've been forbidden to.
+  links: List<u16>,
+  forbidden: List<Bool>,
 }
 
 // Starts from what the readers hold, as far as that's still allowed.
@@ -29,6 +32,7 @@ pub fn Plan.new(problem: Problem) -> Plan {
     hands: List.filled(problem.readers.size, List<Size>()),
     holders: List.filled(teams, List<Size>()),
     links: List.filled(teams * teams, u16(0)),
+    forbidden: List.filled(teams * teams, false),
   }
 
   for number, reader in problem.readers {
@@ -62,7 +66,9 @@ pub fn Plan.has_room(self, reader: Size) -> Bool {
 }
 
 pub fn Plan.may_take(self, reader: Size, dataset: Size) -> Bool {
-  @problem.readers[reader].allowed[dataset] and not @hands[reader].has(dataset)
+  @problem.readers[reader].allowed[dataset]
+    and not @forbidden[@cell(@team_of(reader), dataset)]
+    and not @hands[reader].has(dataset)
 }
 
 // Whether the dataset's team already reads this reader's.
@@ -84,4 +90,35 @@ pub fn Plan.take_back(edit self, reader: Size, dataset: Size) {
   _ = @hands[reader].remove(@hands[reader].find(dataset) else panic("the reader doesn't hold it"))
   @holders[dataset].retain(holder => holder != reader)
   @links[@cell(@team_of(reader), dataset)] -= 1
+}
+
+// Takes the dataset from everyone on the team, and keeps it from them in this plan.
+pub fn Plan.forbid(edit self, team: Size, dataset: Size) {
+  @forbidden[@cell(team, dataset)] = true
+  for reader in @holders[dataset].filter(holder => @team_of(holder) == team) {
+    @take_back(reader, dataset)
+  }
+}
+
+// Two teams that read each other.
+pub fn Plan.find_swap(self) -> (Size, Size)? {
+  for reader, hand in @hands {
+    if hand.first_where(dataset => @would_swap(reader, dataset)) is some(other) {
+      return (@team_of(reader), other)
+    }
+  }
+
+  none
+}
+
+// Lower is better. First come the readers that datasets lack, then the datasets that readers lack,
+// and then evenness. Squares make two small gaps better than one large one.
+pub fn Plan.cost(self) -> (Int, Int, Int) {
+  counts = List.filled_by(@team_count(), dataset => @reader_count(dataset))
+  gaps = List.filled_by(@hands.size, reader => @problem.readers[reader].room - @hands[reader].size)
+  (
+    counts.sum(count => max(@problem.readers_wanted - count, 0).pow(2)),
+    gaps.sum(gap => gap.pow(2)),
+    counts.sum(count => count.pow(2)),
+  )
 }

@@ -1,17 +1,57 @@
 // Decides who reads what. It starts from the present assignments, gives each reader their share,
 // and then evens out the datasets' readers.
+//
+// If mutual swaps were allowed, those two steps would give a best plan. Ruling them out can lead
+// them into a dead end, as when one team of three reads both of the others. So a search follows:
+// it settles a plan that may have swaps, and for each swap tries forbidding one direction, and
+// then the other.
 import ./plan { Plan, Problem }
 
-// Returns each reader's unopened datasets.
-pub fn arrange(problem: Problem) -> List<List<Size>> {
-  var plan = Plan(problem)
-  settle(edit plan)
-  plan.hands
+// Roughly a tenth of a second. Other writers wait for the planner, and the search can be
+// exponential.
+const usual_steps = 20_000_000
+
+pub data Arrangement {
+  hands: List<List<Size>>,  // each reader's unopened datasets
+  is_best_possible: Bool,   // false if the search ran out of steps
 }
 
-fn settle(edit plan: Plan) {
-  fill(edit plan)
-  while find_chain(plan) is some(chain) {
+pub fn arrange(problem: Problem, max_steps: Int = usual_steps) -> Arrangement {
+  var best = Plan(problem), steps_left = max_steps
+  settle(edit best, :avoid, edit steps_left)
+  search(copy best, edit best, edit steps_left)
+  Arrangement { hands: best.hands, is_best_possible: steps_left >= 0 }
+}
+
+type Swaps = avoid | tolerate
+
+// Replaces `best` with any better plan that keeps to what `plan` forbids.
+fn search(take plan: Plan, edit best: Plan, edit steps_left: Int) {
+  steps_left -= plan.team_count().pow(2) + 20 * plan.hands.size  // for copying and scoring a plan
+  if steps_left < 0 { return }
+
+  // Going as far as possible without a swap leaves fewer to resolve.
+  settle(edit plan, :avoid, edit steps_left)
+  settle(edit plan, :tolerate, edit steps_left)
+  if plan.cost() >= best.cost() { return }  // Forbidding more can't make it better.
+
+  (one, other) = plan.find_swap() else {
+    best = plan
+    return
+  }
+
+  directions = [(one, other), (other, one)].sorted_by(((team, dataset)) => plan.link(team, dataset))
+  for (team, dataset) in directions {
+    var branch = copy plan
+    branch.forbid(team, dataset)
+    search(branch, edit best, edit steps_left)
+  }
+}
+
+// Readers get their share however few steps are left. Only evening out can be cut short.
+fn settle(edit plan: Plan, swaps: Swaps, edit steps_left: Int) {
+  fill(edit plan, swaps, edit steps_left)
+  while find_chain(plan, swaps, edit steps_left) is some(chain) {
     for Move { reader, from, to } in chain {
       plan.take_back(reader, from)
       plan.give(reader, to)
@@ -20,11 +60,13 @@ fn settle(edit plan: Plan) {
 }
 
 // Deals one dataset to each reader in turn, as cards are dealt, until nobody can take another.
-fn fill(edit plan: Plan) {
+fn fill(edit plan: Plan, swaps: Swaps, edit steps_left: Int) {
   var waiting: List<Size> = List.filled_by(plan.hands.size, reader => reader)
   while not waiting.is_empty() {
     for reader in replace(edit waiting, []) {
-      if plan.has_room(reader) and best_dataset(plan, reader) is some(dataset) {
+      if not plan.has_room(reader) { continue }
+      steps_left -= plan.team_count()
+      if best_dataset(plan, reader, swaps) is some(dataset) {
         plan.give(reader, dataset)
         waiting.push(reader)
       }
@@ -34,13 +76,14 @@ fn fill(edit plan: Plan) {
 
 // Picture the teams in a ring. If each reads only the half of the ring that's ahead of it, then no
 // two read each other, and none is left with nobody to read. So that half is tried first.
-fn best_dataset(plan: Plan, reader: Size) -> Size? {
+fn best_dataset(plan: Plan, reader: Size, swaps: Swaps) -> Size? {
   (team, teams) = (plan.team_of(reader), plan.team_count())
   var best: Size? = none, best_rank = (false, 0)
-  for steps in 1..teams {
-    dataset = (team + steps) % teams
-    if not plan.may_take(reader, dataset) or plan.would_swap(reader, dataset) { continue }
-    is_behind = 2 * steps > teams and plan.link(team, dataset) == 0
+  for distance in 1..teams {
+    dataset = (team + distance) % teams
+    if not plan.may_take(reader, dataset) { continue }
+    if swaps is :avoid and plan.would_swap(reader, dataset) { continue }
+    is_behind = 2 * distance > teams and plan.link(team, dataset) == 0
     rank = (is_behind, plan.reader_count(dataset))
     if best is none or rank < best_rank {
       best = dataset
@@ -56,7 +99,8 @@ data Move { reader: Size, from: Size, to: Size }
 // Finds moves that take a reader from one dataset, and give one to a dataset that has at least two
 // fewer. Each dataset in between loses one and gains one. It's a breadth-first search from the
 // fullest datasets, and then from the fullest of those that it didn't reach.
-fn find_chain(plan: Plan) -> List<Move>? {
+fn find_chain(plan: Plan, swaps: Swaps, edit steps_left: Int) -> List<Move>? {
+  steps_left -= 10 * plan.team_count()  // for the sort
   var unreached: List<Size> = List.filled_by(plan.team_count(), dataset => dataset)
   unreached.sort_by(dataset => plan.reader_count(dataset))
   var reached_by: List<Move?> = List.filled(plan.team_count(), none)
@@ -68,8 +112,11 @@ fn find_chain(plan: Plan) -> List<Move>? {
     while queue.get(next) is some(from) {
       next += 1
       for reader in plan.holders[from] {
+        steps_left -= 1 + unreached.size
+        if steps_left < 0 { return none }
         for to in unreached {
-          if not plan.may_take(reader, to) or would_swap(plan, reached_by, reader, to) { continue }
+          if not plan.may_take(reader, to) { continue }
+          if swaps is :avoid and would_swap(plan, reached_by, reader, to) { continue }
           reached_by[to] = Move { reader, from, to }
           if plan.reader_count(to) <= level - 2 { return chain_to(reached_by, to) }
           queue.push(to)

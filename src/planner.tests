@@ -1,3 +1,4 @@
+import sim { Sim }
 import ./plan { Reader }
 
 // A class in which nothing has been opened, and only one's own team is ruled out.
@@ -35,21 +36,21 @@ test "equal teams get equal numbers of readers, even when every pair of teams is
   (teams, size) = (each(3..12), each(1..4))
   room = each(1..=min(5, (teams - 1) / 2))
   problem = fresh(List.filled(teams, size), room)
-  hands = arrange(problem)
+  hands = arrange(problem).hands
   expect is_valid(problem, hands)
   expect reader_counts(problem, hands) == List.filled(teams, size * room)
 }
 
 test "with no team or one nobody reads, and with two only one does" {
-  expect arrange(fresh([], 1)).is_empty()
-  expect arrange(fresh([2], 1)) == [[], []]
-  expect arrange(fresh([2, 2], 1)) == [[1], [1], [], []]
+  expect arrange(fresh([], 1)).hands.is_empty()
+  expect arrange(fresh([2], 1)).hands == [[], []]
+  expect arrange(fresh([2, 2], 1)).hands == [[1], [1], [], []]
 }
 
 test "a late team takes the place of one assignment in a ring" {
   var problem = fresh([1, 1, 1, 1, 1], 1)
   for team in 0..4 { problem.readers[team].holds = [(team + 1) % 4] }
-  expect arrange(problem) == [[1], [2], [3], [4], [0]]
+  expect arrange(problem).hands == [[1], [2], [3], [4], [0]]
 }
 
 type Few = Int where 0 <= it <= 4
@@ -82,5 +83,82 @@ test "a plan breaks no constraint" (
   wanted: Room,
 ) {
   problem = problem_from(extra, sketches, fixed, wanted)
-  expect is_valid(problem, arrange(problem))
+  expect is_valid(problem, arrange(problem).hands)
+  expect is_valid(problem, arrange(problem, max_steps: Sim.below(2_000)).hands)
+}
+
+// The slow model: what a plan costs, worked out from its hands alone.
+fn cost_of(problem: Problem, hands: [List<Size>]) -> (Int, Int, Int) {
+  var lacking_readers = 0, lacking_datasets = 0, unevenness = 0
+  for count in reader_counts(problem, hands) {
+    if count < problem.readers_wanted { lacking_readers += (problem.readers_wanted - count).pow(2) }
+    unevenness += count * count
+  }
+
+  for number, hand in hands {
+    lacking_datasets += (problem.readers[number].room - hand.size).pow(2)
+  }
+
+  (lacking_readers, lacking_datasets, unevenness)
+}
+
+// Tries every hand for each reader who doesn't have one yet.
+fn least_cost(problem: Problem, edit hands: List<List<Size>>) -> (Int, Int, Int)? {
+  if not is_valid(problem, hands) { return none }
+  if hands.size == problem.readers.size { return cost_of(problem, hands) }
+
+  var costs = List<(Int, Int, Int)>(), choices: List<List<Size>> = [[]]
+  for first in 0..problem.fixed_readers.size {
+    choices.push([first])
+    for second in 0..first { choices.push([first, second]) }
+  }
+
+  for choice in choices {
+    hands.push(choice)
+    if least_cost(problem, edit hands) is some(cost) { costs.push(cost) }
+    _ = hands.pop()
+  }
+
+  costs.min()
+}
+
+test "no plan is better than the planner's" (
+  extra: Room,
+  sketches: [Sketch; 5],
+  fixed: [Room; 5],
+  wanted: Room,
+) {
+  problem = problem_from(extra, sketches, fixed, wanted)
+  arranged = arrange(problem)
+  var hands = List<List<Size>>()
+  expect arranged.is_best_possible and is_valid(problem, arranged.hands)
+  expect cost_of(problem, arranged.hands) == least_cost(problem, edit hands)
+}
+
+test "a best plan is left as it is" (extra: Room, sketches: List<Sketch>, fixed: [Room; 5]) {
+  var problem = problem_from(extra, sketches, fixed, 1)
+  hands = arrange(problem).hands
+  for number, hand in hands { problem.readers[number].holds = hand }
+  expect arrange(problem).hands == hands
+}
+
+test "the search gets out of a dead end, and says when it had no time to" {
+  var problem = fresh([2, 2, 2], 1)
+  for reader, dataset in [1, 2, 2, 2] { problem.readers[reader].holds = [Size(dataset)] }
+  expect reader_counts(problem, arrange(problem).hands) == [2, 2, 2]
+  expect not arrange(problem, max_steps: 0).is_best_possible
+}
+
+test "teams that come one at a time end up as even as if they had come together" {
+  (size, room) = (each(1..=4), each(1..=3))
+  var hands = List<List<Size>>()
+  for teams in 1..=12 {
+    var problem = fresh(List.filled(teams, size), room)
+    for reader, hand in hands { problem.readers[reader].holds = hand }
+    hands = arrange(problem, max_steps: 200_000).hands
+    expect is_valid(problem, hands)
+    if teams > 2 * room {
+      expect reader_counts(problem, hands) == List.filled(teams, size * room)
+    }
+  }
 }
