@@ -68,3 +68,26 @@ pub fn Class.new(settings: Str, teams: [(Str, List<Str>)]) -> Class {
 pub fn Class.student(self, name: Str) -> TestClient {
   @students.get(name) else panic("no such student")
 }
+
+// Ann, Bo, Cy and Di are each a team, which has their name.
+pub fn four_alone(settings: Str = `{"title":"Heights","readers_wanted":1}`) -> Class {
+  Class(settings, [("ann", ["ann"]), ("bo", ["bo"]), ("cy", ["cy"]), ("di", ["di"])])
+}
+
+// Each of these students hands in "NAME's data" for the team that has their name.
+pub fn Class.hand_in(self, names: [Str], round: Int = 1) {
+  for name in names {
+    expect hand_in(@student(name), round, name, "{name}'s data").status() == 200
+  }
+}
+
+pub fn Class.start(self, round: Int = 1) {
+  expect @teacher.post("/rounds/{round}/start", "").status() == 200
+}
+
+// The names of a student's assignments.
+pub fn Class.assignments(self, student: Str, round: Int = 1) -> List<Text> {
+  listed = @student(student).get("/assignments")
+  all = List.filled_by(listed.int_at("assignments.size"), at => "assignments.{at}")
+  all.filter(at => listed.int_at("{at}.round") == round).map(at => listed.text_at("{at}.name"))
+}

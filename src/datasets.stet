@@ -5,6 +5,7 @@ import multipart
 import server/http { Request, Response, SignedIn }
 import server/verbs { Verbs }
 import ./access
+import ./exchange
 import ./state { database, Dataset, Notes, State, TeamKey, Version }
 import ./uploads { Format }
 
@@ -30,7 +31,8 @@ pub fn hand_in(edit state: State, team: TeamKey, version: Version) -> Int {
     fail error.conflict("another team has handed in this file in this round", code: "same_file")
   }
 
-  var dataset = state.datasets.get(team) else Dataset { latest_version: 0 }
+  var dataset = state.datasets.get(team)
+    else Dataset { latest_version: 0, lot: Random.below(1 << 60) }
   is_repeat = state.versions.get((round, name, dataset.latest_version)) is some(latest)
     and latest.upload.is_same_file(version.upload)
     and latest.notes == version.notes
@@ -46,6 +48,7 @@ pub fn hand_in(edit state: State, team: TeamKey, version: Version) -> Int {
 
   dataset.is_withdrawn = false
   state.datasets.put(team, dataset)
+  exchange.rebalance(edit state, round)
   dataset.latest_version
 }
 
@@ -54,6 +57,8 @@ pub fn withdraw(edit state: State, team: TeamKey) {
   if not state.datasets.update(team, dataset => dataset.is_withdrawn = true) {
     fail error.not_found()
   }
+
+  exchange.rebalance(edit state, team.0)
 }
 
 data VersionView is Json {

@@ -4,11 +4,13 @@ import json { Json }
 import server/http { Created, Reply, Request, Response, SignedIn, Staff }
 import server/verbs { Verbs }
 import ./access
+import ./exchange
 import ./state { database, Phase, Round, Settings }
 
 pub fn add_routes(edit router: http.Router<Text>) {
   router.read("GET /rounds", list)
   router.write("POST /rounds", create)
+  router.write("POST /rounds/:round/start", start_exchange)
 }
 
 data RoundView is Json { round: Int, phase: Phase, settings: Settings, my_team: Text? = none }
@@ -38,5 +40,15 @@ fn create(teacher: Staff<Text>, request: Request, settings: Settings) -> Respons
     (number, round) = (state.rounds.size() + 1, Round { settings })
     state.rounds.insert(number, round)
     Created(view(number, round)).respond()
+  })
+}
+
+// Hands out what has come in. From here on, each late submission is woven in as it arrives.
+fn start_exchange(teacher: Staff<Text>, request: Request, round: Int) -> Response {
+  database.write(request, teacher, (state, _) => {
+    started = Round { ..state.open_round(round), phase: :exchanging }
+    state.rounds.put(round, started)
+    exchange.rebalance(edit state, round)
+    http.json_of(200, view(round, started))
   })
 }

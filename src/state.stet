@@ -22,7 +22,11 @@ pub data Settings is Json {
 // Datasets are handed out only while a round is `exchanging`.
 pub type Phase = collecting | exchanging | closed
 
-pub data Round { settings: Settings, phase: Phase = :collecting }
+pub data Round {
+  settings: Settings,
+  phase: Phase = :collecting,
+  is_best_possible: Bool = true,  // false if the planner's latest search was cut short
+}
 
 pub type TeamKey = (Int, Text)  // a round, and the team's name
 pub type SeatKey = (Int, Text)  // a round, and the student's id
@@ -48,13 +52,39 @@ pub VersionIndexes is store.Indexes<VersionKey, Version> {
 }
 
 // A team has one of these from its first upload on.
-pub data Dataset { latest_version: Int, is_withdrawn: Bool = false }
+pub data Dataset {
+  latest_version: Int,
+  is_withdrawn: Bool = false,
+  // A random number that orders the teams for the planner. If names or times did, a student could
+  // work out whom they read.
+  lot: Int,
+}
+
+pub type AssignmentKey = (Int, Text, Text)  // a round, the reader's id, and the team that they read
+
+// `name` is random, and is all that the reader knows it by.
+pub data Assignment { name: Text, reader_team: Text }
+
+pub data AssignmentIndexes {
+  name: store.Index<Text>,
+  link: store.Index<(Int, Text, Text)>,  // a round, the reader's team, and the team that they read
+}
+
+pub AssignmentIndexes is store.Indexes<AssignmentKey, Assignment> {
+  fn add_keys(edit self, key: AssignmentKey, assignment: Assignment) {
+    (round, _, team) = key
+    @name.add_unique(assignment.name)
+    @link.add((round, assignment.reader_team, team))
+  }
+}
 
 pub type State {
   pub rounds: store.Table<Int, Round> = store.Table(),  // numbered from 1
   pub seats: store.Table<SeatKey, Seat, store.InMemory, SeatIndexes> = store.Table(),
   pub datasets: store.Table<TeamKey, Dataset> = store.Table(),
   pub versions: store.Table<VersionKey, Version, store.InMemory, VersionIndexes> = store.Table(),
+  pub assignments: store.Table<AssignmentKey, Assignment, store.InMemory, AssignmentIndexes> =
+    store.Table(),
 }
 
 pub State is store.Tables
@@ -99,7 +129,7 @@ pub State is saved_state.Stored {
   // This runs after every change, and nothing is saved if a rule is broken.
   fn rules(before: State, after: State, edit tx: Tx) {
     // A new table won't compile until it's listed here.
-    State { rounds, seats, datasets: _, versions } = after
+    State { rounds, seats, datasets, versions, assignments } = after
 
     // Earlier rounds are then fixed history, which a hand-out can rely on.
     one_at_a_time = rounds.all_changes(before.rounds, (number, was, _) => match was {
@@ -118,5 +148,24 @@ pub State is saved_state.Stored {
     tx.guard_rule("nobody leaves a team that has handed in", authors_stay)
 
     tx.guard_rule("a version never changes", versions.all_old_rows(before.versions, _ => false))
+
+    from_other_teams = assignments.all_changes(
+      before.assignments,
+      ((round, reader, team), _, now) => {
+        assignment = now else return true
+        seats.get((round, reader))?.team == assignment.reader_team
+          and assignment.reader_team != team
+          and datasets.has((round, assignment.reader_team))
+      },
+    )
+
+    tx.guard_rule("a reader is on another team, which has handed in", from_other_teams)
+
+    no_swaps = assignments.all_changes(before.assignments, ((round, _, team), _, now) => {
+      assignment = now else return true
+      assignments.count_by(it => it.link, (round, team, assignment.reader_team)) == 0
+    })
+
+    tx.guard_rule("no two teams read each other", no_swaps)
   }
 }

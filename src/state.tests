@@ -29,7 +29,7 @@ fn upload_of(contents: Str) -> Upload {
 }
 
 fn hand_in(edit state: State, round: Int, team: Str, number: Int, contents: Str) {
-  state.datasets.put((round, team), Dataset { latest_version: number })
+  state.datasets.put((round, team), Dataset { latest_version: number, lot: 0 })
   state.versions.put((round, team, number), Version { upload: upload_of(contents), notes: "" })
 }
 
@@ -61,4 +61,23 @@ test "a version never changes" {
   expect refusal(class(), state => hand_in(edit state, 1, "owls", 2, "better")) is none
   expect refusal(class(), state => hand_in(edit state, 1, "owls", 1, "better")) == rule
   expect refusal(class(), state => state.versions.remove((1, "owls", 1))) == rule
+}
+
+fn assign(edit state: State, round: Int, reader: Str, reader_team: Str, team: Str) {
+  state.assignments.put((round, reader, team), Assignment { name: "{round}{reader}", reader_team })
+}
+
+test "a reader is on another team, which has handed in" {
+  rule = "a reader is on another team, which has handed in"
+  expect refusal(class(), state => assign(edit state, 1, "ann", "owls", "wrens")) is none
+  expect refusal(class(), state => assign(edit state, 1, "ann", "owls", "owls")) == rule
+  expect refusal(class(), state => assign(edit state, 1, "ann", "wrens", "owls")) == rule
+  expect refusal(class(), state => assign(edit state, 1, "cy", "larks", "owls")) == rule
+}
+
+test "no two teams read each other" {
+  var before = class()
+  assign(edit before, 1, "ann", "owls", "wrens")
+  expect refusal(before, state => assign(edit state, 1, "bo", "wrens", "owls"))
+    == "no two teams read each other"
 }

@@ -4,6 +4,7 @@ import json { Json }
 import server/http { Request, Response, Staff }
 import server/verbs { Verbs }
 import ./accounts
+import ./exchange
 import ./state { database, Seat, State, TeamKey }
 
 // Each change works out the round's assignments again, and has to do so in well under a second.
@@ -47,6 +48,7 @@ fn add_students(teacher: Staff<Text>, request: Request, round: Int, new: NewMemb
       seat_student(edit state, team, student.id, student.name)
     }
 
+    exchange.rebalance(edit state, round)
     students = state.seats_of(team).map(((_, seat)) => seat.student_name).sorted()
     http.json_of(200, TeamView { team: new.team, students })
   })

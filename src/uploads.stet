@@ -63,7 +63,7 @@ pub fn receive(
   caller: http.SignedIn<Text>,
   form: multipart.Form,
   field: Literal,
-  save: pure fn(edit State, edit Tx, Upload) -> http.Response fails error.Error,
+  save: fn(edit State, edit Tx, Upload) -> http.Response fails error.Error,
 ) -> http.Response {
   sent = form.file(field) else fail error.bad_request("the form needs a file called {field}")
   if sent.content.is_empty() { fail error.bad_request("the file is empty") }

@@ -1,0 +1,113 @@
+// Turns a round's rows into a problem for the planner, and saves its answer.
+import codec
+import ./plan { Problem, Reader }
+import ./planner
+import ./state { Assignment, Settings, State }
+
+// Why a student may not be given a dataset, whatever else is rearranged.
+pub type Obstacle = own_team
+
+pub data Student {
+  id: Text,
+  team: Size,
+  unopened: List<Size> = [],
+  obstacles: List<Obstacle?>,  // for each dataset
+}
+
+// Who takes part in a round now. Only a team that has a dataset to give gets any to read. A team's
+// number is its position in `teams`.
+pub type Exchange {
+  round: Int,
+  settings: Settings,
+  pub readonly teams: List<Text>,
+  team_numbers: Map<Text, Size>,
+  pub readonly students: List<Student> = [],
+  student_numbers: Map<Text, Size> = Map(),
+}
+
+pub fn Exchange.new(state: State, round: Int, settings: Settings) -> Exchange {
+  teams = teams_taking_part(state, round)
+  var exchange = Exchange { round, settings, teams, team_numbers: Map() }
+  for number, team in teams { exchange.add_team(state, number, team) }
+  exchange.add_assignments(state)
+  exchange
+}
+
+fn teams_taking_part(state: State, round: Int) -> List<Text> {
+  datasets =
+    state.datasets.all().under(round).to_list().filter(((_, dataset)) => not dataset.is_withdrawn)
+  datasets.sorted_by(((_, dataset)) => dataset.lot).map((((_, team), _)) => team)
+}
+
+fn Exchange.add_team(edit self, state: State, number: Size, team: Str) {
+  @team_numbers[team] = number
+  for ((_, id), _) in state.seats_of((@round, team)) {
+    var obstacles: List<Obstacle?> = List.filled(@teams.size, none)
+    obstacles[number] = :own_team
+    @student_numbers[id] = @students.size
+    @students.push(Student { id, team: number, obstacles })
+  }
+}
+
+fn Exchange.add_assignments(edit self, state: State) {
+  for (_, reader, team) in state.assignments.all().under(@round).keys() {
+    if @student_numbers.get(reader) is some(student) and @team_numbers.get(team) is some(dataset) {
+      @students[student].unopened.push(dataset)
+    }
+  }
+}
+
+fn Exchange.problem(self) -> Problem {
+  readers = @students.map(student => Reader {
+    team: student.team,
+    room: @settings.reads_per_student,
+    allowed: student.obstacles.map(obstacle => obstacle is none),
+    holds: student.unopened,
+  })
+
+  Problem {
+    readers,
+    fixed_readers: List.filled(@teams.size, 0),
+    readers_wanted: @settings.readers_wanted,
+  }
+}
+
+// Call this in each change that affects who may read what.
+pub fn rebalance(edit state: State, number: Int) {
+  var round = state.rounds.get(number) else panic("a round that doesn't exist can't be rebalanced")
+  if round.phase is not :exchanging { return }
+
+  exchange = Exchange(state, number, round.settings)
+  arranged = planner.arrange(exchange.problem())
+  save(edit state, exchange, arranged.hands)
+  round.is_best_possible = arranged.is_best_possible
+  state.rounds.put(number, round)
+}
+
+// A new assignment takes the name of one that its reader lost. So their links keep working, and
+// they can't tell from a change of name that they now read the team that came late.
+fn save(edit state: State, exchange: Exchange, hands: [List<Size>]) {
+  var freed_names = Map<Text, List<Text>>()
+  for (key, assignment) in state.assignments.all().under(exchange.round).to_list() {
+    (_, reader, team) = key
+    is_kept = exchange.student_numbers.get(reader) is some(student)
+      and exchange.team_numbers.get(team) is some(dataset)
+      and hands[student].has(dataset)
+
+    if not is_kept {
+      state.assignments.remove(key)
+      freed_names.get_or_insert(reader, []).push(assignment.name)
+    }
+  }
+
+  for number, student in exchange.students {
+    for dataset in hands[number].filter(held => not student.unopened.has(held)) {
+      name = freed_names.get_or_insert(student.id, []).pop() else neutral_name()
+      assignment = Assignment { name, reader_team: exchange.teams[student.team] }
+      state.assignments.insert((exchange.round, student.id, exchange.teams[dataset]), assignment)
+    }
+  }
+}
+
+// This isn't `tx.new_id()`, which would show when the assignment was made.
+fn neutral_name() -> Text { "dataset-{codec.hex(Random.bytes(8))}" }
