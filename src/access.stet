@@ -2,7 +2,7 @@
 import error
 import server/http
 import ./accounts
-import ./state { State, TeamKey }
+import ./state { Assignment, AssignmentKey, State, TeamKey }
 
 // Who is asking.
 pub check Viewer { pub readonly id: Text, pub readonly is_teacher: Bool }
@@ -26,4 +26,16 @@ pub fn Viewer.team(self, state: State, round: Int, name: Str) -> TeamKey {
 
   if not may_see { fail error.not_found() }
   team
+}
+
+// An assignment is for its reader alone. Not even the teacher can open it for them.
+pub fn Viewer.assignment(self, state: State, name: Str) -> (AssignmentKey, Assignment) {
+  claim if succeeds { result.0.1 == @id }
+  claim if succeeds {
+    state.assignments.row(result.0) is some(row) and identical(row, result.1)
+  }
+
+  (key, assignment) = error.found(state.assignments.find(it => it.name, name))
+  if key.1 != @id { fail error.not_found() }
+  (key, assignment)
 }

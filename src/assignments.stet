@@ -1,23 +1,76 @@
 // What a student has been given to read. No reply here says which team a dataset is from.
+//
+// A download begins with `open`, which fixes the assignment and returns the notes. Nothing about a
+// dataset is shown before that has been saved.
+import error
 import json { Json }
-import server/http { Request, SignedIn }
+import server/http { Request, Response, SignedIn }
 import server/verbs { Verbs }
-import ./state { database }
+import ./access { Viewer }
+import ./state { database, Assignment, Receipt, State, Version }
 
-pub fn add_routes(edit router: http.Router<Text>) { router.read("GET /assignments", list) }
+pub fn add_routes(edit router: http.Router<Text>) {
+  router.read("GET /assignments", list)
+  router.write("POST /assignments/:name/open", open)
+  router.stream("GET /assignments/:name/data", download)
+}
 
-data AssignmentView { name: Text, round: Int }
+// Fixes the assignment to its team's latest version. Opening it again changes nothing.
+pub fn mark_opened(edit state: State, viewer: Viewer, name: Str, now: Moment) {
+  (key, assignment) = viewer.assignment(state, name)
+  if assignment.receipt is not none { return }
+
+  (round, _, team) = key
+  dataset = state.datasets.get((round, team)) else panic("an assignment has no dataset")
+  sha256 = state.version((round, team, dataset.latest_version)).upload.file.sha256
+  receipt = Receipt { version: dataset.latest_version, sha256, at: now }
+  state.assignments.put(key, Assignment { ..assignment, receipt })
+}
+
+pub fn receipt_of(assignment: Assignment) -> Receipt {
+  assignment.receipt else fail error.conflict("open the assignment first", code: "not_opened")
+}
+
+// The version that the viewer got when they opened this assignment.
+pub fn received(state: State, viewer: Viewer, name: Str) -> Version {
+  ((round, _, team), assignment) = viewer.assignment(state, name)
+  state.version((round, team, receipt_of(assignment).version))
+}
+
+data AssignmentView { name: Text, round: Int, opened_at: Moment? }
 data AssignmentList is Json { assignments: List<AssignmentView> }
 
 fn list(caller: SignedIn<Text>, request: Request) -> AssignmentList {
   database.read(request, state => {
     views = state.rounds.all().keys().flat_map(round => {
-      state.assignments.all()
-        .under((round, caller.id))
-        .map(row => { AssignmentView { name: row.value().name, round } })
+      state.assignments.all().under((round, caller.id)).values().map(assignment => {
+        AssignmentView { name: assignment.name, round, opened_at: assignment.receipt?.at }
+      })
     })
 
     // The rows are in the order of their teams' names, which the list mustn't show.
     AssignmentList { assignments: views.sorted_by(view => (view.round, view.name[..])) }
   })
+}
+
+// The version's number and time are left out, since classmates may know who was late.
+data Opened is Json { file_name: Text, notes: Text, bytes: Int, sha256: Text }
+
+fn open(caller: SignedIn<Text>, request: Request, name: Str) -> Response {
+  database.write(request, caller, (state, tx) => {
+    viewer = access.viewer_for(caller)
+    mark_opened(edit state, viewer, name, tx.now)
+    Version { upload, notes } = received(state, viewer, name)
+    http.json_of(200, Opened {
+      file_name: upload.file_name(name),
+      notes,
+      bytes: upload.file.blob.size,
+      sha256: upload.file.sha256,
+    })
+  })
+}
+
+fn download(caller: SignedIn<Text>, edit out: http.Stream, request: Request, name: Str) {
+  version = database.read(request, state => received(state, access.viewer_for(caller), name))
+  version.upload.send_as(name, request, edit out)
 }

@@ -1,4 +1,5 @@
-import server/scenarios
+import tasks
+import server/scenarios { power_loss, start }
 import ./classroom { four_alone, with_server }
 
 with scenarios
@@ -27,5 +28,69 @@ test "a late team is woven in and a withdrawn one out, while the others' names s
     expect class.student("cy").delete("/rounds/1/teams/cy/dataset").status() == 204
     expect class.assignments("cy").is_empty() and class.assignments("di").size == 1
     expect ["ann", "bo"].map(name => class.assignments(name)) == names
+  })
+}
+
+test "only its reader can open an assignment, and the file waits for that" {
+  with_server(() => {
+    class = four_alone()
+    class.hand_in(["ann", "bo", "cy"])
+    class.start()
+    (ann, name) = (class.student("ann"), class.assignments("ann")[0])
+    expect ann.get("/assignments/{name}/data").text_at("error") == "not_opened"
+
+    opened = ann.post("/assignments/{name}/open", "")
+    expect opened.text_at("file_name") == "{name}.csv" and opened.int_at("bytes") == 9
+    expect ann.post("/assignments/{name}/open", "").body == opened.body
+    expect ann.get("/assignments/{name}/data").header("content-disposition").contains("{name}.csv")
+    for other in [class.student("bo"), class.teacher] {
+      expect other.post("/assignments/{name}/open", "").status() == 404
+      expect other.get("/assignments/{name}/data").status() == 404
+    }
+  })
+}
+
+test "an opened assignment outlasts a new version, a withdrawal and a power loss" {
+  with_server(() => {
+    class = four_alone()
+    (author, third) = class.start_ring_of_three()
+    for name in [author, third] {
+      expect classroom.hand_in(class.student(name), 1, name, "{name}'s second try").status() == 200
+    }
+
+    expect class.download(author) == "{third}'s second try"  // That one hadn't been opened.
+    expect class.student(author).delete("/rounds/1/teams/{author}/dataset").status() == 204
+    power_loss()
+    start([])
+    expect class.download("ann") == "{author}'s data" and class.assignments("ann").size == 1
+  })
+}
+
+test "a late team goes to the one reader who hasn't opened theirs" {
+  with_server(() => {
+    class = four_alone()
+    (author, third) = class.start_ring_of_three()
+    expect class.download(author) == "{third}'s data"
+    class.hand_in(["di"])
+    expect class.download(third) == "di's data" and class.download("di") == "ann's data"
+  })
+}
+
+test "readers who open during a late submission keep what they were first sent" {
+  with_server(() => {
+    class = four_alone()
+    early = ["ann", "bo", "cy"]
+    class.hand_in(early)
+    class.start()
+    (first, _) = simulate(
+      only: [],
+      () => tasks.all(
+        () => tasks.map_index(3, at => class.download(early[at])),
+        () => class.hand_in(["di"]),
+      ),
+    )
+
+    expect early.map(name => class.download(name)) == first and Set.of(first).size == 3
+    for at, name in early { expect first[at] != "{name}'s data" }
   })
 }

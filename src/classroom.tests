@@ -91,3 +91,20 @@ pub fn Class.assignments(self, student: Str, round: Int = 1) -> List<Text> {
   all = List.filled_by(listed.int_at("assignments.size"), at => "assignments.{at}")
   all.filter(at => listed.int_at("{at}.round") == round).map(at => listed.text_at("{at}.name"))
 }
+
+// Opens a student's first assignment, and returns what they download.
+pub fn Class.download(self, student: Str, round: Int = 1) -> Text {
+  name = @assignments(student, round)[0]
+  expect @student(student).post("/assignments/{name}/open", "").status() == 200
+  downloaded = @student(student).get("/assignments/{name}/data")
+  expect downloaded.status() == 200
+  downloaded.body
+}
+
+// Three teams read in a ring whose order is random. This opens only Ann's assignment, and returns
+// the team that she reads and the one that reads her.
+pub fn Class.start_ring_of_three(self) -> (Text, Text) {
+  @hand_in(["ann", "bo", "cy"])
+  @start()
+  if @download("ann") == "bo's data" { ("bo", "cy") } else { ("cy", "bo") }
+}

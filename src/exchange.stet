@@ -5,13 +5,19 @@ import ./planner
 import ./state { Assignment, Settings, State }
 
 // Why a student may not be given a dataset, whatever else is rearranged.
-pub type Obstacle = own_team
+pub type Obstacle = own_team | already_received | mutual_swap
 
 pub data Student {
   id: Text,
   team: Size,
+  opened_count: Size = 0,
   unopened: List<Size> = [],
   obstacles: List<Obstacle?>,  // for each dataset
+}
+
+// The first obstacle that's found is the one that the teacher is told.
+fn Student.bar(edit self, dataset: Size, obstacle: Obstacle) {
+  if @obstacles[dataset] is none { @obstacles[dataset] = obstacle }
 }
 
 // Who takes part in a round now. Only a team that has a dataset to give gets any to read. A team's
@@ -23,6 +29,7 @@ pub type Exchange {
   team_numbers: Map<Text, Size>,
   pub readonly students: List<Student> = [],
   student_numbers: Map<Text, Size> = Map(),
+  fixed_readers: List<Size> = [],  // for each dataset, its readers who have opened it
 }
 
 pub fn Exchange.new(state: State, round: Int, settings: Settings) -> Exchange {
@@ -41,6 +48,7 @@ fn teams_taking_part(state: State, round: Int) -> List<Text> {
 
 fn Exchange.add_team(edit self, state: State, number: Size, team: Str) {
   @team_numbers[team] = number
+  @fixed_readers.push(0)
   for ((_, id), _) in state.seats_of((@round, team)) {
     var obstacles: List<Obstacle?> = List.filled(@teams.size, none)
     obstacles[number] = :own_team
@@ -50,9 +58,26 @@ fn Exchange.add_team(edit self, state: State, number: Size, team: Str) {
 }
 
 fn Exchange.add_assignments(edit self, state: State) {
-  for (_, reader, team) in state.assignments.all().under(@round).keys() {
-    if @student_numbers.get(reader) is some(student) and @team_numbers.get(team) is some(dataset) {
-      @students[student].unopened.push(dataset)
+  var fixed_links = Set<(Size, Size)>()
+  for ((_, reader, team), assignment) in state.assignments.all().under(@round).to_list() {
+    // Either may have stopped taking part.
+    (student, dataset) = (@student_numbers.get(reader), @team_numbers.get(team))
+    if assignment.receipt is none {
+      if student is some(s) and dataset is some(d) { @students[s].unopened.push(d) }
+      continue
+    }
+
+    if student is some(s) { @students[s].opened_count += 1 }
+    if dataset is some(d) {
+      @fixed_readers[d] += 1
+      if student is some(s) { @students[s].bar(d, :already_received) }
+      if @team_numbers.get(assignment.reader_team) is some(t) { fixed_links.add((t, d)) }
+    }
+  }
+
+  for (reading, read_team) in fixed_links {
+    for edit student in @students {
+      if student.team == read_team { student.bar(reading, :mutual_swap) }
     }
   }
 }
@@ -60,16 +85,12 @@ fn Exchange.add_assignments(edit self, state: State) {
 fn Exchange.problem(self) -> Problem {
   readers = @students.map(student => Reader {
     team: student.team,
-    room: @settings.reads_per_student,
+    room: max(@settings.reads_per_student - student.opened_count, 0),
     allowed: student.obstacles.map(obstacle => obstacle is none),
     holds: student.unopened,
   })
 
-  Problem {
-    readers,
-    fixed_readers: List.filled(@teams.size, 0),
-    readers_wanted: @settings.readers_wanted,
-  }
+  Problem { readers, fixed_readers: @fixed_readers, readers_wanted: @settings.readers_wanted }
 }
 
 // Call this in each change that affects who may read what.
@@ -89,6 +110,7 @@ pub fn rebalance(edit state: State, number: Int) {
 fn save(edit state: State, exchange: Exchange, hands: [List<Size>]) {
   var freed_names = Map<Text, List<Text>>()
   for (key, assignment) in state.assignments.all().under(exchange.round).to_list() {
+    if assignment.receipt is not none { continue }
     (_, reader, team) = key
     is_kept = exchange.student_numbers.get(reader) is some(student)
       and exchange.team_numbers.get(team) is some(dataset)

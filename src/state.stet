@@ -62,8 +62,12 @@ pub data Dataset {
 
 pub type AssignmentKey = (Int, Text, Text)  // a round, the reader's id, and the team that they read
 
-// `name` is random, and is all that the reader knows it by.
-pub data Assignment { name: Text, reader_team: Text }
+// What a reader got when they opened their assignment.
+pub data Receipt { version: Int, sha256: Text, at: Moment }
+
+// `name` is random, and is all that the reader knows it by. Until it has a receipt, an assignment
+// may be moved to another team, and follows its team's latest version.
+pub data Assignment { name: Text, reader_team: Text, receipt: Receipt? = none }
 
 pub data AssignmentIndexes {
   name: store.Index<Text>,
@@ -167,5 +171,16 @@ pub State is saved_state.Stored {
     })
 
     tx.guard_rule("no two teams read each other", no_swaps)
+
+    opened_stay =
+      assignments.all_old_rows(before.assignments, assignment => assignment.receipt is none)
+    tx.guard_rule("an opened assignment never changes", opened_stay)
+
+    true_receipts = assignments.all_changes(before.assignments, ((round, _, team), _, now) => {
+      receipt = now?.receipt else return true
+      versions.get((round, team, receipt.version))?.upload.file.sha256 == receipt.sha256
+    })
+
+    tx.guard_rule("a receipt names a stored version of that team's dataset", true_receipts)
   }
 }

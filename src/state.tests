@@ -75,6 +75,35 @@ test "a reader is on another team, which has handed in" {
   expect refusal(class(), state => assign(edit state, 1, "cy", "larks", "owls")) == rule
 }
 
+fn open(edit state: State, key: AssignmentKey, version: Int, contents: Str) {
+  receipt = Receipt { version, sha256: fake_file(contents).sha256, at: Moment.epoch() }
+  expect state.assignments.update(key, assignment => assignment.receipt = receipt)
+}
+
+const ann_reads_wrens: AssignmentKey = (1, "ann", "wrens")
+
+test "an opened assignment never changes" {
+  rule = "an opened assignment never changes"
+  var before = class()
+  hand_in(edit before, 1, "wrens", 2, "better")
+  assign(edit before, 1, "ann", "owls", "wrens")
+  expect refusal(before, state => state.assignments.remove(ann_reads_wrens)) is none
+
+  open(edit before, ann_reads_wrens, 1, "wren data")
+  expect refusal(before, state => state.assignments.remove(ann_reads_wrens)) == rule
+  expect refusal(before, state => open(edit state, ann_reads_wrens, 2, "better")) == rule
+  expect refusal(before, state => assign(edit state, 1, "ann", "owls", "wrens")) == rule
+}
+
+test "a receipt names a stored version of that team's dataset" {
+  rule = "a receipt names a stored version of that team's dataset"
+  var before = class()
+  assign(edit before, 1, "ann", "owls", "wrens")
+  expect refusal(before, state => open(edit state, ann_reads_wrens, 1, "wren data")) is none
+  expect refusal(before, state => open(edit state, ann_reads_wrens, 2, "wren data")) == rule
+  expect refusal(before, state => open(edit state, ann_reads_wrens, 1, "other data")) == rule
+}
+
 test "no two teams read each other" {
   var before = class()
   assign(edit before, 1, "ann", "owls", "wrens")

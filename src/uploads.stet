@@ -82,7 +82,9 @@ pub fn receive(
   )
 }
 
+pub fn Upload.file_name(self, name: Str) -> Text { "{name}.{@format.name}" }
+
 pub fn Upload.send_as(self, name: Str, request: http.Request, edit out: http.Stream) {
-  (folder, file_name) = (database.upload_folder(), "{name}.{@format.name}")
+  (folder, file_name) = (database.upload_folder(), @file_name(name))
   attachments.send(request, folder, @file, "application/octet-stream", file_name, edit out)
 }
