@@ -2,7 +2,7 @@
 import error
 import server/http
 import ./accounts
-import ./state { Assignment, AssignmentKey, State, TeamKey }
+import ./state { Assignment, AssignmentKey, Check, State, TeamKey }
 
 // Who is asking.
 pub check Viewer { pub readonly id: Text, pub readonly is_teacher: Bool }
@@ -38,4 +38,18 @@ pub fn Viewer.assignment(self, state: State, name: Str) -> (AssignmentKey, Assig
   (key, assignment) = error.found(state.assignments.find(it => it.name, name))
   if key.1 != @id { fail error.not_found() }
   (key, assignment)
+}
+
+// A check is for its writer, the team that it's about, and the teacher.
+pub fn Viewer.check(self, state: State, id: Str) -> Check {
+  claim if succeeds {
+    @is_teacher
+      or result.assignment.1 == @id
+      or state.seats.row((result.assignment.0, @id))?.team == result.assignment.2
+  }
+
+  check = error.found(state.checks.get(id))
+  (round, reader, team) = check.assignment
+  if reader != @id { _ = @team(state, round, team) }
+  check
 }

@@ -108,3 +108,9 @@ pub fn Class.start_ring_of_three(self) -> (Text, Text) {
   @start()
   if @download("ann") == "bo's data" { ("bo", "cy") } else { ("cy", "bo") }
 }
+
+// Sends a check of the student's first assignment.
+pub fn Class.send_check(self, student: Str, contents: Str, round: Int = 1) -> Reply {
+  path = "/assignments/{@assignments(student, round)[0]}/checks"
+  send_form(@student(student), "POST", path, [:file("check", "by {student}.pdf", "", contents)])
+}

@@ -10,6 +10,7 @@ import server/members
 import server/saved_state
 import ./accounts
 import ./assignments
+import ./checks
 import ./datasets
 import ./rounds
 import ./state { database }
@@ -21,6 +22,7 @@ fn add_routes(edit router: http.Router<Text>) {
   teams.add_routes(edit router)
   datasets.add_routes(edit router)
   assignments.add_routes(edit router)
+  checks.add_routes(edit router)
   router.health("/healthz", () => true)
 }
 

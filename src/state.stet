@@ -82,6 +82,18 @@ pub AssignmentIndexes is store.Indexes<AssignmentKey, Assignment> {
   }
 }
 
+// `replaces` is the id of the same reader's previous check of that assignment.
+pub data Check { assignment: AssignmentKey, version: Int, upload: Upload, replaces: Text? }
+pub data CheckIndexes { assignment: store.Index<AssignmentKey>, team: store.Index<TeamKey> }
+
+pub CheckIndexes is store.Indexes<Text, Check> {
+  fn add_keys(edit self, _id: Text, check: Check) {
+    (round, _, team) = check.assignment
+    @assignment.add(check.assignment)
+    @team.add((round, team))
+  }
+}
+
 pub type State {
   pub rounds: store.Table<Int, Round> = store.Table(),  // numbered from 1
   pub seats: store.Table<SeatKey, Seat, store.InMemory, SeatIndexes> = store.Table(),
@@ -89,6 +101,7 @@ pub type State {
   pub versions: store.Table<VersionKey, Version, store.InMemory, VersionIndexes> = store.Table(),
   pub assignments: store.Table<AssignmentKey, Assignment, store.InMemory, AssignmentIndexes> =
     store.Table(),
+  pub checks: store.Table<Text, Check, store.InMemory, CheckIndexes> = store.Table(),
 }
 
 pub State is store.Tables
@@ -126,6 +139,11 @@ pub fn State.versions_with(self, sha256: Str) -> List<VersionKey> {
   @versions.all_with_key(it => it.sha256, sha256).keys()
 }
 
+// An assignment's checks and their ids, oldest first.
+pub fn State.checks_of(self, key: AssignmentKey) -> List<(Text, Check)> {
+  @checks.all_with_key(it => it.assignment, key).to_list()
+}
+
 pub State is saved_state.Stored {
   keeps_members = true
   keeps_files = true
@@ -133,7 +151,7 @@ pub State is saved_state.Stored {
   // This runs after every change, and nothing is saved if a rule is broken.
   fn rules(before: State, after: State, edit tx: Tx) {
     // A new table won't compile until it's listed here.
-    State { rounds, seats, datasets, versions, assignments } = after
+    State { rounds, seats, datasets, versions, assignments, checks } = after
 
     // Earlier rounds are then fixed history, which a hand-out can rely on.
     one_at_a_time = rounds.all_changes(before.rounds, (number, was, _) => match was {
@@ -182,5 +200,14 @@ pub State is saved_state.Stored {
     })
 
     tx.guard_rule("a receipt names a stored version of that team's dataset", true_receipts)
+
+    right_version = checks.all_changes(before.checks, (_, _, now) => {
+      check = now else return true
+      assignments.get(check.assignment)?.receipt?.version == check.version
+    })
+
+    tx.guard_rule("a check is of the version that its reader received", right_version)
+
+    tx.guard_rule("a check never changes", checks.all_old_rows(before.checks, _ => false))
   }
 }

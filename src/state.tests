@@ -110,3 +110,23 @@ test "no two teams read each other" {
   expect refusal(before, state => assign(edit state, 1, "bo", "wrens", "owls"))
     == "no two teams read each other"
 }
+
+fn check_version(edit state: State, version: Int) {
+  upload = upload_of("looks right")
+  state.checks.put("id", Check { assignment: ann_reads_wrens, version, upload, replaces: none })
+}
+
+test "a check is of the version that its reader received, and never changes" {
+  rule = "a check is of the version that its reader received"
+  var before = class()
+  hand_in(edit before, 1, "wrens", 2, "better")
+  assign(edit before, 1, "ann", "owls", "wrens")
+  expect refusal(before, state => check_version(edit state, 1)) == rule
+
+  open(edit before, ann_reads_wrens, 1, "wren data")
+  expect refusal(before, state => check_version(edit state, 1)) is none
+  expect refusal(before, state => check_version(edit state, 2)) == rule
+
+  check_version(edit before, 1)
+  expect refusal(before, state => state.checks.remove("id")) == "a check never changes"
+}
