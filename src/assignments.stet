@@ -21,9 +21,8 @@ pub fn mark_opened(edit state: State, viewer: Viewer, name: Str, now: Moment) {
   if assignment.receipt is not none { return }
 
   (round, _, team) = key
-  dataset = state.datasets.get((round, team)) else panic("an assignment has no dataset")
-  sha256 = state.version((round, team, dataset.latest_version)).upload.file.sha256
-  receipt = Receipt { version: dataset.latest_version, sha256, at: now }
+  (number, version) = state.latest_version((round, team))
+  receipt = Receipt { version: number, sha256: version.upload.file.sha256, at: now }
   state.assignments.put(key, Assignment { ..assignment, receipt })
 }
 

@@ -114,3 +114,12 @@ pub fn Class.send_check(self, student: Str, contents: Str, round: Int = 1) -> Re
   path = "/assignments/{@assignments(student, round)[0]}/checks"
   send_form(@student(student), "POST", path, [:file("check", "by {student}.pdf", "", contents)])
 }
+
+// Closes the round before this one, and seats each of these students alone in the new one.
+pub fn Class.next_round(self, round: Int, settings: Str, names: [Str]) {
+  expect @teacher.post("/rounds/{round - 1}/close", "").status() == 200
+  expect @teacher.post("/rounds", settings).int_at("round") == round
+  for name in names {
+    expect form_team(@teacher, round, name, [name]).status() == 200
+  }
+}

@@ -5,7 +5,7 @@ import ./planner
 import ./state { Assignment, Settings, State }
 
 // Why a student may not be given a dataset, whatever else is rearranged.
-pub type Obstacle = own_team | already_received | mutual_swap
+pub type Obstacle = own_team | already_received | mutual_swap | recent_pairing
 
 pub data Student {
   id: Text,
@@ -36,7 +36,12 @@ pub fn Exchange.new(state: State, round: Int, settings: Settings) -> Exchange {
   teams = teams_taking_part(state, round)
   var exchange = Exchange { round, settings, teams, team_numbers: Map() }
   for number, team in teams { exchange.add_team(state, number, team) }
+  for dataset in 0..teams.size { exchange.bar_known_file(state, dataset) }
   exchange.add_assignments(state)
+  for earlier in recent_rounds(state, round, settings.recent_rounds) {
+    exchange.bar_pairings(state, earlier)
+  }
+
   exchange
 }
 
@@ -79,6 +84,45 @@ fn Exchange.add_assignments(edit self, state: State) {
     for edit student in @students {
       if student.team == read_team { student.bar(reading, :mutual_swap) }
     }
+  }
+}
+
+fn Exchange.bar(edit self, id: Str, dataset: Size, obstacle: Obstacle) {
+  if @student_numbers.get(id) is some(student) { @students[student].bar(dataset, obstacle) }
+}
+
+// A file may be handed in again in a later round, when the teams are different.
+fn Exchange.bar_known_file(edit self, state: State, dataset: Size) {
+  sha256 = state.latest_version((@round, @teams[dataset])).1.upload.file.sha256
+  for (round, team) in Set.of(state.versions_with(sha256).map(key => (key.0, key.1))) {
+    for ((_, author), _) in state.seats_of((round, team)) { @bar(author, dataset, :own_team) }
+  }
+
+  for (_, reader, _) in state.assignments.all_by(it => it.received).under(sha256).keys() {
+    @bar(reader, dataset, :already_received)
+  }
+}
+
+// A round in which nothing was opened doesn't count, so a false start doesn't clear the record.
+// A closed round has only opened assignments.
+fn recent_rounds(state: State, round: Int, count: Size) -> List<Int> {
+  earlier = state.rounds.all().before(round).keys()
+  copy earlier.filter(number => state.assignments.count_under(number) > 0).last_items(count)
+}
+
+// Keeps each student from any team that has someone whose data they opened in that round.
+fn Exchange.bar_pairings(edit self, state: State, earlier: Int) {
+  var teams_now = Map<Text, Set<Size>>()  // where each of that round's teams has gone
+  for ((_, id), seat) in state.seats.all().under(earlier).to_list() {
+    if state.seats.get((@round, id)) is some(now) and @team_numbers.get(now.team) is some(team) {
+      _ = teams_now.get_or_insert(seat.team, Set()).add(team)
+    }
+  }
+
+  for (_, reader, team) in state.assignments.all().under(earlier).keys() {
+    student = @student_numbers.get(reader) else continue
+    datasets = teams_now.get(team) else continue
+    for dataset in datasets { @students[student].bar(dataset, :recent_pairing) }
   }
 }
 

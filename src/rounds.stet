@@ -5,12 +5,14 @@ import server/http { Created, Reply, Request, Response, SignedIn, Staff }
 import server/verbs { Verbs }
 import ./access
 import ./exchange
-import ./state { database, Phase, Round, Settings }
+import ./state { database, Phase, Round, Settings, State }
 
 pub fn add_routes(edit router: http.Router<Text>) {
   router.read("GET /rounds", list)
   router.write("POST /rounds", create)
   router.write("POST /rounds/:round/start", start_exchange)
+  router.write("POST /rounds/:round/close", close)
+  router.write("PATCH /rounds/:round", change_settings)
 }
 
 data RoundView is Json { round: Int, phase: Phase, settings: Settings, my_team: Text? = none }
@@ -50,5 +52,37 @@ fn start_exchange(teacher: Staff<Text>, request: Request, round: Int) -> Respons
     state.rounds.put(round, started)
     exchange.rebalance(edit state, round)
     http.json_of(200, view(round, started))
+  })
+}
+
+fn change_settings(
+  teacher: Staff<Text>,
+  request: Request,
+  round: Int,
+  patch: http.Patch<Settings>,
+) -> Response {
+  database.write(request, teacher, (state, _) => {
+    var changed = state.open_round(round)
+    changed.settings = patch.applied_to(changed.settings)
+    state.rounds.put(round, changed)
+    exchange.rebalance(edit state, round)
+    http.json_of(200, view(round, changed))
+  })
+}
+
+// Drops the assignments that nobody has opened. The rest can still be downloaded and checked.
+pub fn close_round(edit state: State, number: Int) -> Round {
+  closed = Round { ..state.open_round(number), phase: :closed }
+  state.rounds.put(number, closed)
+  for key in state.assignments.all().under(number).keys() {
+    if state.assignments.get(key)?.receipt is none { state.assignments.remove(key) }
+  }
+
+  closed
+}
+
+fn close(teacher: Staff<Text>, request: Request, round: Int) -> Response {
+  database.write(request, teacher, (state, _) => {
+    http.json_of(200, view(round, close_round(edit state, round)))
   })
 }

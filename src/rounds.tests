@@ -1,5 +1,5 @@
 import server/scenarios { anonymous, kill, start }
-import ./classroom { log_in, with_server }
+import ./classroom { form_team, four_alone, hand_in, log_in, with_server }
 
 test "the teacher creates a round, which outlasts a crash and has to end before the next"
     with scenarios {
@@ -15,5 +15,62 @@ test "the teacher creates a round, which outlasts a crash and has to end before 
     kill()
     start([])
     expect teacher.post("/rounds", `{"title":"Sleep"}`).text_at("error") == "round_still_open"
+  })
+}
+
+test "closing drops what wasn't opened, and the rest can still be checked" with scenarios {
+  with_server(() => {
+    class = four_alone()
+    (author, _) = class.start_ring_of_three()
+    expect class.teacher.post("/rounds/1/close", "").text_at("phase") == "closed"
+    expect class.assignments(author).is_empty() and class.download("ann") == "{author}'s data"
+    expect class.send_check("ann", "better late").status() == 201
+
+    refused = [
+      hand_in(class.student("di"), 1, "di", "too late"),
+      class.student("ann").delete("/rounds/1/teams/ann/dataset"),
+      form_team(class.teacher, 1, "jays", ["di"]),
+      class.teacher.post("/rounds/1/start", ""),
+      class.teacher.patch("/rounds/1", "\{}"),
+    ]
+
+    for reply in refused { expect reply.text_at("error") == "round_closed" }
+  })
+}
+
+test "a recent pairing is avoided until the teacher allows it, even past a false start"
+    with scenarios {
+  with_server(() => {
+    class = four_alone()
+    (author, _) = class.start_ring_of_three()
+    class.next_round(2, `{"title":"A false start"}`, [])
+    class.next_round(3, `{"title":"Sleep"}`, ["ann", author])
+    expect form_team(class.teacher, 3, "ann", ["di"]).status() == 200
+    for name in ["ann", author] {
+      expect hand_in(class.student(name), 3, name, "{name}'s new data").status() == 200
+    }
+
+    // Only one team can read the other, and it's Ann's if she may, as that gives more readers.
+    class.start(3)
+    expect class.assignments("ann", 3).is_empty()
+    changed = class.teacher.patch("/rounds/3", `{"recent_rounds":0}`)
+    expect changed.text_at("settings.title") == "Sleep"
+    expect class.download("ann", 3) == "{author}'s new data"
+  })
+}
+
+test "a file that's handed in again goes to neither its author nor its reader" with scenarios {
+  with_server(() => {
+    class = four_alone()
+    (author, third) = class.start_ring_of_three()
+    class.next_round(2, `{"title":"Again","recent_rounds":0}`, ["ann", "di"])
+    expect form_team(class.teacher, 2, "ann", [author, third]).status() == 200
+    class.hand_in(["ann", "di"], 2)
+    class.start(2)
+    expect class.download(third, 2) == "di's data"
+    expect class.assignments("ann", 2).size == 1 and class.assignments(author, 2).size == 1
+
+    expect hand_in(class.student("di"), 2, "di", "{author}'s data").status() == 200
+    expect class.assignments("ann", 2).is_empty() and class.assignments(author, 2).is_empty()
   })
 }

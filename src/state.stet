@@ -71,14 +71,16 @@ pub data Assignment { name: Text, reader_team: Text, receipt: Receipt? = none }
 
 pub data AssignmentIndexes {
   name: store.Index<Text>,
+  received: store.Index<(Text, Text)>,   // a file's hash, and the reader who opened it
   link: store.Index<(Int, Text, Text)>,  // a round, the reader's team, and the team that they read
 }
 
 pub AssignmentIndexes is store.Indexes<AssignmentKey, Assignment> {
   fn add_keys(edit self, key: AssignmentKey, assignment: Assignment) {
-    (round, _, team) = key
+    (round, reader, team) = key
     @name.add_unique(assignment.name)
     @link.add((round, assignment.reader_team, team))
+    if assignment.receipt is some(receipt) { @received.add((receipt.sha256, reader)) }
   }
 }
 
@@ -132,6 +134,12 @@ pub fn State.seats_of(self, team: TeamKey) -> List<(SeatKey, Seat)> {
 // Rows only refer to versions that exist, and a version is never removed.
 pub fn State.version(self, key: VersionKey) -> Version {
   @versions.get(key) else panic("a row refers to a version that isn't stored")
+}
+
+// The number and the row of the latest version, for a team that has handed in.
+pub fn State.latest_version(self, team: TeamKey) -> (Int, Version) {
+  dataset = @datasets.get(team) else panic("the team hasn't handed in")
+  (dataset.latest_version, @version((team.0, team.1, dataset.latest_version)))
 }
 
 // Every version, in any round, whose file has these bytes.
@@ -200,6 +208,22 @@ pub State is saved_state.Stored {
     })
 
     tx.guard_rule("a receipt names a stored version of that team's dataset", true_receipts)
+
+    // These two go by the bytes, since a file can come back in a later round.
+    never_own_file = assignments.all_changes(before.assignments, ((_, reader, _), _, now) => {
+      receipt = now?.receipt else return true
+      after.versions_with(receipt.sha256)
+        .all(((round, team, _)) => seats.get((round, reader))?.team != team)
+    })
+
+    tx.guard_rule("nobody receives a file that a team of theirs handed in", never_own_file)
+
+    never_twice = assignments.all_changes(before.assignments, ((_, reader, _), _, now) => {
+      receipt = now?.receipt else return true
+      assignments.count_by(it => it.received, (receipt.sha256, reader)) == 1
+    })
+
+    tx.guard_rule("nobody receives the same file twice", never_twice)
 
     right_version = checks.all_changes(before.checks, (_, _, now) => {
       check = now else return true

@@ -130,3 +130,22 @@ test "a check is of the version that its reader received, and never changes" {
   check_version(edit before, 1)
   expect refusal(before, state => state.checks.remove("id")) == "a check never changes"
 }
+
+test "a file that comes back in a later round doesn't go to its author or its reader" {
+  var before = class()
+  assign(edit before, 1, "ann", "owls", "wrens")
+  open(edit before, ann_reads_wrens, 1, "wren data")
+  seat(edit before, 2, "ann", "jays")
+  hand_in(edit before, 2, "jays", 1, "jay data")
+  assign(edit before, 2, "ann", "jays", "larks")
+  for at, contents in ["lark data", "owl data", "wren data"] {
+    hand_in(edit before, 2, "larks", at + 1, contents)
+  }
+
+  key: AssignmentKey = (2, "ann", "larks")
+  expect refusal(before, state => open(edit state, key, 1, "lark data")) is none
+  expect refusal(before, state => open(edit state, key, 2, "owl data"))
+    == "nobody receives a file that a team of theirs handed in"
+  expect refusal(before, state => open(edit state, key, 3, "wren data"))
+    == "nobody receives the same file twice"
+}
