@@ -11,17 +11,21 @@ pub fn viewer_for(caller: http.SignedIn<Text>) -> Viewer {
   Viewer { id: caller.id, is_teacher: caller.role >= accounts.teacher_role }
 }
 
-// A team's dataset is for its members and the teacher.
+spec fn is_member(state: State, id: Str, round: Int, team: Str) -> Bool {
+  state.seats.row((round, id)) is some(seat) and seat.team == team and not seat.is_withdrawn
+}
+
+// A team's dataset is for the teacher, and for its members until they withdraw.
 pub fn Viewer.team(self, state: State, round: Int, name: Str) -> TeamKey {
   claim if succeeds {
-    result == (round, name) and (@is_teacher or state.seats.row((round, @id))?.team == name)
+    result == (round, name) and (@is_teacher or is_member(state, @id, round, name))
   }
 
   team: TeamKey = (round, name)
   may_see = if @is_teacher {
     state.seats.count_by(it => it.team, team) > 0
   } else {
-    state.seats.get((round, @id))?.team == name
+    state.seats.get((round, @id)) is some(seat) and seat.team == name and not seat.is_withdrawn
   }
 
   if not may_see { fail error.not_found() }
@@ -45,7 +49,7 @@ pub fn Viewer.check(self, state: State, id: Str) -> Check {
   claim if succeeds {
     @is_teacher
       or result.assignment.1 == @id
-      or state.seats.row((result.assignment.0, @id))?.team == result.assignment.2
+      or is_member(state, @id, result.assignment.0, result.assignment.2)
   }
 
   check = error.found(state.checks.get(id))
@@ -53,3 +57,6 @@ pub fn Viewer.check(self, state: State, id: Str) -> Check {
   if reader != @id { _ = @team(state, round, team) }
   check
 }
+
+// A student may withdraw themselves, and the teacher may withdraw anyone.
+pub fn Viewer.may_withdraw(self, student: Str) -> Bool { @is_teacher or @id == student }

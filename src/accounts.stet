@@ -10,6 +10,7 @@ import server/password_reset
 import server/saved_state { Tx }
 import server/verbs { Verbs }
 import ./state { database }
+import ./teams
 
 pub const teacher_role = 1
 
@@ -18,6 +19,7 @@ pub fn add_routes(edit router: http.Router<Text>) {
   router.read("GET /students", list)
   router.write("POST /students", invite)
   router.write("POST /students/:name/invitation", invite_again)
+  router.write("DELETE /students/:name", remove)
 
   // These hash a password, so they get a longer time limit.
   router.with(members.slow, group => {
@@ -31,15 +33,19 @@ pub fn find_student(all: Members, name: Str) -> Member? {
   if member.role < teacher_role { member } else { none }
 }
 
-type Standing = invited | joined
+type Standing = invited | joined | left
 data StudentView { name: Text, standing: Standing }
 data StudentList is Json { students: List<StudentView> }
+
+fn standing_of(member: Member) -> Standing {
+  if member.disabled { :left } else if member.invited { :invited } else { :joined }
+}
 
 fn list(_: Staff<Text>) -> StudentList {
   students = database.members().list().items.filter(member => member.role < teacher_role)
   StudentList {
     students: students.sorted_by(member => member.name[..]).map(member => {
-      StudentView { name: member.name, standing: if member.invited { :invited } else { :joined } }
+      StudentView { name: member.name, standing: standing_of(member) }
     }),
   }
 }
@@ -56,11 +62,13 @@ fn invite(teacher: Staff<Text>, request: Request, new: NewStudent) -> Response {
   })
 }
 
-// For a lost invitation or a forgotten password. The old password and sessions stop working.
+// For a lost invitation, a forgotten password, or someone who comes back to the class. The old
+// password and sessions stop working.
 fn invite_again(teacher: Staff<Text>, request: Request, name: Str) -> Response {
   database.write(request, teacher, (_, tx) => {
     student = error.found(find_student(tx.members, name))
     permission = members.as_staff(teacher)
+    members.enable(edit tx, student.id, permission, database)
     members.set_password(edit tx, student.id, members.no_password(), permission, database)
     invitation(edit tx, teacher, student.name)
   })
@@ -70,6 +78,19 @@ fn invitation(edit tx: Tx, teacher: Staff<Text>, name: Str) -> Response {
   token = auth.new_token()
   student = password_reset.invite_by_hand(edit tx, name, token, members.as_staff(teacher), database)
   http.json_of(201, NewStudent { name: student.name }).with_token("invitation", token)
+}
+
+// The account is shut and not deleted, since their seats and checks still refer to it.
+fn remove(teacher: Staff<Text>, request: Request, name: Str) -> Response {
+  database.write(request, teacher, (state, tx) => {
+    student = error.found(find_student(tx.members, name))
+    members.disable(edit tx, student.id, members.as_staff(teacher), database)
+    if state.current_round() is some(round) and state.seats.has((round, student.id)) {
+      teams.withdraw_student(edit state, round, student.id)
+    }
+
+    http.empty(204)
+  })
 }
 
 data Joining is Json { invitation: Text, password: account.Password }

@@ -46,15 +46,20 @@ pub fn Exchange.new(state: State, round: Int, settings: Settings) -> Exchange {
 }
 
 fn teams_taking_part(state: State, round: Int) -> List<Text> {
-  datasets =
-    state.datasets.all().under(round).to_list().filter(((_, dataset)) => not dataset.is_withdrawn)
-  datasets.sorted_by(((_, dataset)) => dataset.lot).map((((_, team), _)) => team)
+  var datasets = state.datasets.all().under(round).to_list()
+  datasets.retain(((team, dataset)) => {
+    not dataset.is_withdrawn and state.seats_of(team).any(((_, seat)) => not seat.is_withdrawn)
+  })
+
+  datasets.sort_by(((_, dataset)) => dataset.lot)
+  datasets.map(((team, _)) => team.1)
 }
 
 fn Exchange.add_team(edit self, state: State, number: Size, team: Str) {
   @team_numbers[team] = number
   @fixed_readers.push(0)
-  for ((_, id), _) in state.seats_of((@round, team)) {
+  for ((_, id), seat) in state.seats_of((@round, team)) {
+    if seat.is_withdrawn { continue }
     var obstacles: List<Obstacle?> = List.filled(@teams.size, none)
     obstacles[number] = :own_team
     @student_numbers[id] = @students.size
@@ -74,7 +79,7 @@ fn Exchange.add_assignments(edit self, state: State) {
 
     if student is some(s) { @students[s].opened_count += 1 }
     if dataset is some(d) {
-      @fixed_readers[d] += 1
+      if state.counts_as_reader((@round, reader, team)) { @fixed_readers[d] += 1 }
       if student is some(s) { @students[s].bar(d, :already_received) }
       if @team_numbers.get(assignment.reader_team) is some(t) { fixed_links.add((t, d)) }
     }

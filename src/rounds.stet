@@ -15,7 +15,14 @@ pub fn add_routes(edit router: http.Router<Text>) {
   router.write("PATCH /rounds/:round", change_settings)
 }
 
-data RoundView is Json { round: Int, phase: Phase, settings: Settings, my_team: Text? = none }
+data RoundView is Json {
+  round: Int,
+  phase: Phase,
+  settings: Settings,
+  my_team: Text? = none,
+  is_withdrawn: Bool? = none,
+}
+
 data RoundList is Json { rounds: List<RoundView> }
 
 fn view(number: Int, round: Round) -> RoundView {
@@ -26,9 +33,9 @@ fn view(number: Int, round: Round) -> RoundView {
 fn list(caller: SignedIn<Text>, request: Request) -> RoundList {
   database.read(request, state => RoundList {
     rounds: state.rounds.all().to_list().filter_map(((number, round)) => {
-      my_team = state.seats.get((number, caller.id))?.team
-      if my_team is none and not access.viewer_for(caller).is_teacher { return none }
-      RoundView { ..view(number, round), my_team }
+      seat = state.seats.get((number, caller.id))
+      if seat is none and not access.viewer_for(caller).is_teacher { return none }
+      RoundView { ..view(number, round), my_team: seat?.team, is_withdrawn: seat?.is_withdrawn }
     }),
   })
 }

@@ -31,8 +31,8 @@ pub data Round {
 pub type TeamKey = (Int, Text)  // a round, and the team's name
 pub type SeatKey = (Int, Text)  // a round, and the student's id
 
-// A student's place in a round.
-pub data Seat { student_name: Text, team: Text }
+// A student's place in a round. It's kept when they withdraw, as they may have worked on the data.
+pub data Seat { student_name: Text, team: Text, is_withdrawn: Bool = false }
 pub data SeatIndexes { team: store.Index<TeamKey> }
 
 pub SeatIndexes is store.Indexes<SeatKey, Seat> {
@@ -150,6 +150,13 @@ pub fn State.versions_with(self, sha256: Str) -> List<VersionKey> {
 // An assignment's checks and their ids, oldest first.
 pub fn State.checks_of(self, key: AssignmentKey) -> List<(Text, Check)> {
   @checks.all_with_key(it => it.assignment, key).to_list()
+}
+
+// A student who withdraws before sending a check leaves the dataset in need of another reader.
+pub fn State.counts_as_reader(self, key: AssignmentKey) -> Bool {
+  (round, reader, _) = key
+  @seats.get((round, reader))?.is_withdrawn == false
+    or @checks.count_by(it => it.assignment, key) > 0
 }
 
 pub State is saved_state.Stored {

@@ -1,8 +1,9 @@
 // Who is on which team. Teams belong to one round, and exist as long as they have a seat.
 import error
 import json { Json }
-import server/http { Request, Response, Staff }
+import server/http { Request, Response, SignedIn, Staff }
 import server/verbs { Verbs }
+import ./access
 import ./accounts
 import ./exchange
 import ./state { database, Seat, State, TeamKey }
@@ -12,9 +13,10 @@ const max_seats = 500
 
 pub fn add_routes(edit router: http.Router<Text>) {
   router.write("POST /rounds/:round/teams", add_students)
+  router.write("DELETE /rounds/:round/students/:name", remove_student)
 }
 
-// Puts a student on a team, and takes them off any other in that round.
+// Puts a student on a team, and takes them off any other in that round. It undoes a withdrawal.
 pub fn seat_student(edit state: State, team: TeamKey, student: Str, student_name: Str) {
   round = team.0
   _ = state.open_round(round)
@@ -28,6 +30,15 @@ pub fn seat_student(edit state: State, team: TeamKey, student: Str, student_name
   if state.seats.count_under(round) > max_seats {
     fail error.conflict("a round has at most {max_seats} students", code: "round_full")
   }
+}
+
+pub fn withdraw_student(edit state: State, round: Int, student: Str) {
+  _ = state.open_round(round)
+  if not state.seats.update((round, student), seat => seat.is_withdrawn = true) {
+    fail error.not_found()
+  }
+
+  exchange.rebalance(edit state, round)
 }
 
 fn is_team_name(name: Str) -> Bool {
@@ -45,11 +56,25 @@ fn add_students(teacher: Staff<Text>, request: Request, round: Int, new: NewMemb
     for index, name in new.students {
       student = accounts.find_student(tx.members, name)
         else fail error.bad_request("students[{index}] isn't in the class", code: "unknown_student")
+      if student.disabled {
+        fail error.conflict("students[{index}] has left the class", code: "left_class")
+      }
+
       seat_student(edit state, team, student.id, student.name)
     }
 
     exchange.rebalance(edit state, round)
-    students = state.seats_of(team).map(((_, seat)) => seat.student_name).sorted()
+    active = state.seats_of(team).filter(((_, seat)) => not seat.is_withdrawn)
+    students = active.map(((_, seat)) => seat.student_name).sorted()
     http.json_of(200, TeamView { team: new.team, students })
+  })
+}
+
+fn remove_student(caller: SignedIn<Text>, request: Request, round: Int, name: Str) -> Response {
+  database.write(request, caller, (state, tx) => {
+    student = error.found(accounts.find_student(tx.members, name))
+    if not access.viewer_for(caller).may_withdraw(student.id) { fail error.not_found() }
+    withdraw_student(edit state, round, student.id)
+    http.empty(204)
   })
 }

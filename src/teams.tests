@@ -1,5 +1,5 @@
 import server/scenarios
-import ./classroom { enroll, form_team, log_in, with_server }
+import ./classroom { enroll, form_team, four_alone, log_in, with_server }
 import ./state { Round, Settings }
 
 test "the teacher forms teams, and a student sees only their own" with scenarios {
@@ -36,4 +36,55 @@ test "a round has at most 500 students" {
     status: 409,
     ..,
   }
+}
+
+test "a student withdraws from a round, and the teacher can seat them again" with scenarios {
+  with_server(() => {
+    class = four_alone()
+    ann = class.student("ann")
+    class.hand_in(["ann", "bo", "cy", "di"])
+    class.start()
+    expect ann.delete("/rounds/1/students/bo").status() == 404
+    expect ann.delete("/rounds/1/students/ann").status() == 204
+    expect ann.get("/rounds").json_at("rounds.0.is_withdrawn") == "true"
+    expect class.assignments("ann").is_empty()
+    expect ann.get("/rounds/1/teams/ann/dataset").status() == 404
+
+    // Nobody is left on her team, so its dataset is out too.
+    downloads = ["bo", "cy", "di"].map(name => class.download(name))
+    expect downloads.sorted() == ["bo's data", "cy's data", "di's data"]
+
+    expect form_team(class.teacher, 1, "bo", ["ann"]).text_at("error") == "team_handed_in"
+    expect form_team(class.teacher, 1, "ann", ["ann"]).status() == 200
+    expect class.assignments("ann").size == 1
+  })
+}
+
+test "a reader who leaves without checking is replaced" with scenarios {
+  with_server(() => {
+    class = four_alone()
+    class.hand_in(["ann", "bo", "cy", "di"])
+    class.start()
+    abandoned = class.download("ann")
+    expect class.teacher.delete("/rounds/1/students/ann").status() == 204
+    expect class.download("ann") == abandoned
+    expect ["bo", "cy", "di"].map(name => class.download(name)).has(abandoned)
+  })
+}
+
+test "leaving the class ends a student's access and their place in the round" with scenarios {
+  with_server(() => {
+    class = four_alone()
+    class.hand_in(["ann", "bo", "cy", "di"])
+    class.start()
+    expect class.teacher.delete("/students/ann").status() == 204
+    expect class.student("ann").get("/assignments").status() == 401
+    expect class.teacher.get("/students").text_at("students.0.standing") == "left"
+    expect form_team(class.teacher, 1, "ann", ["ann"]).text_at("error") == "left_class"
+    expect not ["bo", "cy", "di"].map(name => class.download(name)).has("ann's data")
+
+    code = class.teacher.post("/students/ann/invitation", "").text_at("invitation")
+    expect classroom.join(code, "ann password").status() == 204
+    expect log_in("ann").get("/rounds").status() == 200
+  })
 }
