@@ -9,8 +9,10 @@ pub type Obstacle = own_team | already_received | mutual_swap | recent_pairing
 
 pub data Student {
   id: Text,
+  name: Text,
   team: Size,
-  opened_count: Size = 0,
+  opened_count: Size = 0,  // This includes datasets that have since been withdrawn.
+  opened: List<Size> = [],
   unopened: List<Size> = [],
   obstacles: List<Obstacle?>,  // for each dataset
 }
@@ -45,6 +47,8 @@ pub fn Exchange.new(state: State, round: Int, settings: Settings) -> Exchange {
   exchange
 }
 
+pub fn Exchange.number_of(self, team: Str) -> Size? { @team_numbers.get(team) }
+
 fn teams_taking_part(state: State, round: Int) -> List<Text> {
   var datasets = state.datasets.all().under(round).to_list()
   datasets.retain(((team, dataset)) => {
@@ -63,7 +67,7 @@ fn Exchange.add_team(edit self, state: State, number: Size, team: Str) {
     var obstacles: List<Obstacle?> = List.filled(@teams.size, none)
     obstacles[number] = :own_team
     @student_numbers[id] = @students.size
-    @students.push(Student { id, team: number, obstacles })
+    @students.push(Student { id, name: seat.student_name, team: number, obstacles })
   }
 }
 
@@ -80,7 +84,11 @@ fn Exchange.add_assignments(edit self, state: State) {
     if student is some(s) { @students[s].opened_count += 1 }
     if dataset is some(d) {
       if state.counts_as_reader((@round, reader, team)) { @fixed_readers[d] += 1 }
-      if student is some(s) { @students[s].bar(d, :already_received) }
+      if student is some(s) {
+        @students[s].opened.push(d)
+        @students[s].bar(d, :already_received)
+      }
+
       if @team_numbers.get(assignment.reader_team) is some(t) { fixed_links.add((t, d)) }
     }
   }

@@ -12,6 +12,7 @@ import ./accounts
 import ./assignments
 import ./checks
 import ./datasets
+import ./report
 import ./rounds
 import ./state { database }
 import ./teams
@@ -23,6 +24,7 @@ fn add_routes(edit router: http.Router<Text>) {
   datasets.add_routes(edit router)
   assignments.add_routes(edit router)
   checks.add_routes(edit router)
+  report.add_routes(edit router)
   router.health("/healthz", () => true)
 }
 

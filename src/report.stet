@@ -1,0 +1,134 @@
+// The teacher's view of a round: who reads what, and where the constraints left a gap. It's the
+// only reply that names both ends of an assignment.
+import error
+import json { Json }
+import server/http { Request, Staff }
+import server/verbs { Verbs }
+import ./exchange { Exchange, Obstacle }
+import ./state { database, Phase, Settings, State }
+
+pub fn add_routes(edit router: http.Router<Text>) { router.read("GET /rounds/:round/report", show) }
+
+pub data Report is Json {
+  phase: Phase,
+  is_best_possible: Bool,
+  short_datasets: List<ShortDataset>,
+  short_students: List<ShortStudent>,
+  teams: List<TeamReport>,
+}
+
+// `why_not` counts the students who don't read it, by what's in their way.
+pub data ShortDataset { team: Text, readers: Int, wanted: Int, why_not: Map<Text, Int> }
+pub data ShortStudent { student: Text, datasets: Int, wanted: Int }
+pub type DatasetStatus = missing | handed_in | withdrawn
+
+pub data TeamReport {
+  team: Text,
+  dataset: DatasetStatus = :missing,
+  students: List<Text> = [],
+  withdrawn_students: List<Text> = [],
+  readers: List<ReaderReport> = [],
+}
+
+pub data ReaderReport {
+  student: Text,
+  assignment: Text,
+  opened_version: Int?,
+  checks: List<Text>,
+  is_counted: Bool,  // false if they withdrew without sending a check
+}
+
+fn show(_: Staff<Text>, request: Request, round: Int) -> Report {
+  database.read(request, state => report(state, round))
+}
+
+pub fn report(state: State, number: Int) -> Report {
+  round = error.found(state.rounds.get(number))
+  exchange = Exchange(state, number, round.settings)
+  teams = team_reports(state, number, exchange)
+  Report {
+    phase: round.phase,
+    is_best_possible: round.is_best_possible,
+    short_datasets: short_datasets(teams, exchange, round.settings, round.phase),
+    short_students: if round.phase is :exchanging {
+      short_students(exchange, round.settings)
+    } else {
+      []
+    },
+    teams,
+  }
+}
+
+fn team_reports(state: State, round: Int, exchange: Exchange) -> List<TeamReport> {
+  var teams = Map<Text, TeamReport>()
+  for seat in state.seats.all().under(round).values().sorted_by(seat => seat.student_name[..]) {
+    edit team = teams.get_or_insert(seat.team, TeamReport { team: seat.team })
+    edit names = if seat.is_withdrawn { team.withdrawn_students } else { team.students }
+    names.push(seat.student_name)
+  }
+
+  for (_, name) in state.datasets.all().under(round).keys() {
+    edit team = teams.get(name) else panic("a dataset has no team")
+    team.dataset = if exchange.number_of(name) is none { :withdrawn } else { :handed_in }
+  }
+
+  for (key, assignment) in state.assignments.all().under(round).to_list() {
+    (_, reader, name) = key
+    seat = state.seats.get((round, reader)) else panic("a reader has no seat")
+    edit team = teams.get(name) else panic("an assignment has no team")
+    team.readers.push(ReaderReport {
+      student: seat.student_name,
+      assignment: assignment.name,
+      opened_version: assignment.receipt?.version,
+      checks: state.checks_of(key).map(((id, _)) => id),
+      is_counted: state.counts_as_reader(key),
+    })
+  }
+
+  teams.values().sorted_by(team => team.team[..])
+}
+
+// The counts come from the saved assignments, and not from the planner. A closed round still shows
+// what went unread, though nothing is in anyone's way any more.
+fn short_datasets(
+  teams: [TeamReport],
+  exchange: Exchange,
+  settings: Settings,
+  phase: Phase,
+) -> List<ShortDataset> {
+  if phase is :collecting { return [] }
+  teams.filter_map(team => {
+    dataset = try exchange.number_of(team.team)
+    readers = team.readers.count(reader => reader.is_counted)
+    if readers >= settings.readers_wanted { return none }
+    why_not = if phase is :closed { Map<Text, Int>() } else { reasons(exchange, dataset) }
+    ShortDataset { team: team.team, readers, wanted: settings.readers_wanted, why_not }
+  })
+}
+
+fn reasons(exchange: Exchange, dataset: Size) -> Map<Text, Int> {
+  authors = exchange.students.filter(student => student.team == dataset)
+  read_by_authors = Set.of(authors.flat_map(author => author.unopened))
+  var counts = Map<Text, Int>()
+  for student in exchange.students {
+    if student.opened.has(dataset) or student.unopened.has(dataset) { continue }
+    counts.increment(match student.obstacles[dataset] {
+      some(obstacle) => obstacle.name
+      none if read_by_authors.has(student.team) => Obstacle.mutual_swap.name
+      none if student.unopened.is_empty() => "opened_their_share"
+      none => "needed_elsewhere"
+    })
+  }
+
+  counts
+}
+
+fn short_students(exchange: Exchange, settings: Settings) -> List<ShortStudent> {
+  all = exchange.students.map(student => ShortStudent {
+    student: student.name,
+    datasets: student.opened_count + student.unopened.size,
+    wanted: settings.reads_per_student,
+  })
+
+  all.filter(each => each.datasets < each.wanted).sorted_by(each => each.student[..])
+}

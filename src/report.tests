@@ -1,0 +1,78 @@
+import server/scenarios
+import ./classroom { Class, form_team, four_alone, with_server }
+
+with scenarios
+
+const path = "/rounds/1/report"
+
+test "the teacher sees who reads what, and nobody else does" {
+  with_server(() => {
+    class = four_alone()
+    expect class.teacher.get(path).int_at("short_datasets.size") == 0
+    (author, _) = class.start_ring_of_three()
+    id = class.send_check("ann", "looks right").text_at("id")
+
+    seen = class.teacher.get(path)
+    at = if author == "bo" { "teams.1" } else { "teams.2" }
+    expect seen.text_at("{at}.readers.0.student") == "ann"
+    expect seen.int_at("{at}.readers.0.opened_version") == 1
+    expect seen.text_at("{at}.readers.0.checks.0") == id
+    expect seen.text_at("teams.3.dataset") == "missing"
+    expect seen.json_at("short_datasets") == "[]" and seen.json_at("short_students") == "[]"
+    expect class.student("ann").get(path).status() == 403
+  })
+}
+
+test "with two teams, one is short because they would swap" {
+  with_server(() => {
+    class = Class(`{"title":"Heights"}`, [("ann", ["ann", "al"]), ("bo", ["bo"])])
+    class.hand_in(["ann", "bo"])
+    class.start()
+    seen = class.teacher.get(path)
+    expect seen.json_at("short_students") == `[{"student":"bo","datasets":0,"wanted":1}]`
+    expect seen.int_at("short_datasets.size") == 1
+      and seen.text_at("short_datasets.0.team") == "ann"
+    expect seen.int_at("short_datasets.0.readers") == 0
+    expect seen.int_at("short_datasets.0.why_not.own_team") == 2
+    expect seen.int_at("short_datasets.0.why_not.mutual_swap") == 1
+  })
+}
+
+test "a team that comes after everyone has opened is short, until the teacher asks for more reading" {
+  with_server(() => {
+    class = four_alone()
+    (author, third) = class.start_ring_of_three()
+    for name in [author, third] { _ = class.download(name) }
+    class.hand_in(["di"])
+
+    seen = class.teacher.get(path)
+    expect seen.int_at("short_datasets.size") == 1 and seen.text_at("short_datasets.0.team") == "di"
+    expect seen.int_at("short_datasets.0.why_not.opened_their_share") == 2
+    expect seen.int_at("short_datasets.0.why_not.mutual_swap") == 1
+
+    expect class.teacher.patch("/rounds/1", `{"reads_per_student":2}`).status() == 200
+    expect class.teacher.get(path).json_at("short_datasets") == "[]"
+
+    // Nobody opened it in time.
+    expect class.teacher.post("/rounds/1/close", "").status() == 200
+    expect class.teacher.get(path).json_at("short_datasets")
+      == `[{"team":"di","readers":0,"wanted":1,"why_not":{}}]`
+  })
+}
+
+test "a reader who withdraws counts only once they have sent a check" {
+  with_server(() => {
+    class = Class(`{"title":"Heights"}`, [("ann", ["ann", "al"]), ("bo", ["bo"])])
+    class.hand_in(["ann", "bo"])
+    class.start()
+    _ = class.download("al")
+    expect class.student("al").delete("/rounds/1/students/al").status() == 204
+    seen = class.teacher.get(path)
+    expect seen.text_at("short_datasets.1.team") == "bo"
+      and seen.int_at("short_datasets.1.readers") == 1
+    expect seen.json_at("teams.0.withdrawn_students") == `["al"]`
+
+    expect class.send_check("al", "a parting gift").status() == 201
+    expect class.teacher.get(path).int_at("short_datasets.size") == 1
+  })
+}
