@@ -35,3 +35,14 @@ test "a new invitation replaces a forgotten password" {
     expect teacher.post("/students/teacher/invitation", "").status() == 404
   })
 }
+
+test "an invitation ends when it's replaced, or when its student leaves the class" {
+  with_server(() => {
+    teacher = classroom.log_in("teacher")
+    first = classroom.invite(teacher, "ann").text_at("invitation")
+    second = teacher.post("/students/ann/invitation", "").text_at("invitation")
+    expect classroom.join(first, "ann password").status() == 403
+    expect teacher.delete("/students/ann").status() == 204
+    expect classroom.join(second, "ann password").status() == 403
+  })
+}

@@ -9,10 +9,11 @@ pub fn with_server(scene: fn()) {
   scenarios.run(main.main, settings: settings, scene)
 }
 
-pub fn log_in(name: Str) -> TestClient {
-  as_user(name)
-    .with_login(anonymous().post("/login", "name={name}&password={name}+password", :form))
+pub fn log_in_reply(name: Str) -> Reply {
+  anonymous().post("/login", "name={name}&password={name}+password", :form)
 }
+
+pub fn log_in(name: Str) -> TestClient { as_user(name).with_login(log_in_reply(name)) }
 
 pub fn join(invitation: Str, password: Str) -> Reply {
   form = json.object().put("invitation", invitation).put("password", password)

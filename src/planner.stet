@@ -26,6 +26,7 @@ pub fn arrange(problem: Problem, max_steps: Int = usual_steps) -> Arrangement {
 type Swaps = avoid | tolerate
 
 // Replaces `best` with any better plan that keeps to what `plan` forbids.
+// allow(may-not-terminate): each call uses up steps, and forbids one more of finitely many links.
 fn search(take plan: Plan, edit best: Plan, edit steps_left: Int) {
   steps_left -= plan.team_count().pow(2) + 20 * plan.hands.size  // for copying and scoring a plan
   if steps_left < 0 { return }

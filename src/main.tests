@@ -1,0 +1,192 @@
+// Tests of the whole server: anonymity, access, and failures.
+import multipart
+import tasks
+import server/access_test { Customer }
+import server/request_search
+import server/scenarios { Reply, TestClient, checkpoint, wait }
+import ./classroom { Class, enroll, form_team, four_alone, hand_in, log_in, with_server }
+
+// All that a student can be sent about a round, including the headers.
+fn everything_for(class: Class, student: Str, team: Str) -> List<Reply> {
+  client = class.student(student)
+  team_checks = client.get("/rounds/1/teams/{team}/checks")
+  var replies: List<Reply> = [client.get("/rounds"), client.get("/assignments")]
+  for name in class.assignments(student) {
+    replies.push(client.post("/assignments/{name}/open", ""))
+    replies.push(client.get("/assignments/{name}/data"))
+    replies.push(client.get("/assignments/{name}/checks"))
+  }
+
+  for at in 0..team_checks.int_at("checks.size") {
+    replies.push(client.get("/checks/{team_checks.text_at("checks.{at}.id")}"))
+  }
+
+  replies + [team_checks, client.get("/rounds/1/teams/{team}/dataset")]
+}
+
+test "no reply tells a student who is at the other end" with scenarios {
+  with_server(() => {
+    people = [("annika", "ospreys"), ("boris", "wrens"), ("cyrus", "larks")]
+    class = Class(`{"title":"Heights"}`, people.map(((name, team)) => (team, [name])))
+    since = checkpoint()
+    for at, (name, team) in people {
+      expect hand_in(class.student(name), 1, team, "file {at}", "private notes").status() == 200
+    }
+
+    class.start()
+    wait(1m)
+    for (name, _) in people {
+      _ = class.download(name)
+      expect class.send_check(name, "looks right").status() == 201
+    }
+
+    for (name, team) in people {
+      replies = everything_for(class, name, team)
+      expect replies.size == 8 and replies.all(reply => reply.status() == 200)
+      for (other, other_team) in people.filter(person => person.0 != name) {
+        id = classroom.log_in_reply(other).text_at("id")
+        for secret in [other, other_team, id] {
+          expect not replies.any(reply => reply.contains(secret))
+        }
+      }
+
+      // A file's date would show which team came late.
+      expect not replies.any(reply => reply.header_text.lower_ascii().contains("last-modified"))
+    }
+
+    expect since.places_reached("private notes").is_empty()
+  })
+}
+
+// `simulate` runs these many times, each with a different crash, power loss or disk fault.
+test "whatever fails, a late submission is kept whole or not at all" with scenarios {
+  with_server(() => {
+    class = four_alone()
+    (author, _) = class.start_ring_of_three()
+    di = class.student("di")
+    reply = simulate(() => hand_in(di, 1, "di", "di's data"))
+
+    is_saved = di.get("/rounds/1/teams/di/dataset").status() == 200
+    expect is_saved or reply.end is not :status(200)
+    expect class.assignments("di").size == if is_saved { 1 } else { 0 }
+
+    expect hand_in(di, 1, "di", "di's data").int_at("version") == 1
+    expect di.get("/rounds/1/teams/di/dataset/versions/1").body == "di's data"
+    expect class.download("ann") == "{author}'s data"
+  })
+}
+
+test "whatever fails, a reader keeps the version that they were shown, and their check of it"
+    with scenarios {
+  with_server(() => {
+    class = four_alone()
+    (reader, team) = class.start_ring_of_three()
+    client = class.student(reader)
+    path = "/assignments/{class.assignments(reader)[0]}"
+    form: List<multipart.Part> = [:file("check", "check.txt", "", "looks right")]
+    (opened, checked) = simulate(() => {
+      (client.post("{path}/open", ""), classroom.send_form(client, "POST", "{path}/checks", form))
+    })
+
+    expect hand_in(class.student(team), 1, team, "a second try").status() == 200
+    downloaded = class.download(reader)
+    if opened.end is :status(200) { expect downloaded == "{team}'s data" }
+
+    id = classroom.send_form(client, "POST", "{path}/checks", form).text_at("id")
+    if checked.end is :status(201) { expect checked.text_at("id") == id }
+    listed = class.student(team).get("/rounds/1/teams/{team}/checks")
+    version = listed.int_at("checks.0.dataset_version")
+    expect listed.int_at("checks.size") == 1 and client.get("/checks/{id}").body == "looks right"
+    expect class.teacher.get("/rounds/1/teams/{team}/dataset/versions/{version}").body == downloaded
+  })
+}
+
+test "when a reader opens as the team replaces its file, the notes and the file agree"
+    with scenarios {
+  with_server(() => {
+    class = four_alone()
+    (reader, team) = class.start_ring_of_three()
+    path = "/assignments/{class.assignments(reader)[0]}"
+    (opened, _) = simulate(
+      only: [],
+      () => tasks.all(
+        () => class.student(reader).post("{path}/open", ""),
+        () => hand_in(class.student(team), 1, team, "a second try", "new notes"),
+      ),
+    )
+
+    expected = if opened.text_at("notes") == "new notes" { "a second try" } else { "{team}'s data" }
+    expect class.download(reader) == expected
+  })
+}
+
+// Each customer's set-up closes the round before theirs, so the first needs one to close.
+fn with_a_round(scene: fn()) {
+  with_server(() => {
+    expect log_in("teacher").post("/rounds", `{"title":"Warm-up"}`).status() == 201
+    scene()
+  })
+}
+
+// A customer here is one team, with a round of its own in which it both reads and is read.
+fn set_up_customer(name: Str) -> Customer {
+  teacher = log_in("teacher")
+  earlier = teacher.get("/rounds").int_at("rounds.size")
+  _ = teacher.post("/rounds/{earlier}/close", "")
+  round = teacher.post("/rounds", `{"title":"Heights"}`).int_at("round")
+
+  var class = Class { teacher, students: Map() }
+  names: List<Text> = [name, "{name}-second", "{name}-third"]
+  for each in names {
+    class.students[each] = enroll(teacher, each)
+    expect form_team(teacher, round, each, [each]).status() == 200
+  }
+
+  (mate, spare) = (enroll(teacher, "{name}-mate"), enroll(teacher, "{name}-spare"))
+  class.hand_in(names, round)
+  expect class.student(name).delete("/rounds/{round}/teams/{name}/dataset").status() == 204
+  class.hand_in([name], round)
+  expect class.student(name).delete("/rounds/{round}/students/{name}").status() == 204
+  expect form_team(teacher, round, name, [name]).status() == 200
+  class.start(round)
+  for each in names {
+    _ = class.download(each, round)
+    expect class.send_check(each, "{name}'s check", round).status() == 201
+  }
+
+  // These two come late, so their assignments are still unopened.
+  expect form_team(teacher, round, name, ["{name}-spare", "{name}-mate"]).status() == 200
+
+  // The tests copy these, and would otherwise try them on someone whom they still need.
+  expect classroom.invite(teacher, "{name}-gone").status() == 201
+  expect teacher.post("/students/{name}-gone/invitation", "").status() == 201
+  expect teacher.delete("/students/{name}-gone").status() == 204
+  Customer {
+    people: [class.student(name), mate],
+    staff: [teacher],
+    staff_only: [
+      "/students/*",
+      "POST /rounds",
+      "PATCH /rounds/:round",
+      "/rounds/:round/start",
+      "/rounds/:round/close",
+      "/rounds/:round/report",
+      "POST /rounds/:round/teams",
+    ],
+    leavers: [(spare, teacher.new_request("DELETE", "/students/{name}-spare", ""))],
+  }
+}
+
+test "each route keeps students apart" with scenarios {
+  set_time_limit(5m)
+
+  // An invitation works for whoever holds it. accounts.tests shows that a leaver's own one doesn't.
+  access_test.run(with_a_round, set_up_customer, [:shared_input("POST /join", "invitation")])
+}
+
+// This sends thousands of generated requests, and fails if one breaks a rule in state.stet, causes
+// a panic or gets a 500.
+test "no sequence of requests breaks a rule" (seed: request_search.Seed) with scenarios {
+  set_time_limit(5m)
+  request_search.run(with_a_round, seed, set_up_customer)
+}
