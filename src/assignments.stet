@@ -7,7 +7,7 @@ import json { Json }
 import server/http { Request, Response, SignedIn }
 import server/verbs { Verbs }
 import ./access { Viewer }
-import ./state { database, Assignment, Receipt, State, Version }
+import ./state { database, Assignment, AssignmentKey, Receipt, State, Version }
 
 pub fn add_routes(edit router: http.Router<Text>) {
   router.read("GET /assignments", list)
@@ -16,7 +16,7 @@ pub fn add_routes(edit router: http.Router<Text>) {
 }
 
 // Fixes the assignment to its team's latest version. Opening it again changes nothing.
-pub fn mark_opened(edit state: State, viewer: Viewer, name: Str, now: Moment) {
+fn mark_opened(edit state: State, viewer: Viewer, name: Str, now: Moment) {
   (key, assignment) = viewer.assignment(state, name)
   if assignment.receipt is not none { return }
 
@@ -31,7 +31,17 @@ pub fn receipt_of(assignment: Assignment) -> Receipt {
 }
 
 // The version that the viewer got when they opened this assignment.
-pub fn received(state: State, viewer: Viewer, name: Str) -> Version {
+fn received(state: State, viewer: Viewer, name: Str) -> Version {
+  claim if succeeds {
+    any key: AssignmentKey {
+      key.1 == viewer.id
+        and state.assignments.row(key)?.name == name
+        and state.assignments.row(key)?.receipt is some(receipt)
+        and state.versions.row((key.0, key.2, receipt.version)) is some(version)
+        and identical(version, result)
+    }
+  }
+
   ((round, _, team), assignment) = viewer.assignment(state, name)
   state.version((round, team, receipt_of(assignment).version))
 }

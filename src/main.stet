@@ -1,4 +1,13 @@
 // A classroom drop box that passes each team's dataset to classmates for checking.
+//
+// What must never happen, and what stops it. NOTES.md has the rules in full.
+// - Someone gets their own team's file or the same file twice, or two teams swap. exchange.stet
+//   keeps those from the planner, and `State.rules` refuses any change that has one.
+// - An opened assignment changes, or a check comes loose from its version. `State.rules` refuses
+//   those too, and it's proved that no route tries.
+// - A student sees what isn't theirs. Handlers find rows through access.stet, which has claims.
+// - A student learns who is at the other end. Replies have their own types, and only the one in
+//   report.stet names both ends.
 
 import cores
 import settings

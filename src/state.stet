@@ -163,7 +163,8 @@ pub State is saved_state.Stored {
   keeps_members = true
   keeps_files = true
 
-  // This runs after every change, and nothing is saved if a rule is broken.
+  // This runs after every change, and nothing is saved if a rule is broken. It's also proved that
+  // no route can break those that use `keeps_rule`. The rest mostly depend on the planner's search.
   fn rules(before: State, after: State, edit tx: Tx) {
     // A new table won't compile until it's listed here.
     State { rounds, seats, datasets, versions, assignments, checks } = after
@@ -182,9 +183,12 @@ pub State is saved_state.Stored {
       none => true
     })
 
-    tx.guard_rule("nobody leaves a team that has handed in", authors_stay)
+    kept_authors_stay = tx.keeps_rule("nobody leaves a team that has handed in", authors_stay)
+    proved require kept_authors_stay
 
-    tx.guard_rule("a version never changes", versions.all_old_rows(before.versions, _ => false))
+    versions_stay = versions.all_old_rows(before.versions, _ => false)
+    kept_versions_stay = tx.keeps_rule("a version never changes", versions_stay)
+    proved require kept_versions_stay
 
     from_other_teams = assignments.all_changes(
       before.assignments,
@@ -207,14 +211,17 @@ pub State is saved_state.Stored {
 
     opened_stay =
       assignments.all_old_rows(before.assignments, assignment => assignment.receipt is none)
-    tx.guard_rule("an opened assignment never changes", opened_stay)
+    kept_opened_stay = tx.keeps_rule("an opened assignment never changes", opened_stay)
+    proved require kept_opened_stay
 
     true_receipts = assignments.all_changes(before.assignments, ((round, _, team), _, now) => {
       receipt = now?.receipt else return true
       versions.get((round, team, receipt.version))?.upload.file.sha256 == receipt.sha256
     })
 
-    tx.guard_rule("a receipt names a stored version of that team's dataset", true_receipts)
+    kept_true_receipts =
+      tx.keeps_rule("a receipt names a stored version of that team's dataset", true_receipts)
+    proved require kept_true_receipts
 
     // These two go by the bytes, since a file can come back in a later round.
     never_own_file = assignments.all_changes(before.assignments, ((_, reader, _), _, now) => {
@@ -237,8 +244,12 @@ pub State is saved_state.Stored {
       assignments.get(check.assignment)?.receipt?.version == check.version
     })
 
-    tx.guard_rule("a check is of the version that its reader received", right_version)
+    kept_right_version =
+      tx.keeps_rule("a check is of the version that its reader received", right_version)
+    proved require kept_right_version
 
-    tx.guard_rule("a check never changes", checks.all_old_rows(before.checks, _ => false))
+    checks_stay = checks.all_old_rows(before.checks, _ => false)
+    kept_checks_stay = tx.keeps_rule("a check never changes", checks_stay)
+    proved require kept_checks_stay
   }
 }
