@@ -190,3 +190,23 @@ test "no sequence of requests breaks a rule" (seed: request_search.Seed) with sc
   set_time_limit(5m)
   request_search.run(with_a_round, seed, set_up_customer)
 }
+
+test "a student is refused by each of the teacher's routes" with scenarios {
+  with_server(() => {
+    ann = four_alone().student("ann")
+    refused = [
+      ann.get("/students"),
+      ann.post("/students", `{"name":"ed"}`),
+      ann.post("/students/bo/invitation", ""),
+      ann.delete("/students/bo"),
+      ann.post("/rounds", `{"title":"Mine"}`),
+      ann.patch("/rounds/1", `{"title":"Mine"}`),
+      ann.post("/rounds/1/start", ""),
+      ann.post("/rounds/1/close", ""),
+      ann.get("/rounds/1/report"),
+      form_team(ann, 1, "bo", ["ann"]),
+    ]
+
+    for reply in refused { expect reply.status() == 403 }
+  })
+}
