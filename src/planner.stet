@@ -20,7 +20,11 @@ pub fn arrange(problem: Problem, max_steps: Int = usual_steps) -> Arrangement {
   var best = Plan(problem), steps_left = max_steps
   settle(edit best, :avoid, edit steps_left)
   search(copy best, edit best, edit steps_left)
-  Arrangement { hands: best.hands, is_best_possible: steps_left >= 0 }
+  is_best_possible = steps_left >= 0
+
+  // Evening out can free a dataset for a waiting reader, and a short search may not have seen that.
+  if not is_best_possible { fill(edit best, :avoid, edit steps_left) }
+  Arrangement { hands: best.hands, is_best_possible }
 }
 
 type Swaps = avoid | tolerate

@@ -162,3 +162,40 @@ test "teams that come one at a time end up as even as if they had come together"
     }
   }
 }
+
+fn has_idle_reader(problem: Problem, hands: [List<Size>]) -> Bool {
+  for reader in 0..hands.size {
+    for dataset in 0..problem.fixed_readers.size {
+      var more = copy hands
+      more[reader].push(dataset)
+      if is_valid(problem, more) { return true }
+    }
+  }
+
+  false
+}
+
+test "however soon the search is cut short, nobody waits while there's a dataset for them" (
+  extra: Room,
+  sketches: [Sketch; 6],
+  fixed: [Room; 5],
+) {
+  problem = problem_from(extra, sketches, fixed, 1)
+  for max_steps in 0..1_000 by 20 {
+    expect not has_idle_reader(problem, arrange(problem, max_steps).hands)
+  }
+}
+
+test "a reader takes a dataset that evening out has freed, with no steps left to search" {
+  sketches = [
+    Sketch { team: 0, room: 1, barred: [], holds: [] },
+    Sketch { team: 2, room: 2, barred: [], holds: [0] },
+    Sketch { team: 3, room: 1, barred: [], holds: [] },
+    Sketch { team: 1, room: 2, barred: [], holds: [0, 3] },
+  ]
+
+  problem = problem_from(1, sketches, [0; 5], 1)
+  for max_steps in 0..300 {
+    expect not has_idle_reader(problem, arrange(problem, max_steps).hands)
+  }
+}
