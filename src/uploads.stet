@@ -11,7 +11,7 @@ import ./state { database, State }
 pub const max_file_bytes = 32 << 20
 
 // For the routes that take a file. The body also has the notes, and the form's own lines.
-pub const route_options = http.Options { max_body: max_file_bytes + (1 << 20), cpu: 2s }
+pub const route_options = http.Options { max_body: max_file_bytes + (1 << 20) }
 
 // The endings that a file keeps, so that its reader can open it. Any other becomes `bin`, as an
 // ending can be a name too.
