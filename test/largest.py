@@ -10,6 +10,7 @@ import subprocess
 import time
 
 STUDENTS = [f"s{number}" for number in range(500)]
+READER_COUNT = 150  # Only these log in, since hashing passwords takes most of the time.
 PASSWORD = "a long password"
 slowest = {}
 
@@ -133,9 +134,9 @@ try:
     teacher = log_in("teacher")
     codes = [call(teacher, "POST", "/students", {"name": name})["invitation"] for name in STUDENTS]
     assert len(call(teacher, "GET", "/students")["students"]) == 500
-    for code in codes:
+    for code in codes[:READER_COUNT]:
         call(None, "POST", "/join", {"invitation": code, "password": PASSWORD})
-    readers = [log_in(name) for name in STUDENTS]
+    readers = [log_in(name) for name in STUDENTS[:READER_COUNT]]
 
     for team_count in [500, 125, 20, 10, 2]:
         play_round(team_count, reads=5, recent=0)
