@@ -18,3 +18,27 @@ SPEC.md is a brief, so these were decided here. Each is the owner's to overrule.
 5. No two teams read each other in a round, and I don't read someone whom I read recently.
 6. The service never tells me whose dataset I'm reading, or who read mine.
 7. If a dataset is short of readers, the teacher sees it.
+
+## Other rules
+- One server is one class, and one round is open at a time.
+- Only students whose team has a dataset in the exchange are given any. Withdrawing it takes back
+  their unopened assignments, and handing it in again undoes that.
+- A dataset is out of the exchange once all of its team have withdrawn.
+- Readers are spread over datasets as evenly as the constraints allow. Short datasets come first,
+  then students who lack a dataset. An arrangement is left alone unless a better one is found.
+- An unopened assignment keeps its name when it's moved, and gets the latest version when it's opened.
+- An opened assignment counts toward its reader's share, even if the dataset is withdrawn or replaced.
+- A recent pairing is a student having opened the data of anyone who is now on the other team. It
+  has a direction, so that author may read them. Rounds in which nothing was opened don't count.
+- A student who withdraws from a round loses their team's files and checks, but can still download
+  and check what they opened. They count as a reader only once they've sent a check. Putting them
+  on their team again undoes the withdrawal.
+- A student can change teams only until their team hands in, but can join a team at any time.
+- A team can't hand in a file that another team has handed in during the same round.
+- Sending the latest version or check again adds nothing. A new check keeps the earlier ones.
+- Checks are still accepted after a round closes.
+- A file's own name is dropped, apart from a well-known ending. What's inside files and notes is
+  passed on untouched, so students have to keep their names out of those. In a very small class,
+  they can still guess.
+- The teacher sees everything, and can hand in for a team. An invitation works once, for a week, for
+  whoever holds it, so the teacher could also use one to sign in as a student.

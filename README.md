@@ -1,4 +1,118 @@
 # Dataset swap
 
-An HTTP drop box for one statistics class, which passes each team's dataset to classmates for
-checking. SPEC.md describes it, and NOTES.md has its rules.
+An HTTP drop box for one statistics class. Each team hands in a dataset with notes, and classmates
+get it under a neutral name to reanalyze. Their checks go back to the team, unsigned. Late teams
+and withdrawals are woven in by moving only the assignments that nobody has opened, and the teacher
+sees which datasets are short of readers, and why. NOTES.md has the rules.
+
+## Running it
+
+    stet build
+    TEACHER_NAME=teacher TEACHER_PASSWORD='a long password' tmp/main
+
+It listens on `HOST` and `PORT` (127.0.0.1:8080), and keeps its data in the folder `DATA` (data).
+The two settings add the teacher's account the first time that they name it. To serve other
+machines, put it behind a proxy with TLS, and set `HOSTS` to its public name.
+
+## A round, with curl
+
+```sh
+URL=http://127.0.0.1:8080
+field() { sed "s/.*\"$1\":\"\([^\"]*\)\".*/\1/"; }
+as() { who=$1; shift; curl -sS -H "Authorization: Bearer $(cat $who.token)" "$@"; echo; }
+log_in() { curl -s $URL/login -d "name=$1&password=a+long+password" | field token > $1.token; }
+
+log_in teacher
+as teacher $URL/rounds --json '{"title": "Heights", "readers_wanted": 1}'
+
+# Three students join, each as a team of one, and hand in.
+for name in ann bo cy; do
+  code=$(as teacher $URL/students --json "{\"name\": \"$name\"}" | field invitation)
+  curl -s $URL/join --json "{\"invitation\": \"$code\", \"password\": \"a long password\"}"
+  log_in $name
+  as teacher $URL/rounds/1/teams --json "{\"team\": \"$name-team\", \"students\": [\"$name\"]}"
+  echo "height,$name" > $name.csv
+  as $name -X PUT $URL/rounds/1/teams/$name-team/dataset -F data=@$name.csv -F 'notes=In cm.'
+done
+as teacher -X POST $URL/rounds/1/start
+
+# Ann opens her assignment, downloads it and sends a check.
+mine=$(as ann $URL/assignments | field name)
+as ann -X POST $URL/assignments/$mine/open
+as ann -OJ $URL/assignments/$mine/data
+echo 'Row 3 looks like a typo.' > check.txt
+as ann $URL/assignments/$mine/checks -F check=@check.txt
+
+# It has reached one of the other teams.
+as bo $URL/rounds/1/teams/bo-team/checks
+as cy $URL/rounds/1/teams/cy-team/checks
+as teacher $URL/rounds/1/report
+```
+
+## Routes
+
+Bodies are JSON, and uploads are multipart forms. An error has a code in `error`, and a `message`.
+
+| Who | Route | What it does |
+|-|-|-|
+| Anyone | `POST /join` | Sets a password, given `invitation` and `password` |
+| | `POST /login` | Returns a bearer `token`, given `name` and `password` |
+| | `GET /healthz` | Says that the server is up |
+| Signed in | `POST /logout`, `GET /rounds` | A student sees the rounds that they're in, with their team |
+| Teacher | `GET /students`, `POST /students` | Lists the class, or returns an `invitation` for a `name` |
+| | `POST /students/:name/invitation` | Invites again, as for a forgotten password |
+| | `DELETE /students/:name` | Shuts the account, and withdraws them from the open round |
+| | `POST /rounds`, `PATCH /rounds/:round` | Creates a round, or changes its settings |
+| | `POST /rounds/:round/teams` | Puts `students` on a `team`, whose name has a-z, 0-9 and - |
+| | `POST /rounds/:round/start` | Hands out what has come in, and from then on what comes late |
+| | `POST /rounds/:round/close` | Ends submissions, and drops unopened assignments |
+| | `GET /rounds/:round/report` | Shows who reads what, and what's short |
+| Team or teacher | `PUT /rounds/:round/teams/:team/dataset` | Hands in a version: the file `data` and the text `notes` |
+| | `GET`, `DELETE` on the same path | Lists the versions, or withdraws the dataset |
+| | `GET …/dataset/versions/:number` | Downloads a version |
+| | `GET /rounds/:round/teams/:team/checks` | Lists the checks, each with the version that it's about |
+| Self or teacher | `DELETE /rounds/:round/students/:name` | Withdraws a student from the round |
+| Reader | `GET /assignments` | Lists their assignments |
+| | `POST /assignments/:name/open` | Begins the download: fixes the assignment, and returns the notes |
+| | `GET /assignments/:name/data` | Downloads the file, once it's opened |
+| | `POST`, `GET /assignments/:name/checks` | Sends the file `check`, or lists those sent |
+| Its reader, team or teacher | `GET /checks/:id` | Downloads a check |
+
+A round has a `title`, and these settings:
+
+| Setting | Default | Meaning |
+|-|-|-|
+| `reads_per_student` | 1 (1 to 5) | How many datasets each student is given |
+| `readers_wanted` | 2 (1 to 100) | A dataset that has fewer readers is reported as short |
+| `recent_rounds` | 1 (0 to 10) | How many rounds back a pairing counts as recent |
+
+For each short dataset, the report's `why_not` counts the students who can't read it, by reason:
+`own_team`, `already_received`, `mutual_swap`, `recent_pairing`, `opened_their_share` or
+`needed_elsewhere`. Raising `reads_per_student` or lowering `recent_rounds` often closes the gap.
+The search for assignments has a limit, which a round can reach when almost every pair of teams is
+needed. The report's `is_best_possible` is then false, and the constraints still hold.
+
+Limits: 500 students in a round, 32 MiB in a file, 20,000 bytes of notes, 100 versions of a dataset,
+20 checks of an assignment, and 1 GiB of files from each person.
+
+## What's proved, checked and tested
+
+**Proved** of every route, taking the store and sign-in libraries on trust:
+- An opened assignment, a stored version and a check are never changed or removed.
+- Opening records a stored version of the assigned team's dataset, and a check is saved with the
+  version that its reader's assignment records.
+- Nobody is moved off a team that has handed in.
+
+**Proved of the lookups that the routes use:** an assignment is found only for its reader, and the
+version found for it is the one that it records. A team is found only for its current members and
+the teacher, and a check only for those and its writer. That each route uses these lookups, lets in
+those whom it should and sends the right bytes is only tested.
+
+**Checked on every change,** which isn't saved if it fails: nobody is assigned their own team,
+nobody opens a file that a team of theirs handed in or that they've opened before, and no two teams
+read each other. That the planner never proposes such a change is only tested.
+
+**Only tested:** avoiding recent pairings, balance, the report, anonymity, and surviving crashes
+and disk faults. The planner is compared with trying every plan on small classes, random terms are
+compared with a plain record of the rules, and test/largest.py runs 500 students and the largest
+file through the built server.
