@@ -34,6 +34,7 @@ SPEC.md is a brief, so these were decided here. Each is the owner's to overrule.
   and check what they opened. They count as a reader only once they've sent a check. Putting them
   on their team again undoes the withdrawal.
 - A student can change teams only until their team hands in, but can join a team at any time.
+  What was opened before they joined stays, even if it would now be a recent pairing.
 - A team can't hand in a file that another team has handed in during the same round.
 - Sending the latest version or check again adds nothing. A new check keeps the earlier ones.
 - Checks are still accepted after a round closes.
