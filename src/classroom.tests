@@ -82,6 +82,13 @@ pub fn Class.hand_in(self, names: [Str], round: Int = 1) {
   }
 }
 
+// The same, with files that no other round has.
+pub fn Class.hand_in_new(self, names: [Str], round: Int) {
+  for name in names {
+    expect hand_in(@student(name), round, name, "{name}'s data {round}").status() == 200
+  }
+}
+
 pub fn Class.start(self, round: Int = 1) {
   expect @teacher.post("/rounds/{round}/start", "").status() == 200
 }

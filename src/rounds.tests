@@ -74,3 +74,34 @@ test "a file that's handed in again goes to neither its author nor its reader" w
     expect class.assignments("ann", 2).is_empty() and class.assignments(author, 2).is_empty()
   })
 }
+
+// Ann opens the author's data in round 1. After that, two kinds of round take turns: one that shows
+// whether she may read the author again, and one that makes her pairing a round older.
+test "a pairing is recent for exactly as many rounds as the teacher says" with scenarios {
+  with_server(() => {
+    class = four_alone()
+    (author, third) = class.start_ring_of_three()
+    for age in 1..=11 {
+      (trial, filler) = (2 * age, 2 * age + 1)
+      class.next_round(trial, `{"title":"Nothing is opened"}`, ["ann", author])
+
+      // With Di, Ann's team has more readers to give, so it's the one that reads if she may.
+      expect form_team(class.teacher, trial, "ann", ["di"]).status() == 200
+      class.hand_in_new(["ann", author], trial)
+      class.start(trial)
+      for recent in 0..=10 {
+        expect class.teacher.patch("/rounds/{trial}", "\{\"recent_rounds\":{recent}}").status()
+          == 200
+        expect class.assignments("ann", trial).size == if age <= recent { 0 } else { 1 }
+      }
+
+      class.next_round(filler, `{"title":"One is opened","recent_rounds":0}`, [third, "di"])
+      class.hand_in_new([third, "di"], filler)
+      class.start(filler)
+      _ = class.download(
+        if class.assignments("di", filler).is_empty() { third } else { "di" },
+        filler,
+      )
+    }
+  })
+}

@@ -23,6 +23,7 @@ type Term {
   rng: Rng,
   round: Int = 1,
   reads: Int = 1,
+  recent_rounds: Size = 1,
   seats: Map<(Int, Text), Text> = Map(),
   withdrawn: Set<Text> = Set(),      // students, in this round
   offered: Map<Text, Text> = Map(),  // each team's present file
@@ -114,14 +115,15 @@ fn Term.next_round(edit self) {
   @reads = 1
   @withdrawn = Set()
   @offered = Map()
-  @class.next_round(@round, `{"title":"Next"}`, [])
+  @recent_rounds = @rng.below(4)
+  @class.next_round(@round, "\{\"title\":\"Next\",\"recent_rounds\":{@recent_rounds}}", [])
   @begin_round()
 }
 
 fn Term.step(edit self) {
   (student, pair) = (@pick(students), @rng.choice(pairs_in(@seen())))
   teacher = @class.teacher
-  match @rng.below(12) {
+  match @rng.below(13) {
     0 | 1 => @seat(student)
     2..=4 => @hand_in(student)
     5..=7 => if pair is some(chosen) { @open(chosen) }
@@ -134,6 +136,11 @@ fn Term.step(edit self) {
       expect teacher.delete("/rounds/{@round}/teams/{team}/dataset").status() == 204
       _ = @offered.swap_remove(team)
     }
+    11 => {
+      @recent_rounds = @rng.below(4)
+      patch = "\{\"recent_rounds\":{@recent_rounds}}"
+      expect teacher.patch("/rounds/{@round}", patch).status() == 200
+    }
     else => {
       @reads = 1 + @rng.below(2)
       expect teacher.patch("/rounds/{@round}", "\{\"reads_per_student\":{@reads}}").status() == 200
@@ -142,9 +149,10 @@ fn Term.step(edit self) {
 }
 
 fn Term.read_recently(self, student: Str, team: Str) -> Bool {
-  last = @downloads.values().map(got => got.upload.round).filter(round => round < @round).max()
+  rounds = Set.of(@downloads.values().map(got => got.upload.round))
   @downloads.values().any(got => {
-    got.student == student and got.upload.round == last and students.any(author => {
+    age = rounds.count(round => got.upload.round <= round < @round)
+    got.student == student and 1 <= age <= @recent_rounds and students.any(author => {
       @seats.get((got.upload.round, author)) == got.upload.team and @team_of(author) == team
     })
   })
@@ -222,7 +230,7 @@ test "a random term keeps every rule" (seed: u32) with scenarios {
     }
 
     term.begin_round()
-    for step in 1..60 {
+    for step in 1..80 {
       if step % 20 == 0 { term.next_round() } else { term.step() }
       term.check_round()
     }
