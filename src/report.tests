@@ -1,3 +1,4 @@
+import json
 import server/scenarios
 import ./classroom { Class, form_team, four_alone, with_server }
 
@@ -74,5 +75,44 @@ test "a reader who withdraws counts only once they have sent a check" {
 
     expect class.send_check("al", "a parting gift").status() == 201
     expect class.teacher.get(path).int_at("short_datasets.size") == 1
+  })
+}
+
+// The reasons that the report gives for a team's dataset, in the order of their names.
+fn why_not(class: Class, round: Int, team: Str) -> List<(Text, Int)> {
+  seen = json.decode<Report>(class.teacher.get("/rounds/{round}/report").body)
+  short = seen.short_datasets.first_where(dataset => dataset.team == team)
+    else panic("the dataset isn't short")
+  short.why_not.map((reason, count) => (reason, count)).sorted()
+}
+
+test "a student who could read a short dataset, but has another, is needed elsewhere" {
+  with_server(() => {
+    class = four_alone(`{"title":"Heights","readers_wanted":2}`)
+    class.hand_in(["ann", "bo", "cy", "di"])
+    class.start()
+
+    // In a ring of four, one reads Ann, she reads one, and that leaves the one who is opposite her.
+    expect why_not(class, 1, "ann")
+      == [("mutual_swap", 1), ("needed_elsewhere", 1), ("own_team", 1)]
+    for name in ["ann", "bo", "cy", "di"] { _ = class.download(name) }
+    expect why_not(class, 1, "ann")
+      == [("mutual_swap", 1), ("opened_their_share", 1), ("own_team", 1)]
+  })
+}
+
+test "last round's reader is kept from a new file as a recent pairing, and from the old one for good" {
+  with_server(() => {
+    class = four_alone()
+    (author, _) = class.start_ring_of_three()
+    class.next_round(2, `{"title":"Sleep"}`, ["ann", author])
+    class.hand_in_new(["ann", author], 2)
+    class.start(2)
+    expect why_not(class, 2, author) == [("own_team", 1), ("recent_pairing", 1)]
+
+    class.hand_in([author], 2)
+    expect why_not(class, 2, author) == [("already_received", 1), ("own_team", 1)]
+    expect class.teacher.patch("/rounds/2", `{"recent_rounds":0}`).status() == 200
+    expect why_not(class, 2, author) == [("already_received", 1), ("own_team", 1)]
   })
 }

@@ -11,8 +11,14 @@ const teams: List<Text> = ["owls", "wrens", "jays", "larks", "terns"]
 
 data Row { student: Text, assignment: Text }
 data TeamRows { team: Text, readers: List<Row> }
-data Short { team: Text, readers: Int }
-data Seen is Json { teams: List<TeamRows>, short_datasets: List<Short> }
+data Short { team: Text, readers: Int, wanted: Int, why_not: Map<Text, Int> }
+data Waiting { student: Text, datasets: Int, wanted: Int }
+
+data Seen is Json {
+  teams: List<TeamRows>,
+  short_datasets: List<Short>,
+  short_students: List<Waiting>,
+}
 
 data Upload { round: Int, team: Text, contents: Text }
 data Download { student: Text, upload: Upload, check: Text? = none }
@@ -23,6 +29,7 @@ type Term {
   rng: Rng,
   round: Int = 1,
   reads: Int = 1,
+  readers_wanted: Int = 2,
   recent_rounds: Size = 1,
   seats: Map<(Int, Text), Text> = Map(),
   withdrawn: Set<Text> = Set(),      // students, in this round
@@ -79,10 +86,15 @@ fn Term.hand_in(edit self, student: Str) {
   }
 }
 
-fn Term.knows_file(self, student: Str, contents: Str) -> Bool {
+fn Term.is_author(self, student: Str, contents: Str) -> Bool {
   @uploads.any(
     upload => upload.contents == contents and @seats.get((upload.round, student)) == upload.team
-  ) or @downloads.any((_, got) => got.student == student and got.upload.contents == contents)
+  )
+}
+
+fn Term.knows_file(self, student: Str, contents: Str) -> Bool {
+  @is_author(student, contents)
+    or @downloads.any((_, got) => got.student == student and got.upload.contents == contents)
 }
 
 fn Term.open(edit self, pair: Pair) {
@@ -113,6 +125,7 @@ fn Term.begin_round(edit self) {
 fn Term.next_round(edit self) {
   @round += 1
   @reads = 1
+  @readers_wanted = 2
   @withdrawn = Set()
   @offered = Map()
   @recent_rounds = @rng.below(4)
@@ -143,7 +156,9 @@ fn Term.step(edit self) {
     }
     else => {
       @reads = 1 + @rng.below(2)
-      expect teacher.patch("/rounds/{@round}", "\{\"reads_per_student\":{@reads}}").status() == 200
+      @readers_wanted = 1 + @rng.below(4)
+      patch = json.object().put("reads_per_student", @reads).put("readers_wanted", @readers_wanted)
+      expect teacher.patch("/rounds/{@round}", patch.finish()).status() == 200
     }
   }
 }
@@ -199,10 +214,43 @@ fn Term.check_round(self) {
     }
   }
 
-  counts = teams.sorted()
-    .filter(team => @is_in(team))
-    .map(team => Short { team, readers: @reader_count(pairs, team) })
-  expect seen.short_datasets == counts.filter(short => short.readers < 2)
+  @check_shortages(seen, pairs)
+}
+
+// The reason that the report gives for a student who doesn't read this team.
+fn Term.why_not(self, pairs: [Pair], student: Str, team: Str) -> Text {
+  contents = @offered.get(team) else panic("only a dataset in the exchange can be short")
+  swaps = pairs.filter(pair => @team_of(pair.student) == team and @team_of(student) == pair.team)
+  opened = pairs.count(pair => pair.student == student and @downloads.has(pair.assignment))
+  if @is_author(student, contents) { return "own_team" }
+  if @knows_file(student, contents) { return "already_received" }
+  if swaps.any(pair => @downloads.has(pair.assignment)) { return "mutual_swap" }
+  if @read_recently(student, team) { return "recent_pairing" }
+  if not swaps.is_empty() { return "mutual_swap" }
+  if opened >= @reads { "opened_their_share" } else { "needed_elsewhere" }
+}
+
+fn Term.check_shortages(self, seen: Seen, pairs: [Pair]) {
+  active = students.filter(student => {
+    not @withdrawn.has(student) and @team_of(student) is some(team) and @is_in(team)
+  })
+
+  datasets = teams.sorted().filter(team => @is_in(team)).map(team => {
+    var why_not = Map<Text, Int>()
+    for student in active {
+      if pairs.any(pair => pair.student == student and pair.team == team) { continue }
+      why_not.increment(@why_not(pairs, student, team))
+    }
+
+    Short { team, readers: @reader_count(pairs, team), wanted: @readers_wanted, why_not }
+  })
+
+  shares = active.sorted().map(student => {
+    Waiting { student, datasets: pairs.count(pair => pair.student == student), wanted: @reads }
+  })
+
+  expect seen.short_datasets == datasets.filter(dataset => dataset.readers < dataset.wanted)
+  expect seen.short_students == shares.filter(share => share.datasets < share.wanted)
 }
 
 fn Term.check_downloads(self) {
