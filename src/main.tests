@@ -184,11 +184,32 @@ test "each route keeps students apart" with scenarios {
   access_test.run(with_a_round, set_up_customer, [:shared_input("POST /join", "invitation")])
 }
 
+// The search can only open an assignment whose name it has seen. So two more teams come late,
+// there's more to read, and everyone lists what they've been given and leaves it unopened.
+fn set_up_waiting_readers(name: Str) -> Customer {
+  var customer = set_up_customer(name)
+  teacher = customer.staff[0]
+  round = teacher.get("/rounds").int_at("rounds.size")
+  for late in ["{name}-fourth", "{name}-fifth"] {
+    student = enroll(teacher, late)
+    expect form_team(teacher, round, late, [late]).status() == 200
+    expect hand_in(student, round, late, "{late}'s data").status() == 200
+    customer.people.push(student)
+  }
+
+  expect teacher.patch("/rounds/{round}", `{"reads_per_student":2}`).status() == 200
+  for person in customer.people {
+    expect person.get("/assignments").int_at("assignments.size") > 0
+  }
+
+  customer
+}
+
 // This sends thousands of generated requests, and fails if one breaks a rule in state.stet, causes
 // a panic or gets a 500.
 test "no sequence of requests breaks a rule" (seed: request_search.Seed) with scenarios {
   set_time_limit(5m)
-  request_search.run(with_a_round, seed, set_up_customer)
+  request_search.run(with_a_round, seed, set_up_waiting_readers)
 }
 
 test "a student is refused by each of the teacher's routes" with scenarios {
