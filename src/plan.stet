@@ -14,6 +14,22 @@ pub data Problem {
   readers_wanted: Size,
 }
 
+pub spec fn Problem.allows(self, reader: Int, dataset: Int) -> Bool {
+  0 <= reader < @readers.size
+    and 0 <= dataset < @readers[reader].allowed.size
+    and @readers[reader].allowed[dataset]
+}
+
+// Each reader has only datasets that they're allowed, none of them twice, and no more than their
+// share.
+pub spec fn Problem.is_met_by(self, hands: [List<Size>]) -> Bool {
+  hands.size == @readers.size and every reader, hand in hands {
+    hand.size <= @readers[reader].room and every at, dataset in hand {
+      @allows(reader, dataset) and every earlier in 0..at { hand[earlier] != dataset }
+    }
+  }
+}
+
 pub type Plan {
   pub readonly problem: Frozen<Problem>,
   pub readonly hands: List<List<Size>>,    // each reader's datasets
@@ -23,9 +39,13 @@ pub type Plan {
   links: List<u16>,
   forbidden: List<Bool>,
 }
+  claim @problem.is_met_by(@hands)
+  claim every method { identical(@problem, old @problem) }
 
 // Starts from what the readers hold, as far as that's still allowed.
 pub fn Plan.new(problem: Problem) -> Plan {
+  claim identical(result.problem, Frozen.of(problem))
+
   teams = problem.fixed_readers.size
   var plan = Plan {
     problem: Frozen.of(problem),
@@ -65,7 +85,13 @@ pub fn Plan.has_room(self, reader: Size) -> Bool {
   @hands[reader].size < @problem.readers[reader].room
 }
 
+pub spec fn Plan.is_open_to(self, reader: Int, dataset: Int) -> Bool {
+  @problem.allows(reader, dataset) and not @hands[reader].has(dataset)
+}
+
 pub fn Plan.may_take(self, reader: Size, dataset: Size) -> Bool {
+  claim if result { @is_open_to(reader, dataset) }
+
   @problem.readers[reader].allowed[dataset]
     and not @forbidden[@cell(@team_of(reader), dataset)]
     and not @hands[reader].has(dataset)
@@ -77,6 +103,9 @@ pub fn Plan.would_swap(self, reader: Size, dataset: Size) -> Bool {
 }
 
 pub fn Plan.give(edit self, reader: Size, dataset: Size) {
+  proved require @is_open_to(reader, dataset)
+    and @hands[reader].size < @problem.readers[reader].room
+
   if not @has_room(reader) or not @may_take(reader, dataset) {
     panic("a reader was given a dataset that they can't take")
   }

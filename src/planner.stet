@@ -17,6 +17,8 @@ pub data Arrangement {
 }
 
 pub fn arrange(problem: Problem, max_steps: Int = usual_steps) -> Arrangement {
+  claim problem.is_met_by(result.hands)
+
   var best = Plan(problem), steps_left = max_steps
   settle(edit best, :avoid, edit steps_left)
   search(copy best, edit best, edit steps_left)
@@ -32,6 +34,9 @@ type Swaps = avoid | tolerate
 // Replaces `best` with any better plan that keeps to what `plan` forbids.
 // allow(may-not-terminate): each call uses up steps, and forbids one more of finitely many links.
 fn search(take plan: Plan, edit best: Plan, edit steps_left: Int) {
+  proved require identical(plan.problem, best.problem)
+  claim identical(best.problem, old best.problem)
+
   steps_left -= plan.team_count().pow(2) + 20 * plan.hands.size  // for copying and scoring a plan
   if steps_left < 0 { return }
 
@@ -55,9 +60,14 @@ fn search(take plan: Plan, edit best: Plan, edit steps_left: Int) {
 
 // Readers get their share however few steps are left. Only evening out can be cut short.
 fn settle(edit plan: Plan, swaps: Swaps, edit steps_left: Int) {
+  claim identical(plan.problem, old plan.problem)
+
   fill(edit plan, swaps, edit steps_left)
   while find_chain(plan, swaps, edit steps_left) is some(chain) {
-    for Move { reader, from, to } in chain {
+    for done, Move { reader, from, to } in chain {
+      invariant identical(plan.problem, old plan.problem)
+      invariant every at in done..chain.size { plan.is_open_to(chain[at].reader, chain[at].to) }
+
       plan.take_back(reader, from)
       plan.give(reader, to)
     }
@@ -66,6 +76,8 @@ fn settle(edit plan: Plan, swaps: Swaps, edit steps_left: Int) {
 
 // Deals one dataset to each reader in turn, as cards are dealt, until nobody can take another.
 fn fill(edit plan: Plan, swaps: Swaps, edit steps_left: Int) {
+  claim identical(plan.problem, old plan.problem)
+
   var waiting: List<Size> = List.filled_by(plan.hands.size, reader => reader)
   while not waiting.is_empty() {
     for reader in replace(edit waiting, []) {
@@ -82,6 +94,8 @@ fn fill(edit plan: Plan, swaps: Swaps, edit steps_left: Int) {
 // Picture the teams in a ring. If each reads only the half of the ring that's ahead of it, then no
 // two read each other, and none is left with nobody to read. So that half is tried first.
 fn best_dataset(plan: Plan, reader: Size, swaps: Swaps) -> Size? {
+  claim if result is some(dataset) { plan.is_open_to(reader, dataset) }
+
   (team, teams) = (plan.team_of(reader), plan.team_count())
   var best: Size? = none, best_rank = (false, 0)
   for distance in 1..teams {
@@ -101,29 +115,54 @@ fn best_dataset(plan: Plan, reader: Size, swaps: Swaps) -> Size? {
 
 data Move { reader: Size, from: Size, to: Size }
 
+// Each move gives a different dataset, to a reader who may have it.
+spec fn is_chain(plan: Plan, moves: [Move]) -> Bool {
+  every at, move in moves {
+    plan.is_open_to(move.reader, move.to)
+      and every earlier in 0..at { moves[earlier].to != move.to }
+  }
+}
+
+// The same, for moves that are stored under the dataset that they give.
+spec fn are_open(plan: Plan, reached_by: [Move?]) -> Bool {
+  every dataset, reached in reached_by {
+    if reached is some(move) { move.to == dataset and plan.is_open_to(move.reader, dataset) }
+  }
+}
+
 // Finds moves that take a reader from one dataset, and give one to a dataset that has at least two
 // fewer. Each dataset in between loses one and gains one. It's a breadth-first search from the
 // fullest datasets, and then from the fullest of those that it didn't reach.
 fn find_chain(plan: Plan, swaps: Swaps, edit steps_left: Int) -> List<Move>? {
+  claim if result is some(chain) { is_chain(plan, chain) }
+
   steps_left -= 10 * plan.team_count()  // for the sort
   var unreached: List<Size> = List.filled_by(plan.team_count(), dataset => dataset)
   unreached.sort_by(dataset => plan.reader_count(dataset))
   var reached_by: List<Move?> = List.filled(plan.team_count(), none)
   while unreached.last() is some(fullest)
       and plan.reader_count(fullest) >= plan.reader_count(unreached[0]) + 2 {
+    invariant are_open(plan, reached_by)
+
     level = plan.reader_count(fullest)
     first = unreached.partition_point(dataset => plan.reader_count(dataset) < level)
     var queue = unreached.split_off(first), next = 0
     while queue.get(next) is some(from) {
+      invariant are_open(plan, reached_by)
+
       next += 1
       for reader in plan.holders[from] {
+        invariant are_open(plan, reached_by)
+
         steps_left -= 1 + unreached.size
         if steps_left < 0 { return none }
         for to in unreached {
+          invariant are_open(plan, reached_by)
+
           if not plan.may_take(reader, to) { continue }
           if swaps is :avoid and would_swap(plan, reached_by, reader, to) { continue }
           reached_by[to] = Move { reader, from, to }
-          if plan.reader_count(to) <= level - 2 { return chain_to(reached_by, to) }
+          if plan.reader_count(to) <= level - 2 { return chain_to(plan, reached_by, to) }
           queue.push(to)
         }
 
@@ -142,9 +181,15 @@ fn would_swap(plan: Plan, reached_by: [Move?], reader: Size, dataset: Size) -> B
       and plan.team_of(earlier.reader) == dataset)
 }
 
-fn chain_to(reached_by: [Move?], end: Size) -> List<Move> {
+fn chain_to(plan: Plan, take reached_by: List<Move?>, end: Size) -> List<Move> {
+  proved require are_open(plan, reached_by)
+  claim is_chain(plan, result)
+
   var chain = List<Move>(), at = end
-  while reached_by[at] is some(move) {
+  while reached_by[at].take() is some(move) {
+    invariant are_open(plan, reached_by) and is_chain(plan, chain)
+    invariant every done in chain { done.to < reached_by.size and reached_by[done.to] is none }
+
     chain.push(move)
     at = move.from
   }
