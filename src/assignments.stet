@@ -17,12 +17,27 @@ pub fn add_routes(edit router: http.Router<Text>) {
 
 // Fixes the assignment to its team's latest version. Opening it again changes nothing.
 fn mark_opened(edit state: State, viewer: Viewer, name: Str, now: Moment) {
+  claim if succeeds and (old state).is_valid() { state.is_valid() }
+  claim if succeeds and (old state).is_valid() {
+    every key: AssignmentKey {
+      if (old state).is_waiting(key) and state.assignments.row(key)?.receipt is some(receipt) {
+        state.is_not_own(key.1, receipt.sha256)
+          and state.assignments.count_by(it => it.received, (receipt.sha256, key.1)) == 1
+      }
+    }
+  }
+
   (key, assignment) = viewer.assignment(state, name)
   if assignment.receipt is not none { return }
 
   (round, _, team) = key
   (number, version) = state.latest_version((round, team))
   receipt = Receipt { version: number, sha256: version.upload.file.sha256, at: now }
+  prove if state.is_valid() {
+    state.is_not_received(key.1, receipt.sha256)
+      and state.assignments.rows_with(it => it.received, (receipt.sha256, key.1)).size() == 0
+  }
+
   state.assignments.put(key, Assignment { ..assignment, receipt })
 }
 

@@ -22,6 +22,8 @@ pub fn add_routes(edit router: http.Router<Text>) {
 // Adds a check of the version that the viewer received, and returns its id. Their earlier checks
 // are kept. Sending the latest one again returns that one's id, so a retry is safe.
 pub fn add(edit state: State, viewer: Viewer, name: Str, sent: Upload, new_id: Str) -> Text {
+  claim if succeeds and (old state).is_valid() { state.is_valid() }
+
   (key, assignment) = viewer.assignment(state, name)
   version = assignments.receipt_of(assignment).version
   earlier = state.checks_of(key)

@@ -23,6 +23,8 @@ pub fn add_routes(edit router: http.Router<Text>) {
 // Makes this the team's dataset, and returns its version's number. Sending the latest version
 // again doesn't add one, so a retry is safe.
 pub fn hand_in(edit state: State, team: TeamKey, version: Version) -> Int {
+  claim if succeeds and (old state).is_valid() { state.is_valid() }
+
   (round, name) = team
   _ = state.open_round(round)
 
@@ -53,6 +55,8 @@ pub fn hand_in(edit state: State, team: TeamKey, version: Version) -> Int {
 }
 
 pub fn withdraw(edit state: State, team: TeamKey) {
+  claim if succeeds and (old state).is_valid() { state.is_valid() }
+
   _ = state.open_round(team.0)
   if not state.datasets.update(team, dataset => dataset.is_withdrawn = true) {
     fail error.not_found()

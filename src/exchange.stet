@@ -2,13 +2,12 @@
 import codec
 import ./plan { Problem, Reader }
 import ./planner
-import ./state { Assignment, Settings, State }
+import ./state { Assignment, AssignmentKey, Settings, State, TeamKey, VersionKey }
 
 // Why a student may not be given a dataset, whatever else is rearranged.
 pub type Obstacle = own_team | already_received | mutual_swap | recent_pairing
 
 pub data Student {
-  id: Text,
   name: Text,
   team: Size,
   opened_count: Size = 0,  // This includes datasets that have since been withdrawn.
@@ -34,13 +33,74 @@ pub type Exchange {
   fixed_readers: List<Size> = [],  // for each dataset, its readers who have opened it
 }
 
+// Nothing found so far keeps this student from this dataset.
+spec fn Exchange.allows(self, id: Text, dataset: Int) -> Bool {
+  @student_numbers.get(id) is some(number)
+    and @students.get(number) is some(student)
+    and student.obstacles.get(dataset) == some(none)
+}
+
+// Each student's number leads to a record that has their team, and a place for each dataset.
+spec fn Exchange.has_seats_of(self, state: State) -> Bool {
+  (every team, number in @team_numbers { @teams.get(number) == team })
+    and every id, number in @student_numbers {
+      @students.get(number) is some(student)
+        and student.obstacles.size == @teams.size
+        and @teams.get(student.team) is some(team)
+        and state.is_author(@round, id, team)
+    }
+}
+
+// Everyone who may be given this dataset could safely open it.
+spec fn Exchange.is_safe(self, state: State, dataset: Int) -> Bool {
+  @teams.get(dataset) is some(team) and every id: Text {
+    if @allows(id, dataset) { state.is_safe_to_open((@round, id, team)) }
+  }
+}
+
+// The same people take part as in `earlier`, and none of its obstacles has been lifted.
+spec fn Exchange.narrows(self, earlier: Exchange) -> Bool {
+  @round == earlier.round
+    and @teams == earlier.teams
+    and identical(@team_numbers, earlier.team_numbers)
+    and identical(@student_numbers, earlier.student_numbers)
+    and @students.size == earlier.students.size
+    and every number, student in @students { student.narrows(earlier.students[number]) }
+}
+
+spec fn Student.narrows(self, earlier: Student) -> Bool {
+  @team == earlier.team
+    and @obstacles.size == earlier.obstacles.size
+    and every dataset, obstacle in @obstacles {
+      obstacle is not none or earlier.obstacles[dataset] is none
+    }
+}
+
 pub fn Exchange.new(state: State, round: Int, settings: Settings) -> Exchange {
+  claim result.round == round and result.has_seats_of(state)
+  claim every dataset in 0..result.teams.size { result.is_safe(state, dataset) }
+
   teams = teams_taking_part(state, round)
   var exchange = Exchange { round, settings, teams, team_numbers: Map() }
-  for number, team in teams { exchange.add_team(state, number, team) }
-  for dataset in 0..teams.size { exchange.bar_known_file(state, dataset) }
+  for number, team in teams {
+    invariant exchange.round == round and exchange.teams == teams and exchange.has_seats_of(state)
+
+    exchange.add_team(state, number, team)
+  }
+
+  spec seated = exchange
+  for dataset in 0..teams.size {
+    invariant exchange.narrows(seated)
+    invariant every done in 0..dataset { exchange.is_safe(state, done) }
+
+    exchange.bar_known_file(state, dataset)
+  }
+
+  spec safe = exchange
   exchange.add_assignments(state)
   for earlier in recent_rounds(state, round, settings.recent_rounds) {
+    invariant exchange.narrows(safe)
+
     exchange.bar_pairings(state, earlier)
   }
 
@@ -50,7 +110,10 @@ pub fn Exchange.new(state: State, round: Int, settings: Settings) -> Exchange {
 pub fn Exchange.number_of(self, team: Str) -> Size? { @team_numbers.get(team) }
 
 fn teams_taking_part(state: State, round: Int) -> List<Text> {
+  claim every team in result { state.datasets.row((round, team)) is not none }
+
   var datasets = state.datasets.all().under(round).to_list()
+  prove every (team, _) in datasets { team.0 == round and state.datasets.row(team) is not none }
   datasets.retain(((team, dataset)) => {
     not dataset.is_withdrawn and state.seats_of(team).any(((_, seat)) => not seat.is_withdrawn)
   })
@@ -60,20 +123,30 @@ fn teams_taking_part(state: State, round: Int) -> List<Text> {
 }
 
 fn Exchange.add_team(edit self, state: State, number: Size, team: Str) {
+  proved require @has_seats_of(state) and @teams.get(number) == team
+  proved require state.datasets.row((@round, team)) is not none
+  claim @has_seats_of(state)
+
   @team_numbers[team] = number
   @fixed_readers.push(0)
   for ((_, id), seat) in state.seats_of((@round, team)) {
+    invariant @has_seats_of(state)
+
     if seat.is_withdrawn { continue }
     var obstacles: List<Obstacle?> = List.filled(@teams.size, none)
     obstacles[number] = :own_team
     @student_numbers[id] = @students.size
-    @students.push(Student { id, name: seat.student_name, team: number, obstacles })
+    @students.push(Student { name: seat.student_name, team: number, obstacles })
   }
 }
 
 fn Exchange.add_assignments(edit self, state: State) {
+  claim @narrows(old self)
+
   var fixed_links = Set<(Size, Size)>()
   for ((_, reader, team), assignment) in state.assignments.all().under(@round).to_list() {
+    invariant @narrows(old self)
+
     // Either may have stopped taking part.
     (student, dataset) = (@student_numbers.get(reader), @team_numbers.get(team))
     if assignment.receipt is none {
@@ -94,6 +167,8 @@ fn Exchange.add_assignments(edit self, state: State) {
   }
 
   for (reading, read_team) in fixed_links {
+    invariant @narrows(old self)
+
     for edit student in @students {
       if student.team == read_team { student.bar(reading, :mutual_swap) }
     }
@@ -101,19 +176,64 @@ fn Exchange.add_assignments(edit self, state: State) {
 }
 
 fn Exchange.bar(edit self, id: Str, dataset: Size, obstacle: Obstacle) {
+  claim @narrows(old self) and not @allows(id, dataset)
+
   if @student_numbers.get(id) is some(student) { @students[student].bar(dataset, obstacle) }
 }
 
 // A file may be handed in again in a later round, when the teams are different.
 fn Exchange.bar_known_file(edit self, state: State, dataset: Size) {
+  claim @narrows(old self) and @is_safe(state, dataset)
+
   sha256 = state.latest_version((@round, @teams[dataset])).1.upload.file.sha256
-  for (round, team) in Set.of(state.versions_with(sha256).map(key => (key.0, key.1))) {
-    for ((_, author), _) in state.seats_of((round, team)) { @bar(author, dataset, :own_team) }
+  @bar_all(authors_of(state, sha256), dataset, :own_team)
+  @bar_all(readers_of(state, sha256), dataset, :already_received)
+}
+
+fn Exchange.bar_all(edit self, ids: [Text], dataset: Size, obstacle: Obstacle) {
+  claim @narrows(old self) and every id in ids { not @allows(id, dataset) }
+
+  for at, id in ids {
+    invariant @narrows(old self) and every done in 0..at { not @allows(ids[done], dataset) }
+
+    @bar(id, dataset, obstacle)
+  }
+}
+
+fn authors_of(state: State, sha256: Str) -> List<Text> {
+  claim every id: Text { result.has(id) or state.is_not_own(id, sha256) }
+
+  teams = Set.of(state.versions_with(sha256).map(key => (key.0, key.1)))
+  prove every key: VersionKey {
+    if state.file_of(key) == sha256 { teams.has((key.0, key.1)) }
   }
 
-  for (_, reader, _) in state.assignments.all_by(it => it.received).under(sha256).keys() {
-    @bar(reader, dataset, :already_received)
+  var authors = List<Text>()
+  for team in teams {
+    invariant every done in teams {
+      _rest.has(done) or every id: Text {
+        if state.seats.row((done.0, id))?.team == done.1 { authors.has(id) }
+      }
+    }
+
+    authors.append(members_of(state, team))
   }
+
+  authors
+}
+
+fn members_of(state: State, team: TeamKey) -> List<Text> {
+  claim every id: Text {
+    if state.seats.row((team.0, id))?.team == team.1 { result.has(id) }
+  }
+
+  state.seats_of(team).map(((key, _)) => key.1)
+}
+
+fn readers_of(state: State, sha256: Str) -> List<Text> {
+  claim every id: Text { result.has(id) or state.is_not_received(id, sha256) }
+
+  state.assignments.all_by(it => it.received).under(sha256).keys().map(key => key.1)
 }
 
 // A round in which nothing was opened doesn't count, so a false start doesn't clear the record.
@@ -125,6 +245,8 @@ fn recent_rounds(state: State, round: Int, count: Size) -> List<Int> {
 
 // Keeps each student from any team that has someone whose data they opened in that round.
 fn Exchange.bar_pairings(edit self, state: State, earlier: Int) {
+  claim @narrows(old self)
+
   var teams_now = Map<Text, Set<Size>>()  // where each of that round's teams has gone
   for ((_, id), seat) in state.seats.all().under(earlier).to_list() {
     if state.seats.get((@round, id)) is some(now) and @team_numbers.get(now.team) is some(team) {
@@ -133,9 +255,15 @@ fn Exchange.bar_pairings(edit self, state: State, earlier: Int) {
   }
 
   for (_, reader, team) in state.assignments.all().under(earlier).keys() {
+    invariant @narrows(old self)
+
     student = @student_numbers.get(reader) else continue
     datasets = teams_now.get(team) else continue
-    for dataset in datasets { @students[student].bar(dataset, :recent_pairing) }
+    for dataset in datasets {
+      invariant @narrows(old self)
+
+      @students[student].bar(dataset, :recent_pairing)
+    }
   }
 }
 
@@ -152,6 +280,8 @@ fn Exchange.problem(self) -> Problem {
 
 // Call this in each change that affects who may read what.
 pub fn rebalance(edit state: State, number: Int) {
+  claim if (old state).is_valid_outside(number) { state.is_valid() }
+
   var round = state.rounds.get(number) else panic("a round that doesn't exist can't be rebalanced")
   if round.phase is not :exchanging { return }
 
@@ -162,11 +292,44 @@ pub fn rebalance(edit state: State, number: Int) {
   state.rounds.put(number, round)
 }
 
+// The planner gave this team's dataset to this student.
+spec fn Exchange.is_planned(self, hands: [List<Size>], id: Text, team: Text) -> Bool {
+  @student_numbers.get(id) is some(number)
+    and hands.get(number) is some(hand)
+    and any dataset in hand { @teams.get(dataset) == team }
+}
+
+// This row is as it should be once `hands` has been saved.
+spec fn is_saved(
+  before: State,
+  after: State,
+  exchange: Exchange,
+  hands: [List<Size>],
+  key: AssignmentKey,
+) -> Bool {
+  (was, now) = (before.assignments.row(key), after.assignments.row(key))
+  if key.0 != exchange.round or was?.receipt is not none { return identical(now, was) }
+  assignment = now else return true
+  assignment.receipt is none
+    and exchange.is_planned(hands, key.1, key.2)
+    and (identical(now, was) or before.is_author(key.0, key.1, assignment.reader_team))
+}
+
 // A new assignment takes the name of one that its reader lost. So their links keep working, and
 // they can't tell from a change of name that they now read the team that came late.
 fn save(edit state: State, exchange: Exchange, hands: [List<Size>]) {
+  proved require exchange.has_seats_of(state)
+  claim every key: AssignmentKey { is_saved(old state, state, exchange, hands, key) }
+
   var freed_names = Map<Text, List<Text>>()
-  for (key, assignment) in state.assignments.all().under(exchange.round).to_list() {
+  rows = state.assignments.all().under(exchange.round).to_list()
+  for at, (key, assignment) in rows {
+    invariant every each: AssignmentKey {
+      is_saved(old state, state, exchange, hands, each)
+        or (identical(state.assignments.row(each), (old state).assignments.row(each))
+          and any later in at..rows.size { rows[later].0 == each })
+    }
+
     if assignment.receipt is not none { continue }
     (_, reader, team) = key
     is_kept = exchange.student_numbers.get(reader) is some(student)
@@ -179,11 +342,16 @@ fn save(edit state: State, exchange: Exchange, hands: [List<Size>]) {
     }
   }
 
-  for number, student in exchange.students {
+  for id, number in exchange.student_numbers {
+    invariant every key: AssignmentKey { is_saved(old state, state, exchange, hands, key) }
+
+    student = exchange.students[number]
     for dataset in hands[number].filter(held => not student.unopened.has(held)) {
-      name = freed_names.get_or_insert(student.id, []).pop() else neutral_name()
+      invariant every key: AssignmentKey { is_saved(old state, state, exchange, hands, key) }
+
+      name = freed_names.get_or_insert(id, []).pop() else neutral_name()
       assignment = Assignment { name, reader_team: exchange.teams[student.team] }
-      state.assignments.insert((exchange.round, student.id, exchange.teams[dataset]), assignment)
+      state.assignments.insert((exchange.round, id, exchange.teams[dataset]), assignment)
     }
   }
 }

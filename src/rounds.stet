@@ -79,6 +79,8 @@ fn change_settings(
 
 // Drops the assignments that nobody has opened. The rest can still be downloaded and checked.
 pub fn close_round(edit state: State, number: Int) -> Round {
+  claim if succeeds and (old state).is_valid() { state.is_valid() }
+
   closed = Round { ..state.open_round(number), phase: :closed }
   state.rounds.put(number, closed)
   for key in state.assignments.all().under(number).keys() {

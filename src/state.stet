@@ -5,6 +5,8 @@ import server/saved_state { Tx }
 import server/store
 import ./uploads { Upload }
 
+part valid
+
 pub type Title = Text where 1 <= it.size <= 200
 pub type Notes = Text where it.size <= 20_000
 pub type ReadsPerStudent = Int where 1 <= it <= 5
@@ -144,6 +146,8 @@ pub fn State.latest_version(self, team: TeamKey) -> (Int, Version) {
 
 // Every version, in any round, whose file has these bytes.
 pub fn State.versions_with(self, sha256: Str) -> List<VersionKey> {
+  claim every key: VersionKey { result.has(key) == (@file_of(key) == sha256) }
+
   @versions.all_with_key(it => it.sha256, sha256).keys()
 }
 
@@ -164,7 +168,7 @@ pub State is saved_state.Stored {
   keeps_files = true
 
   // This runs after every change, and nothing is saved if a rule is broken. It's also proved that
-  // no route can break those that use `keeps_rule`. The rest mostly depend on the planner's search.
+  // no route can break those that use `keeps_rule`, or those that are listed at the end.
   fn rules(before: State, after: State, edit tx: Tx) {
     // A new table won't compile until it's listed here.
     State { rounds, seats, datasets, versions, assignments, checks } = after
@@ -251,5 +255,14 @@ pub State is saved_state.Stored {
     checks_stay = checks.all_old_rows(before.checks, _ => false)
     kept_checks_stay = tx.keeps_rule("a check never changes", checks_stay)
     proved require kept_checks_stay
+
+    // These rules depend on what earlier changes saved, which valid.stet describes.
+    if not tx.skips_proof {
+      proved require if before.is_valid() { after.is_valid() }
+      proved require if before.is_valid() { one_at_a_time }
+      proved require if before.is_valid() { from_other_teams }
+      proved require if before.is_valid() { never_own_file }
+      proved require if before.is_valid() { never_twice }
+    }
   }
 }

@@ -18,6 +18,8 @@ pub fn add_routes(edit router: http.Router<Text>) {
 
 // Puts a student on a team, and takes them off any other in that round. It undoes a withdrawal.
 pub fn seat_student(edit state: State, team: TeamKey, student: Str, student_name: Str) {
+  claim if succeeds and (old state).is_valid_outside(team.0) { state.is_valid_outside(team.0) }
+
   round = team.0
   _ = state.open_round(round)
   if state.seats.get((round, student)) is some(seat)
@@ -33,6 +35,8 @@ pub fn seat_student(edit state: State, team: TeamKey, student: Str, student_name
 }
 
 pub fn withdraw_student(edit state: State, round: Int, student: Str) {
+  claim if succeeds and (old state).is_valid() { state.is_valid() }
+
   _ = state.open_round(round)
   if not state.seats.update((round, student), seat => seat.is_withdrawn = true) {
     fail error.not_found()

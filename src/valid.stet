@@ -1,0 +1,92 @@
+// What's true of the rows between any two changes. `State.rules` has every route prove that it
+// keeps this true, and so that none can break a rule that depends on what the planner did earlier.
+//
+// Only proofs use these. They read the rows directly, and not through an index or a route's helper.
+part of state
+
+// The hash of a version's file.
+pub spec fn State.file_of(self, key: VersionKey) -> Text? { @versions.row(key)?.upload.file.sha256 }
+
+// The file that a reader of this team would get if they opened their assignment now.
+pub spec fn State.offered_file(self, round: Int, team: Text) -> Text? {
+  dataset = try @datasets.row((round, team))
+  @file_of((round, team, dataset.latest_version))
+}
+
+// No team that this student is on, in any round, has handed in this file.
+pub spec fn State.is_not_own(self, student: Text, file: Text) -> Bool {
+  every key: VersionKey {
+    if @file_of(key) == file { @seats.row((key.0, student))?.team != key.1 }
+  }
+}
+
+// This student hasn't opened this file, in any round.
+pub spec fn State.is_not_received(self, student: Text, file: Text) -> Bool {
+  every key: AssignmentKey {
+    if key.1 == student { @assignments.row(key)?.receipt?.sha256 != file }
+  }
+}
+
+// Opening this assignment now would keep both of SPEC.md's promises about files.
+pub spec fn State.is_safe_to_open(self, key: AssignmentKey) -> Bool {
+  @offered_file(key.0, key.2) is some(file)
+    and @is_not_own(key.1, file)
+    and @is_not_received(key.1, file)
+}
+
+pub spec fn State.is_waiting(self, key: AssignmentKey) -> Bool {
+  @assignments.row(key) is some(assignment) and assignment.receipt is none
+}
+
+// The student is on this team, and it has handed in.
+pub spec fn State.is_author(self, round: Int, student: Text, team: Text) -> Bool {
+  @seats.row((round, student))?.team == team and @datasets.row((round, team)) is not none
+}
+
+spec fn State.has_rounds_in_order(self) -> Bool {
+  (@rounds.size() == 0 or @rounds.row(@rounds.size()) is not none) and every number: Int {
+    if @rounds.row(number) is some(round) { round.phase is :closed or number == @rounds.size() }
+  }
+}
+
+// No two teams have handed in the same file in one round.
+spec fn State.has_distinct_files(self) -> Bool {
+  every one: VersionKey {
+    every other: VersionKey {
+      if one.0 == other.0 and @file_of(one) is some(file) and @file_of(other) == file {
+        one.1 == other.1
+      }
+    }
+  }
+}
+
+// Every reader is on the team that their assignment says, and only waits in a round that's running.
+spec fn State.has_seated_readers(self) -> Bool {
+  every key: AssignmentKey {
+    if @assignments.row(key) is some(assignment) {
+      @is_author(key.0, key.1, assignment.reader_team)
+        and (assignment.receipt is not none or @rounds.row(key.0)?.phase == :exchanging)
+    }
+  }
+}
+
+// The part that holds all through a change, and not just once it has rebalanced.
+pub spec fn State.is_consistent(self) -> Bool {
+  @has_rounds_in_order() and @has_distinct_files() and @has_seated_readers()
+}
+
+// All that's missing is to rebalance this round.
+pub spec fn State.is_valid_outside(self, round: Int) -> Bool {
+  @is_consistent() and every key: AssignmentKey {
+    if key.0 != round and @is_waiting(key) { @is_safe_to_open(key) }
+  }
+}
+
+// Every unopened assignment could be opened right now.
+pub spec fn State.is_valid(self) -> Bool {
+  @is_consistent() and every key: AssignmentKey {
+    if @is_waiting(key) { @is_safe_to_open(key) }
+  }
+}
+
+pub proof fn new_state_is_valid() { claim State {}.is_valid() }
