@@ -1,6 +1,8 @@
 // A draft of who reads what, for the planner to work on. Teams and readers are numbers here, and a
 // dataset has its team's number. Only unopened assignments are in a plan, so it can't move others.
 
+part proofs/links
+
 pub data Reader {
   team: Size,
   room: Size,           // how many unopened assignments they should have
@@ -30,6 +32,17 @@ pub spec fn Problem.is_met_by(self, hands: [List<Size>]) -> Bool {
   }
 }
 
+// Nobody reads a team that has someone who reads theirs.
+pub spec fn Problem.has_no_swap(self, hands: [List<Size>]) -> Bool {
+  hands.size == @readers.size and every one, reader in @readers {
+    every other, author in @readers {
+      if reader.team != author.team and hands[one].has(author.team) {
+        not hands[other].has(reader.team)
+      }
+    }
+  }
+}
+
 pub type Plan {
   pub readonly problem: Frozen<Problem>,
   pub readonly hands: List<List<Size>>,    // each reader's datasets
@@ -40,11 +53,26 @@ pub type Plan {
   forbidden: List<Bool>,
 }
   claim @problem.is_met_by(@hands)
+  claim every reader, hand in @hands {
+    every dataset in hand {
+      dataset < @holders.size and @problem.readers[reader].team < @holders.size
+    }
+  }
+  claim @problem.are_counted(@hands, @links, @holders.size)
   claim every method { identical(@problem, old @problem) }
+
+pub spec fn Plan.has_no_swap(self) -> Bool { @problem.has_no_swap(@hands) }
+
+// Nobody on the dataset's team reads this reader's.
+pub spec fn Plan.is_one_way(self, reader: Int, dataset: Int) -> Bool {
+  @problem.readers.get(reader) is some(taker) and every other, author in @problem.readers {
+    if author.team == dataset { not @hands[other].has(taker.team) }
+  }
+}
 
 // Starts from what the readers hold, as far as that's still allowed.
 pub fn Plan.new(problem: Problem) -> Plan {
-  claim identical(result.problem, Frozen.of(problem))
+  claim identical(result.problem, Frozen.of(problem)) and result.has_no_swap()
 
   teams = problem.fixed_readers.size
   var plan = Plan {
@@ -56,7 +84,11 @@ pub fn Plan.new(problem: Problem) -> Plan {
   }
 
   for number, reader in problem.readers {
+    invariant plan.has_no_swap()
+
     for dataset in reader.holds {
+      invariant plan.has_no_swap()
+
       if plan.has_room(number)
           and plan.may_take(number, dataset)
           and not plan.would_swap(number, dataset) {
@@ -99,26 +131,68 @@ pub fn Plan.may_take(self, reader: Size, dataset: Size) -> Bool {
 
 // Whether the dataset's team already reads this reader's.
 pub fn Plan.would_swap(self, reader: Size, dataset: Size) -> Bool {
-  @link(dataset, @team_of(reader)) > 0
+  claim result or @is_one_way(reader, dataset)
+
+  team = @team_of(reader)
+  prove every other, author in @problem.readers {
+    if author.team == dataset and @hands[other].has(team) {
+      dataset < @holders.size
+        and team < @holders.size
+        and @problem.link_count(@hands, dataset, team) > 0
+    }
+  } by {
+    reader_is_counted(@problem, @hands, other, dataset, team)
+  }
+
+  @link(dataset, team) > 0
 }
 
 pub fn Plan.give(edit self, reader: Size, dataset: Size) {
   proved require @is_open_to(reader, dataset)
     and @hands[reader].size < @problem.readers[reader].room
+  claim @hands == (old @hands).with_item_at(reader, (old @hands)[reader] + [dataset])
 
   if not @has_room(reader) or not @may_take(reader, dataset) {
     panic("a reader was given a dataset that they can't take")
   }
 
+  cell = @cell(@team_of(reader), dataset)
   @hands[reader].push(dataset)
   @holders[dataset].push(reader)
-  @links[@cell(@team_of(reader), dataset)] += 1
+  @links[cell] += 1
+  prove @problem.are_counted(@hands, @links, @holders.size) by {
+    counts_follow(
+      @problem,
+      @holders.size,
+      old @hands,
+      old @links,
+      @hands,
+      @links,
+      reader,
+      dataset,
+      1,
+    )
+  }
 }
 
 pub fn Plan.take_back(edit self, reader: Size, dataset: Size) {
+  cell = @cell(@team_of(reader), dataset)
   _ = @hands[reader].remove(@hands[reader].find(dataset) else panic("the reader doesn't hold it"))
   @holders[dataset].retain(holder => holder != reader)
-  @links[@cell(@team_of(reader), dataset)] -= 1
+  @links[cell] -= 1
+  prove @problem.are_counted(@hands, @links, @holders.size) by {
+    counts_follow(
+      @problem,
+      @holders.size,
+      old @hands,
+      old @links,
+      @hands,
+      @links,
+      reader,
+      dataset,
+      -1,
+    )
+  }
 }
 
 // Takes the dataset from everyone on the team, and keeps it from them in this plan.
@@ -131,7 +205,13 @@ pub fn Plan.forbid(edit self, team: Size, dataset: Size) {
 
 // Two teams that read each other.
 pub fn Plan.find_swap(self) -> (Size, Size)? {
+  claim if result is none { @has_no_swap() }
+
   for reader, hand in @hands {
+    invariant every done in 0..reader {
+      every dataset in @hands[done] { @is_one_way(done, dataset) }
+    }
+
     if hand.first_where(dataset => @would_swap(reader, dataset)) is some(other) {
       return (@team_of(reader), other)
     }

@@ -17,7 +17,7 @@ pub data Arrangement {
 }
 
 pub fn arrange(problem: Problem, max_steps: Int = usual_steps) -> Arrangement {
-  claim problem.is_met_by(result.hands)
+  claim problem.is_met_by(result.hands) and problem.has_no_swap(result.hands)
 
   var best = Plan(problem), steps_left = max_steps
   settle(edit best, :avoid, edit steps_left)
@@ -36,6 +36,7 @@ type Swaps = avoid | tolerate
 fn search(take plan: Plan, edit best: Plan, edit steps_left: Int) {
   proved require identical(plan.problem, best.problem)
   claim identical(best.problem, old best.problem)
+  claim if (old best).has_no_swap() { best.has_no_swap() }
 
   steps_left -= plan.team_count().pow(2) + 20 * plan.hands.size  // for copying and scoring a plan
   if steps_left < 0 { return }
@@ -61,12 +62,20 @@ fn search(take plan: Plan, edit best: Plan, edit steps_left: Int) {
 // Readers get their share however few steps are left. Only evening out can be cut short.
 fn settle(edit plan: Plan, swaps: Swaps, edit steps_left: Int) {
   claim identical(plan.problem, old plan.problem)
+  claim if swaps is :avoid and (old plan).has_no_swap() { plan.has_no_swap() }
 
   fill(edit plan, swaps, edit steps_left)
   while find_chain(plan, swaps, edit steps_left) is some(chain) {
+    invariant if swaps is :avoid and (old plan).has_no_swap() { plan.has_no_swap() }
+
     for done, Move { reader, from, to } in chain {
       invariant identical(plan.problem, old plan.problem)
       invariant every at in done..chain.size { plan.is_open_to(chain[at].reader, chain[at].to) }
+      invariant if swaps is :avoid {
+        every at in done..chain.size { plan.is_one_way(chain[at].reader, chain[at].to) }
+      }
+
+      invariant if swaps is :avoid and (old plan).has_no_swap() { plan.has_no_swap() }
 
       plan.take_back(reader, from)
       plan.give(reader, to)
@@ -77,10 +86,15 @@ fn settle(edit plan: Plan, swaps: Swaps, edit steps_left: Int) {
 // Deals one dataset to each reader in turn, as cards are dealt, until nobody can take another.
 fn fill(edit plan: Plan, swaps: Swaps, edit steps_left: Int) {
   claim identical(plan.problem, old plan.problem)
+  claim if swaps is :avoid and (old plan).has_no_swap() { plan.has_no_swap() }
 
   var waiting: List<Size> = List.filled_by(plan.hands.size, reader => reader)
   while not waiting.is_empty() {
+    invariant if swaps is :avoid and (old plan).has_no_swap() { plan.has_no_swap() }
+
     for reader in replace(edit waiting, []) {
+      invariant if swaps is :avoid and (old plan).has_no_swap() { plan.has_no_swap() }
+
       if not plan.has_room(reader) { continue }
       steps_left -= plan.team_count()
       if best_dataset(plan, reader, swaps) is some(dataset) {
@@ -94,7 +108,7 @@ fn fill(edit plan: Plan, swaps: Swaps, edit steps_left: Int) {
 // Picture the teams in a ring. If each reads only the half of the ring that's ahead of it, then no
 // two read each other, and none is left with nobody to read. So that half is tried first.
 fn best_dataset(plan: Plan, reader: Size, swaps: Swaps) -> Size? {
-  claim if result is some(dataset) { plan.is_open_to(reader, dataset) }
+  claim if result is some(dataset) { fits(plan, swaps, reader, dataset) }
 
   (team, teams) = (plan.team_of(reader), plan.team_count())
   var best: Size? = none, best_rank = (false, 0)
@@ -115,18 +129,34 @@ fn best_dataset(plan: Plan, reader: Size, swaps: Swaps) -> Size? {
 
 data Move { reader: Size, from: Size, to: Size }
 
-// Each move gives a different dataset, to a reader who may have it.
-spec fn is_chain(plan: Plan, moves: [Move]) -> Bool {
+spec fn fits(plan: Plan, swaps: Swaps, reader: Int, dataset: Int) -> Bool {
+  plan.is_open_to(reader, dataset) and (swaps is :tolerate or plan.is_one_way(reader, dataset))
+}
+
+// Making one of these moves doesn't rule out the other.
+spec fn go_together(plan: Plan, swaps: Swaps, one: Move, other: Move) -> Bool {
+  is_swap = plan.problem.readers.get(one.reader)?.team == other.to
+    and plan.problem.readers.get(other.reader)?.team == one.to
+  one.to != other.to and (swaps is :tolerate or not is_swap)
+}
+
+spec fn is_chain(plan: Plan, swaps: Swaps, moves: [Move]) -> Bool {
   every at, move in moves {
-    plan.is_open_to(move.reader, move.to)
-      and every earlier in 0..at { moves[earlier].to != move.to }
+    fits(plan, swaps, move.reader, move.to)
+      and every earlier in 0..at { go_together(plan, swaps, moves[earlier], move) }
   }
 }
 
 // The same, for moves that are stored under the dataset that they give.
-spec fn are_open(plan: Plan, reached_by: [Move?]) -> Bool {
+spec fn are_open(plan: Plan, swaps: Swaps, reached_by: [Move?]) -> Bool {
   every dataset, reached in reached_by {
-    if reached is some(move) { move.to == dataset and plan.is_open_to(move.reader, dataset) }
+    if reached is some(move) {
+      move.to == dataset
+        and fits(plan, swaps, move.reader, dataset)
+        and every earlier in 0..dataset {
+          if reached_by[earlier] is some(other) { go_together(plan, swaps, other, move) }
+        }
+    }
   }
 }
 
@@ -134,7 +164,7 @@ spec fn are_open(plan: Plan, reached_by: [Move?]) -> Bool {
 // fewer. Each dataset in between loses one and gains one. It's a breadth-first search from the
 // fullest datasets, and then from the fullest of those that it didn't reach.
 fn find_chain(plan: Plan, swaps: Swaps, edit steps_left: Int) -> List<Move>? {
-  claim if result is some(chain) { is_chain(plan, chain) }
+  claim if result is some(chain) { is_chain(plan, swaps, chain) }
 
   steps_left -= 10 * plan.team_count()  // for the sort
   var unreached: List<Size> = List.filled_by(plan.team_count(), dataset => dataset)
@@ -142,27 +172,27 @@ fn find_chain(plan: Plan, swaps: Swaps, edit steps_left: Int) -> List<Move>? {
   var reached_by: List<Move?> = List.filled(plan.team_count(), none)
   while unreached.last() is some(fullest)
       and plan.reader_count(fullest) >= plan.reader_count(unreached[0]) + 2 {
-    invariant are_open(plan, reached_by)
+    invariant are_open(plan, swaps, reached_by)
 
     level = plan.reader_count(fullest)
     first = unreached.partition_point(dataset => plan.reader_count(dataset) < level)
     var queue = unreached.split_off(first), next = 0
     while queue.get(next) is some(from) {
-      invariant are_open(plan, reached_by)
+      invariant are_open(plan, swaps, reached_by)
 
       next += 1
       for reader in plan.holders[from] {
-        invariant are_open(plan, reached_by)
+        invariant are_open(plan, swaps, reached_by)
 
         steps_left -= 1 + unreached.size
         if steps_left < 0 { return none }
         for to in unreached {
-          invariant are_open(plan, reached_by)
+          invariant are_open(plan, swaps, reached_by)
 
           if not plan.may_take(reader, to) { continue }
           if swaps is :avoid and would_swap(plan, reached_by, reader, to) { continue }
           reached_by[to] = Move { reader, from, to }
-          if plan.reader_count(to) <= level - 2 { return chain_to(plan, reached_by, to) }
+          if plan.reader_count(to) <= level - 2 { return chain_to(reached_by, to) }
           queue.push(to)
         }
 
@@ -181,14 +211,26 @@ fn would_swap(plan: Plan, reached_by: [Move?], reader: Size, dataset: Size) -> B
       and plan.team_of(earlier.reader) == dataset)
 }
 
-fn chain_to(plan: Plan, take reached_by: List<Move?>, end: Size) -> List<Move> {
-  proved require are_open(plan, reached_by)
-  claim is_chain(plan, result)
+// Each move is taken out as it's followed, so none can be in the chain twice.
+fn chain_to(take reached_by: List<Move?>, end: Size) -> List<Move> {
+  proved require every dataset, reached in reached_by { reached is none or reached?.to == dataset }
+  claim every at, move in result {
+    (old reached_by).get(move.to) == some(some(move))
+      and every earlier in 0..at { result[earlier].to != move.to }
+  }
 
   var chain = List<Move>(), at = end
   while reached_by[at].take() is some(move) {
-    invariant are_open(plan, reached_by) and is_chain(plan, chain)
-    invariant every done in chain { done.to < reached_by.size and reached_by[done.to] is none }
+    invariant reached_by.size == (old reached_by).size
+    invariant every dataset, reached in reached_by {
+      reached is none or reached == (old reached_by)[dataset]
+    }
+
+    invariant every done, made in chain {
+      (old reached_by).get(made.to) == some(some(made))
+        and reached_by[made.to] is none
+        and every earlier in 0..done { chain[earlier].to != made.to }
+    }
 
     chain.push(move)
     at = move.from
