@@ -4,6 +4,8 @@ import ./plan { Problem, Reader }
 import ./planner
 import ./state { Assignment, AssignmentKey, Settings, State, TeamKey, VersionKey }
 
+part proofs/saving
+
 // Why a student may not be given a dataset, whatever else is rearranged.
 pub type Obstacle = own_team | already_received | mutual_swap | recent_pairing
 
@@ -58,6 +60,29 @@ spec fn Exchange.is_safe(self, state: State, dataset: Int) -> Bool {
   }
 }
 
+spec fn Exchange.numbers_each_team(self) -> Bool {
+  every number, team in @teams { @team_numbers.get(team) == number }
+}
+
+// The team whose dataset was opened may not be given its reader's.
+spec fn Exchange.avoids_opened_swaps(self, state: State) -> Bool {
+  every key: AssignmentKey {
+    if key.0 == @round
+        and state.assignments.row(key) is some(opened)
+        and opened.receipt is not none
+        and @team_numbers.get(opened.reader_team) is some(reading)
+        and @team_numbers.get(key.2) is some(read_team) {
+      @keeps_from(read_team, reading)
+    }
+  }
+}
+
+spec fn Exchange.keeps_from(self, team: Int, dataset: Int) -> Bool {
+  every student in @students {
+    student.team != team or student.obstacles.get(dataset) != some(none)
+  }
+}
+
 // The same people take part as in `earlier`, and none of its obstacles has been lifted.
 spec fn Exchange.narrows(self, earlier: Exchange) -> Bool {
   @round == earlier.round
@@ -78,12 +103,14 @@ spec fn Student.narrows(self, earlier: Student) -> Bool {
 
 pub fn Exchange.new(state: State, round: Int, settings: Settings) -> Exchange {
   claim result.round == round and result.has_seats_of(state)
+  claim result.numbers_each_team() and result.avoids_opened_swaps(state)
   claim every dataset in 0..result.teams.size { result.is_safe(state, dataset) }
 
   teams = teams_taking_part(state, round)
   var exchange = Exchange { round, settings, teams, team_numbers: Map() }
   for number, team in teams {
     invariant exchange.round == round and exchange.teams == teams and exchange.has_seats_of(state)
+    invariant every done in 0..number { exchange.team_numbers.get(teams[done]) == done }
 
     exchange.add_team(state, number, team)
   }
@@ -96,8 +123,8 @@ pub fn Exchange.new(state: State, round: Int, settings: Settings) -> Exchange {
     exchange.bar_known_file(state, dataset)
   }
 
-  spec safe = exchange
   exchange.add_assignments(state)
+  spec safe = exchange
   for earlier in recent_rounds(state, round, settings.recent_rounds) {
     invariant exchange.narrows(safe)
 
@@ -111,6 +138,9 @@ pub fn Exchange.number_of(self, team: Str) -> Size? { @team_numbers.get(team) }
 
 fn teams_taking_part(state: State, round: Int) -> List<Text> {
   claim every team in result { state.datasets.row((round, team)) is not none }
+  claim every at, team in result {
+    every earlier in 0..at { result[earlier] != team }
+  }
 
   var datasets = state.datasets.all().under(round).to_list()
   prove every (team, _) in datasets { team.0 == round and state.datasets.row(team) is not none }
@@ -125,7 +155,10 @@ fn teams_taking_part(state: State, round: Int) -> List<Text> {
 fn Exchange.add_team(edit self, state: State, number: Size, team: Str) {
   proved require @has_seats_of(state) and @teams.get(number) == team
   proved require state.datasets.row((@round, team)) is not none
-  claim @has_seats_of(state)
+  claim @has_seats_of(state) and @team_numbers.get(team) == number
+  claim every other: Text {
+    other == team or @team_numbers.get(other) == (old @team_numbers).get(other)
+  }
 
   @team_numbers[team] = number
   @fixed_readers.push(0)
@@ -141,11 +174,19 @@ fn Exchange.add_team(edit self, state: State, number: Size, team: Str) {
 }
 
 fn Exchange.add_assignments(edit self, state: State) {
-  claim @narrows(old self)
+  claim @narrows(old self) and @avoids_opened_swaps(state)
 
   var fixed_links = Set<(Size, Size)>()
-  for ((_, reader, team), assignment) in state.assignments.all().under(@round).to_list() {
+  rows = state.assignments.all().under(@round).to_list()
+  for at, ((_, reader, team), assignment) in rows {
     invariant @narrows(old self)
+    invariant every done in 0..at {
+      if rows[done].1.receipt is not none
+          and @team_numbers.get(rows[done].1.reader_team) is some(reading)
+          and @team_numbers.get(rows[done].0.2) is some(read_team) {
+        fixed_links.has((reading, read_team))
+      }
+    }
 
     // Either may have stopped taking part.
     (student, dataset) = (@student_numbers.get(reader), @team_numbers.get(team))
@@ -168,10 +209,17 @@ fn Exchange.add_assignments(edit self, state: State) {
 
   for (reading, read_team) in fixed_links {
     invariant @narrows(old self)
+    invariant every link in fixed_links { _rest.has(link) or @keeps_from(link.1, link.0) }
 
-    for edit student in @students {
-      if student.team == read_team { student.bar(reading, :mutual_swap) }
-    }
+    @bar_team(read_team, reading, :mutual_swap)
+  }
+}
+
+fn Exchange.bar_team(edit self, team: Size, dataset: Size, obstacle: Obstacle) {
+  claim @narrows(old self) and @keeps_from(team, dataset)
+
+  for edit student in @students {
+    if student.team == team { student.bar(dataset, obstacle) }
   }
 }
 
@@ -287,7 +335,13 @@ pub fn rebalance(edit state: State, number: Int) {
 
   exchange = Exchange(state, number, round.settings)
   arranged = planner.arrange(exchange.problem())
+  spec before = state
+  prove exchange.accepts(arranged.hands)
   save(edit state, exchange, arranged.hands)
+  prove if before.is_valid_outside(number) { state.is_valid() } by {
+    saving_makes_valid(before, state, exchange, arranged.hands)
+  }
+
   round.is_best_possible = arranged.is_best_possible
   state.rounds.put(number, round)
 }

@@ -261,6 +261,8 @@ pub State is saved_state.Stored {
       proved require if before.is_valid() { after.is_valid() }
       proved require if before.is_valid() { one_at_a_time }
       proved require if before.is_valid() { from_other_teams }
+      proof reverse_links_are_empty(after)
+      proved require if before.is_valid() { no_swaps }
       proved require if before.is_valid() { never_own_file }
       proved require if before.is_valid() { never_twice }
     }

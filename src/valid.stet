@@ -43,14 +43,14 @@ pub spec fn State.is_author(self, round: Int, student: Text, team: Text) -> Bool
   @seats.row((round, student))?.team == team and @datasets.row((round, team)) is not none
 }
 
-spec fn State.has_rounds_in_order(self) -> Bool {
+pub spec fn State.has_rounds_in_order(self) -> Bool {
   (@rounds.size() == 0 or @rounds.row(@rounds.size()) is not none) and every number: Int {
     if @rounds.row(number) is some(round) { round.phase is :closed or number == @rounds.size() }
   }
 }
 
 // No two teams have handed in the same file in one round.
-spec fn State.has_distinct_files(self) -> Bool {
+pub spec fn State.has_distinct_files(self) -> Bool {
   every one: VersionKey {
     every other: VersionKey {
       if one.0 == other.0 and @file_of(one) is some(file) and @file_of(other) == file {
@@ -61,7 +61,7 @@ spec fn State.has_distinct_files(self) -> Bool {
 }
 
 // Every reader is on the team that their assignment says, and only waits in a round that's running.
-spec fn State.has_seated_readers(self) -> Bool {
+pub spec fn State.has_seated_readers(self) -> Bool {
   every key: AssignmentKey {
     if @assignments.row(key) is some(assignment) {
       @is_author(key.0, key.1, assignment.reader_team)
@@ -70,9 +70,20 @@ spec fn State.has_seated_readers(self) -> Bool {
   }
 }
 
+// No two teams read each other in a round.
+pub spec fn State.has_no_swap(self) -> Bool {
+  every one: AssignmentKey {
+    every other: AssignmentKey {
+      if one.0 == other.0 and @assignments.row(one)?.reader_team == other.2 {
+        @assignments.row(other)?.reader_team != one.2
+      }
+    }
+  }
+}
+
 // The part that holds all through a change, and not just once it has rebalanced.
 pub spec fn State.is_consistent(self) -> Bool {
-  @has_rounds_in_order() and @has_distinct_files() and @has_seated_readers()
+  @has_rounds_in_order() and @has_distinct_files() and @has_seated_readers() and @has_no_swap()
 }
 
 // All that's missing is to rebalance this round.
@@ -90,3 +101,22 @@ pub spec fn State.is_valid(self) -> Bool {
 }
 
 pub proof fn new_state_is_valid() { claim State {}.is_valid() }
+
+// `State.rules` looks for a swap in an index, and this says that it finds none.
+proof fn reverse_links_are_empty(state: State) {
+  claim every key: AssignmentKey {
+    if state.has_no_swap() and state.assignments.row(key) is some(assignment) {
+      state.assignments.rows_with(it => it.link, (key.0, key.2, assignment.reader_team)).size() == 0
+    }
+  } by {
+    if state.assignments.row(key) is some(row) {
+      link_is_empty(state, (key.0, key.2, row.reader_team))
+    }
+  }
+}
+
+proof fn link_is_empty(state: State, link: (Int, Text, Text)) {
+  claim state.assignments.rows_with(it => it.link, link).size() == 0 or any key: AssignmentKey {
+    key.0 == link.0 and state.assignments.row(key)?.reader_team == link.1 and key.2 == link.2
+  }
+}

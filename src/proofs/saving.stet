@@ -1,0 +1,117 @@
+// Why saving the planner's answer leaves every unopened assignment safe to open.
+part of exchange
+
+// What the planner promises, in terms of students and obstacles.
+spec fn Exchange.accepts(self, hands: [List<Size>]) -> Bool {
+  hands.size == @students.size and every one, reader in @students {
+    (every dataset in hands[one] { reader.obstacles.get(dataset) == some(none) })
+      and every other, author in @students {
+        if reader.team != author.team and hands[one].has(author.team) {
+          not hands[other].has(reader.team)
+        }
+      }
+  }
+}
+
+// `after` is what `rebalance` has made of `before`, once it has saved these hands.
+spec fn is_rebalanced(
+  before: State,
+  after: State,
+  exchange: Exchange,
+  hands: [List<Size>],
+) -> Bool {
+  before.is_valid_outside(exchange.round)
+    and before.rounds.row(exchange.round)?.phase == :exchanging
+    and exchange.has_seats_of(before)
+    and exchange.numbers_each_team()
+    and exchange.avoids_opened_swaps(before)
+    and (every dataset in 0..exchange.teams.size { exchange.is_safe(before, dataset) })
+    and exchange.accepts(hands)
+    and identical(after.rounds, before.rounds)
+    and identical(after.seats, before.seats)
+    and identical(after.datasets, before.datasets)
+    and identical(after.versions, before.versions)
+    and every key: AssignmentKey { is_saved(before, after, exchange, hands, key) }
+}
+
+proof fn stays_safe(
+  before: State,
+  after: State,
+  exchange: Exchange,
+  hands: [List<Size>],
+  key: AssignmentKey,
+) {
+  require is_rebalanced(before, after, exchange, hands)
+  claim if after.is_waiting(key) { after.is_safe_to_open(key) }
+
+  prove if after.is_waiting(key) { before.is_safe_to_open(key) }
+}
+
+proof fn makes_no_swap(
+  before: State,
+  after: State,
+  exchange: Exchange,
+  hands: [List<Size>],
+  one: AssignmentKey,
+  other: AssignmentKey,
+) {
+  require is_rebalanced(before, after, exchange, hands)
+  claim if one.0 == other.0 and after.assignments.row(one)?.reader_team == other.2 {
+    after.assignments.row(other)?.reader_team != one.2
+  }
+
+  stays_safe(before, after, exchange, hands, one)
+  if one.0 == exchange.round and after.is_waiting(one) {
+    is_numbered(before, after, exchange, hands, one)
+  }
+
+  if other.0 == exchange.round and after.is_waiting(other) {
+    is_numbered(before, after, exchange, hands, other)
+  }
+}
+
+// An unopened assignment is one that the planner made, between two different teams.
+proof fn is_numbered(
+  before: State,
+  after: State,
+  exchange: Exchange,
+  hands: [List<Size>],
+  key: AssignmentKey,
+) {
+  require is_rebalanced(before, after, exchange, hands)
+    and key.0 == exchange.round
+    and after.is_waiting(key)
+  claim exchange.student_numbers.get(key.1) is some(number)
+    and exchange.students.get(number) is some(student)
+    and after.assignments.row(key) is some(assignment)
+    and exchange.team_numbers.get(assignment.reader_team) == student.team
+    and exchange.team_numbers.get(key.2) is some(dataset)
+    and hands[number].has(dataset)
+    and dataset != student.team
+
+  prove before.is_safe_to_open(key)
+}
+
+proof fn saving_makes_valid(before: State, after: State, exchange: Exchange, hands: [List<Size>]) {
+  require is_rebalanced(before, after, exchange, hands)
+  claim after.is_valid()
+
+  prove after.has_rounds_in_order()
+  prove after.has_distinct_files()
+  prove after.has_seated_readers()
+  prove every key: AssignmentKey {
+    if after.is_waiting(key) { after.is_safe_to_open(key) }
+  } by {
+    stays_safe(before, after, exchange, hands, key)
+  }
+
+  prove every one: AssignmentKey {
+    every other: AssignmentKey {
+      if one.0 == other.0 and after.assignments.row(one)?.reader_team == other.2 {
+        after.assignments.row(other)?.reader_team != one.2
+      }
+    }
+  } by {
+    makes_no_swap(before, after, exchange, hands, one, other)
+  }
+}
