@@ -83,6 +83,27 @@ spec fn Exchange.keeps_from(self, team: Int, dataset: Int) -> Bool {
   }
 }
 
+// The student's record has this assignment: as one that they hold, or else as an obstacle. So they
+// aren't given a later version of a dataset that they've opened.
+spec fn Exchange.knows_of(self, key: AssignmentKey, assignment: Assignment) -> Bool {
+  dataset = @team_numbers.get(key.2) else return true
+  number = @student_numbers.get(key.1) else return true
+  student = @students.get(number) else return false
+  if assignment.receipt is none {
+    student.unopened.has(dataset)
+  } else {
+    not @allows(key.1, dataset)
+  }
+}
+
+spec fn Exchange.knows_assignments(self, state: State) -> Bool {
+  every key: AssignmentKey {
+    if key.0 == @round and state.assignments.row(key) is some(assignment) {
+      @knows_of(key, assignment)
+    }
+  }
+}
+
 // The same people take part as in `earlier`, and none of its obstacles has been lifted.
 spec fn Exchange.narrows(self, earlier: Exchange) -> Bool {
   @round == earlier.round
@@ -95,6 +116,7 @@ spec fn Exchange.narrows(self, earlier: Exchange) -> Bool {
 
 spec fn Student.narrows(self, earlier: Student) -> Bool {
   @team == earlier.team
+    and (every dataset in earlier.unopened { @unopened.has(dataset) })
     and @obstacles.size == earlier.obstacles.size
     and every dataset, obstacle in @obstacles {
       obstacle is not none or earlier.obstacles[dataset] is none
@@ -104,6 +126,7 @@ spec fn Student.narrows(self, earlier: Student) -> Bool {
 pub fn Exchange.new(state: State, round: Int, settings: Settings) -> Exchange {
   claim result.round == round and result.has_seats_of(state)
   claim result.numbers_each_team() and result.avoids_opened_swaps(state)
+  claim result.knows_assignments(state)
   claim every dataset in 0..result.teams.size { result.is_safe(state, dataset) }
 
   teams = teams_taking_part(state, round)
@@ -174,12 +197,13 @@ fn Exchange.add_team(edit self, state: State, number: Size, team: Str) {
 }
 
 fn Exchange.add_assignments(edit self, state: State) {
-  claim @narrows(old self) and @avoids_opened_swaps(state)
+  claim @narrows(old self) and @avoids_opened_swaps(state) and @knows_assignments(state)
 
   var fixed_links = Set<(Size, Size)>()
   rows = state.assignments.all().under(@round).to_list()
   for at, ((_, reader, team), assignment) in rows {
     invariant @narrows(old self)
+    invariant every done in 0..at { @knows_of(rows[done].0, rows[done].1) }
     invariant every done in 0..at {
       if rows[done].1.receipt is not none
           and @team_numbers.get(rows[done].1.reader_team) is some(reading)
@@ -207,8 +231,9 @@ fn Exchange.add_assignments(edit self, state: State) {
     }
   }
 
+  prove @knows_assignments(state)
   for (reading, read_team) in fixed_links {
-    invariant @narrows(old self)
+    invariant @narrows(old self) and @knows_assignments(state)
     invariant every link in fixed_links { _rest.has(link) or @keeps_from(link.1, link.0) }
 
     @bar_team(read_team, reading, :mutual_swap)
@@ -372,7 +397,8 @@ spec fn is_saved(
 // A new assignment takes the name of one that its reader lost. So their links keep working, and
 // they can't tell from a change of name that they now read the team that came late.
 fn save(edit state: State, exchange: Exchange, hands: [List<Size>]) {
-  proved require exchange.has_seats_of(state)
+  proved require exchange.has_seats_of(state) and exchange.numbers_each_team()
+  proved require exchange.knows_assignments(state) and exchange.accepts(hands)
   claim every key: AssignmentKey { is_saved(old state, state, exchange, hands, key) }
 
   var freed_names = Map<Text, List<Text>>()
@@ -399,15 +425,36 @@ fn save(edit state: State, exchange: Exchange, hands: [List<Size>]) {
   for id, number in exchange.student_numbers {
     invariant every key: AssignmentKey { is_saved(old state, state, exchange, hands, key) }
 
+    invariant every key: AssignmentKey {
+      if _rest.has(key.1) and state.assignments.row(key) is not none {
+        (old state).assignments.row(key) is not none
+      }
+    }
+
     student = exchange.students[number]
-    for dataset in hands[number].filter(held => not student.unopened.has(held)) {
+    spec earlier = state
+    for at, dataset in hands[number] {
+      invariant every key: AssignmentKey {
+        if state.assignments.row(key) is not none and earlier.assignments.row(key) is none {
+          key.1 == id and any done in 0..at { exchange.teams.get(hands[number][done]) == key.2 }
+        }
+      }
+
       invariant every key: AssignmentKey { is_saved(old state, state, exchange, hands, key) }
 
+      if student.unopened.has(dataset) { continue }
       name = freed_names.get_or_insert(id, []).pop() else neutral_name()
       assignment = Assignment { name, reader_team: exchange.teams[student.team] }
-      state.assignments.insert((exchange.round, id, exchange.teams[dataset]), assignment)
+      assign(edit state, (exchange.round, id, exchange.teams[dataset]), assignment)
     }
   }
+}
+
+// `insert` would panic on a reader who has this dataset already, and so refuse a valid request.
+fn assign(edit state: State, key: AssignmentKey, take assignment: Assignment) {
+  proved require state.assignments.row(key) is none
+
+  state.assignments.insert(key, assignment)
 }
 
 // This isn't `tx.new_id()`, which would show when the assignment was made.

@@ -4,7 +4,10 @@ part of exchange
 // What the planner promises, in terms of students and obstacles.
 spec fn Exchange.accepts(self, hands: [List<Size>]) -> Bool {
   hands.size == @students.size and every one, reader in @students {
-    (every dataset in hands[one] { reader.obstacles.get(dataset) == some(none) })
+    (every at, dataset in hands[one] {
+      reader.obstacles.get(dataset) == some(none)
+        and every earlier in 0..at { hands[one][earlier] != dataset }
+    })
       and every other, author in @students {
         if reader.team != author.team and hands[one].has(author.team) {
           not hands[other].has(reader.team)
