@@ -65,32 +65,50 @@ data AssignmentView { name: Text, round: Int, opened_at: Moment? }
 data AssignmentList is Json { assignments: List<AssignmentView> }
 
 fn list(caller: SignedIn<Text>, request: Request) -> AssignmentList {
-  database.read(request, state => {
-    views = state.rounds.all().keys().flat_map(round => {
-      state.assignments.all().under((round, caller.id)).values().map(assignment => {
-        AssignmentView { name: assignment.name, round, opened_at: assignment.receipt?.at }
-      })
-    })
+  database.read(request, state => AssignmentList { assignments: views_for(state, caller.id) })
+}
 
-    // The rows are in the order of their teams' names, which the list mustn't show.
-    AssignmentList { assignments: views.sorted_by(view => (view.round, view.name[..])) }
+fn views_for(state: State, reader: Str) -> List<AssignmentView> {
+  // The rows are in the order of their teams' names, which the list mustn't show.
+  claim every at in 1..result.size {
+    result[at - 1].round < result[at].round
+      or (result[at - 1].round == result[at].round and result[at - 1].name <= result[at].name)
+  }
+
+  views = state.rounds.all().keys().flat_map(round => {
+    state.assignments.all().under((round, reader)).values().map(assignment => {
+      AssignmentView { name: assignment.name, round, opened_at: assignment.receipt?.at }
+    })
   })
+
+  views.sorted_by(view => (view.round, view.name[..]))
 }
 
 // The version's number and time are left out, since classmates may know who was late.
 data Opened is Json { file_name: Text, notes: Text, bytes: Int, sha256: Text }
 
+fn opened_view(name: Str, version: Version) -> Opened {
+  Version { upload, notes } = version
+  Opened {
+    file_name: upload.file_name(name),
+    notes,
+    bytes: upload.file.blob.size,
+    sha256: upload.file.sha256,
+  }
+}
+
+// Opening shows nothing of a version but its notes, and its file's contents and ending.
+pub proof fn opening_shows_only_contents(name: Text, one: Version, other: Version) {
+  require one.notes == other.notes and one.upload.is_same_file(other.upload)
+  require one.upload.file.blob.size == other.upload.file.blob.size
+  claim opened_view(name, one) == opened_view(name, other)
+}
+
 fn open(caller: SignedIn<Text>, request: Request, name: Str) -> Response {
   database.write(request, caller, (state, tx) => {
     viewer = access.viewer_for(caller)
     mark_opened(edit state, viewer, name, tx.now)
-    Version { upload, notes } = received(state, viewer, name)
-    http.json_of(200, Opened {
-      file_name: upload.file_name(name),
-      notes,
-      bytes: upload.file.blob.size,
-      sha256: upload.file.sha256,
-    })
+    http.json_of(200, opened_view(name, received(state, viewer, name)))
   })
 }
 

@@ -70,6 +70,36 @@ fn view(state: State, id: Str, check: Check) -> CheckView {
   }
 }
 
+fn view_for_team(state: State, id: Str, check: Check) -> CheckView {
+  CheckView { ..view(state, id, check), dataset_version: check.version }
+}
+
+// A reader's view of their check is the same whichever team, and whichever of its versions, had the
+// file that they received.
+pub proof fn view_hides_the_team(
+  state: State,
+  id: Text,
+  check: Check,
+  other_state: State,
+  other: Check,
+) {
+  require identical(check.upload, other.upload) and check.replaces == other.replaces
+  require state.file_of((check.assignment.0, check.assignment.2, check.version)) is some(file)
+    and other_state.file_of((other.assignment.0, other.assignment.2, other.version)) == file
+  claim if view(state, id, check) returns seen and view(other_state, id, other) returns other_seen {
+    seen == other_seen
+  }
+}
+
+// A team's view of a check is the same whoever wrote it.
+pub proof fn view_hides_the_reader(state: State, id: Text, check: Check, other_reader: Text) {
+  require state.file_of((check.assignment.0, check.assignment.2, check.version)) is not none
+  claim view_for_team(state, id, check) == view_for_team(state, id, Check {
+    ..check,
+    assignment: (check.assignment.0, other_reader, check.assignment.2),
+  })
+}
+
 fn upload(caller: SignedIn<Text>, name: Str, form: multipart.Form) -> Response {
   viewer = access.viewer_for(caller)
   _ = viewer.assignment(database.state(), name)  // so that a stranger's file isn't written
@@ -90,12 +120,7 @@ fn list_for_team(caller: SignedIn<Text>, request: Request, round: Int, team: Str
   database.read(request, state => {
     key = access.viewer_for(caller).team(state, round, team)
     rows = state.checks.all_with_key(it => it.team, key).to_list()
-    CheckList {
-      checks: rows.map(((id, check)) => CheckView {
-        ..view(state, id, check),
-        dataset_version: check.version,
-      }),
-    }
+    CheckList { checks: rows.map(((id, check)) => view_for_team(state, id, check)) }
   })
 }
 

@@ -165,6 +165,13 @@ fn teams_taking_part(state: State, round: Int) -> List<Text> {
     every earlier in 0..at { result[earlier] != team }
   }
 
+  // The planner's ring follows this order, so it mustn't be one that a student could work out.
+  claim every at in 1..result.size {
+    state.datasets.row((round, result[at - 1])) is some(earlier)
+      and state.datasets.row((round, result[at])) is some(later)
+      and earlier.lot <= later.lot
+  }
+
   var datasets = state.datasets.all().under(round).to_list()
   prove every (team, _) in datasets { team.0 == round and state.datasets.row(team) is not none }
   datasets.retain(((team, dataset)) => {
