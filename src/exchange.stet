@@ -131,26 +131,16 @@ pub fn Exchange.new(state: State, round: Int, settings: Settings) -> Exchange {
 
   teams = teams_taking_part(state, round)
   var exchange = Exchange { round, settings, teams, team_numbers: Map() }
-  for number, team in teams {
-    invariant exchange.round == round and exchange.teams == teams and exchange.has_seats_of(state)
-    invariant every done in 0..number { exchange.team_numbers.get(teams[done]) == done }
+  for number, team in teams { exchange.add_team(state, number, team) }
 
-    exchange.add_team(state, number, team)
-  }
-
-  spec seated = exchange
   for dataset in 0..teams.size {
-    invariant exchange.narrows(seated)
     invariant every done in 0..dataset { exchange.is_safe(state, done) }
 
     exchange.bar_known_file(state, dataset)
   }
 
   exchange.add_assignments(state)
-  spec safe = exchange
   for earlier in recent_rounds(state, round, settings.recent_rounds) {
-    invariant exchange.narrows(safe)
-
     exchange.bar_pairings(state, earlier)
   }
 
@@ -273,11 +263,7 @@ fn Exchange.bar_known_file(edit self, state: State, dataset: Size) {
 fn Exchange.bar_all(edit self, ids: [Text], dataset: Size, obstacle: Obstacle) {
   claim @narrows(old self) and every id in ids { not @allows(id, dataset) }
 
-  for at, id in ids {
-    invariant @narrows(old self) and every done in 0..at { not @allows(ids[done], dataset) }
-
-    @bar(id, dataset, obstacle)
-  }
+  for id in ids { @bar(id, dataset, obstacle) }
 }
 
 fn authors_of(state: State, sha256: Str) -> List<Text> {
@@ -335,15 +321,9 @@ fn Exchange.bar_pairings(edit self, state: State, earlier: Int) {
   }
 
   for (_, reader, team) in state.assignments.all().under(earlier).keys() {
-    invariant @narrows(old self)
-
     student = @student_numbers.get(reader) else continue
     datasets = teams_now.get(team) else continue
-    for dataset in datasets {
-      invariant @narrows(old self)
-
-      @students[student].bar(dataset, :recent_pairing)
-    }
+    for dataset in datasets { @students[student].bar(dataset, :recent_pairing) }
   }
 }
 

@@ -87,8 +87,6 @@ pub fn Plan.new(problem: Problem) -> Plan {
     invariant plan.has_no_swap()
 
     for dataset in reader.holds {
-      invariant plan.has_no_swap()
-
       if plan.has_room(number)
           and plan.may_take(number, dataset)
           and not plan.would_swap(number, dataset) {
@@ -140,8 +138,6 @@ pub fn Plan.would_swap(self, reader: Size, dataset: Size) -> Bool {
         and team < @holders.size
         and @problem.link_count(@hands, dataset, team) > 0
     }
-  } by {
-    reader_is_counted(@problem, @hands, other, dataset, team)
   }
 
   @link(dataset, team) > 0
@@ -208,10 +204,6 @@ pub fn Plan.find_swap(self) -> (Size, Size)? {
   claim if result is none { @has_no_swap() }
 
   for reader, hand in @hands {
-    invariant every done in 0..reader {
-      every dataset in @hands[done] { @is_one_way(done, dataset) }
-    }
-
     if hand.first_where(dataset => @would_swap(reader, dataset)) is some(other) {
       return (@team_of(reader), other)
     }

@@ -178,17 +178,11 @@ fn find_chain(plan: Plan, swaps: Swaps, edit steps_left: Int) -> List<Move>? {
     first = unreached.partition_point(dataset => plan.reader_count(dataset) < level)
     var queue = unreached.split_off(first), next = 0
     while queue.get(next) is some(from) {
-      invariant are_open(plan, swaps, reached_by)
-
       next += 1
       for reader in plan.holders[from] {
-        invariant are_open(plan, swaps, reached_by)
-
         steps_left -= 1 + unreached.size
         if steps_left < 0 { return none }
         for to in unreached {
-          invariant are_open(plan, swaps, reached_by)
-
           if not plan.may_take(reader, to) { continue }
           if swaps is :avoid and would_swap(plan, reached_by, reader, to) { continue }
           reached_by[to] = Move { reader, from, to }
@@ -221,7 +215,6 @@ fn chain_to(take reached_by: List<Move?>, end: Size) -> List<Move> {
 
   var chain = List<Move>(), at = end
   while reached_by[at].take() is some(move) {
-    invariant reached_by.size == (old reached_by).size
     invariant every dataset, reached in reached_by {
       reached is none or reached == (old reached_by)[dataset]
     }

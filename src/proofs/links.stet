@@ -79,16 +79,3 @@ proof fn counts_follow(
     one_hand_changes(problem, hands, new_hands, reader, team, other)
   }
 }
-
-proof fn reader_is_counted(
-  problem: Problem,
-  hands: [List<Size>],
-  reader: Int,
-  team: Int,
-  dataset: Int,
-) {
-  require 0 <= reader < hands.size
-  claim if problem.is_link(reader, hands[reader], team, dataset) {
-    problem.link_count(hands, team, dataset) > 0
-  }
-}

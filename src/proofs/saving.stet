@@ -63,13 +63,8 @@ proof fn makes_no_swap(
     after.assignments.row(other)?.reader_team != one.2
   }
 
-  stays_safe(before, after, exchange, hands, one)
   if one.0 == exchange.round and after.is_waiting(one) {
     is_numbered(before, after, exchange, hands, one)
-  }
-
-  if other.0 == exchange.round and after.is_waiting(other) {
-    is_numbered(before, after, exchange, hands, other)
   }
 }
 
@@ -99,9 +94,6 @@ proof fn saving_makes_valid(before: State, after: State, exchange: Exchange, han
   require is_rebalanced(before, after, exchange, hands)
   claim after.is_valid()
 
-  prove after.has_rounds_in_order()
-  prove after.has_distinct_files()
-  prove after.has_seated_readers()
   prove every key: AssignmentKey {
     if after.is_waiting(key) { after.is_safe_to_open(key) }
   } by {
