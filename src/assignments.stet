@@ -18,6 +18,8 @@ pub fn add_routes(edit router: http.Router<Text>) {
 // Fixes the assignment to its team's latest version. Opening it again changes nothing.
 fn mark_opened(edit state: State, viewer: Viewer, name: Str, now: Moment) {
   claim if succeeds and (old state).is_valid() { state.is_valid() }
+
+  // The file isn't one that the reader's team handed in, and this is their only receipt for it.
   claim if succeeds and (old state).is_valid() {
     every key: AssignmentKey {
       if (old state).is_waiting(key) and state.assignments.row(key)?.receipt is some(receipt) {

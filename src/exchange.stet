@@ -4,7 +4,7 @@ import ./plan { Problem, Reader }
 import ./planner
 import ./state { Assignment, AssignmentKey, Settings, State, TeamKey, VersionKey }
 
-part proofs/saving
+part proofs/obstacles, proofs/saving
 
 // Why a student may not be given a dataset, whatever else is rearranged.
 pub type Obstacle = own_team | already_received | mutual_swap | recent_pairing
@@ -33,94 +33,6 @@ pub type Exchange {
   pub readonly students: List<Student> = [],
   student_numbers: Map<Text, Size> = Map(),
   fixed_readers: List<Size> = [],  // for each dataset, its readers who have opened it
-}
-
-// Nothing found so far keeps this student from this dataset.
-spec fn Exchange.allows(self, id: Text, dataset: Int) -> Bool {
-  @student_numbers.get(id) is some(number)
-    and @students.get(number) is some(student)
-    and student.obstacles.get(dataset) == some(none)
-}
-
-// Each student's number leads to a record that has their team, and a place for each dataset.
-spec fn Exchange.has_seats_of(self, state: State) -> Bool {
-  (every team, number in @team_numbers { @teams.get(number) == team })
-    and every id, number in @student_numbers {
-      @students.get(number) is some(student)
-        and student.obstacles.size == @teams.size
-        and @teams.get(student.team) is some(team)
-        and state.is_author(@round, id, team)
-    }
-}
-
-// Everyone who may be given this dataset could safely open it.
-spec fn Exchange.is_safe(self, state: State, dataset: Int) -> Bool {
-  @teams.get(dataset) is some(team) and every id: Text {
-    if @allows(id, dataset) { state.is_safe_to_open((@round, id, team)) }
-  }
-}
-
-spec fn Exchange.numbers_each_team(self) -> Bool {
-  every number, team in @teams { @team_numbers.get(team) == number }
-}
-
-// The team whose dataset was opened may not be given its reader's.
-spec fn Exchange.avoids_opened_swaps(self, state: State) -> Bool {
-  every key: AssignmentKey {
-    if key.0 == @round
-        and state.assignments.row(key) is some(opened)
-        and opened.receipt is not none
-        and @team_numbers.get(opened.reader_team) is some(reading)
-        and @team_numbers.get(key.2) is some(read_team) {
-      @keeps_from(read_team, reading)
-    }
-  }
-}
-
-spec fn Exchange.keeps_from(self, team: Int, dataset: Int) -> Bool {
-  every student in @students {
-    student.team != team or student.obstacles.get(dataset) != some(none)
-  }
-}
-
-// The student's record has this assignment: as one that they hold, or else as an obstacle. So they
-// aren't given a later version of a dataset that they've opened.
-spec fn Exchange.knows_of(self, key: AssignmentKey, assignment: Assignment) -> Bool {
-  dataset = @team_numbers.get(key.2) else return true
-  number = @student_numbers.get(key.1) else return true
-  student = @students.get(number) else return false
-  if assignment.receipt is none {
-    student.unopened.has(dataset)
-  } else {
-    not @allows(key.1, dataset)
-  }
-}
-
-spec fn Exchange.knows_assignments(self, state: State) -> Bool {
-  every key: AssignmentKey {
-    if key.0 == @round and state.assignments.row(key) is some(assignment) {
-      @knows_of(key, assignment)
-    }
-  }
-}
-
-// The same people take part as in `earlier`, and none of its obstacles has been lifted.
-spec fn Exchange.narrows(self, earlier: Exchange) -> Bool {
-  @round == earlier.round
-    and @teams == earlier.teams
-    and identical(@team_numbers, earlier.team_numbers)
-    and identical(@student_numbers, earlier.student_numbers)
-    and @students.size == earlier.students.size
-    and every number, student in @students { student.narrows(earlier.students[number]) }
-}
-
-spec fn Student.narrows(self, earlier: Student) -> Bool {
-  @team == earlier.team
-    and (every dataset in earlier.unopened { @unopened.has(dataset) })
-    and @obstacles.size == earlier.obstacles.size
-    and every dataset, obstacle in @obstacles {
-      obstacle is not none or earlier.obstacles[dataset] is none
-    }
 }
 
 pub fn Exchange.new(state: State, round: Int, settings: Settings) -> Exchange {
@@ -338,7 +250,8 @@ fn Exchange.problem(self) -> Problem {
   Problem { readers, fixed_readers: @fixed_readers, readers_wanted: @settings.readers_wanted }
 }
 
-// Call this in each change that affects who may read what.
+// Call this in each change that affects who may read what. Without it, the change can't be proved
+// to leave every unopened assignment safe to open.
 pub fn rebalance(edit state: State, number: Int) {
   claim if (old state).is_valid_outside(number) { state.is_valid() }
 
@@ -356,29 +269,6 @@ pub fn rebalance(edit state: State, number: Int) {
 
   round.is_best_possible = arranged.is_best_possible
   state.rounds.put(number, round)
-}
-
-// The planner gave this team's dataset to this student.
-spec fn Exchange.is_planned(self, hands: [List<Size>], id: Text, team: Text) -> Bool {
-  @student_numbers.get(id) is some(number)
-    and hands.get(number) is some(hand)
-    and any dataset in hand { @teams.get(dataset) == team }
-}
-
-// This row is as it should be once `hands` has been saved.
-spec fn is_saved(
-  before: State,
-  after: State,
-  exchange: Exchange,
-  hands: [List<Size>],
-  key: AssignmentKey,
-) -> Bool {
-  (was, now) = (before.assignments.row(key), after.assignments.row(key))
-  if key.0 != exchange.round or was?.receipt is not none { return identical(now, was) }
-  assignment = now else return true
-  assignment.receipt is none
-    and exchange.is_planned(hands, key.1, key.2)
-    and (identical(now, was) or before.is_author(key.0, key.1, assignment.reader_team))
 }
 
 // A new assignment takes the name of one that its reader lost. So their links keep working, and

@@ -129,6 +129,7 @@ fn best_dataset(plan: Plan, reader: Size, swaps: Swaps) -> Size? {
 
 data Move { reader: Size, from: Size, to: Size }
 
+// The reader may be given this dataset now.
 spec fn fits(plan: Plan, swaps: Swaps, reader: Int, dataset: Int) -> Bool {
   plan.is_open_to(reader, dataset) and (swaps is :tolerate or plan.is_one_way(reader, dataset))
 }
@@ -140,6 +141,7 @@ spec fn go_together(plan: Plan, swaps: Swaps, one: Move, other: Move) -> Bool {
   one.to != other.to and (swaps is :tolerate or not is_swap)
 }
 
+// These moves can be made one after another.
 spec fn is_chain(plan: Plan, swaps: Swaps, moves: [Move]) -> Bool {
   every at, move in moves {
     fits(plan, swaps, move.reader, move.to)

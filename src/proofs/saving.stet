@@ -16,6 +16,29 @@ spec fn Exchange.accepts(self, hands: [List<Size>]) -> Bool {
   }
 }
 
+// The planner gave this team's dataset to this student.
+spec fn Exchange.is_planned(self, hands: [List<Size>], id: Text, team: Text) -> Bool {
+  @student_numbers.get(id) is some(number)
+    and hands.get(number) is some(hand)
+    and any dataset in hand { @teams.get(dataset) == team }
+}
+
+// This row is as it should be once `hands` has been saved.
+spec fn is_saved(
+  before: State,
+  after: State,
+  exchange: Exchange,
+  hands: [List<Size>],
+  key: AssignmentKey,
+) -> Bool {
+  (was, now) = (before.assignments.row(key), after.assignments.row(key))
+  if key.0 != exchange.round or was?.receipt is not none { return identical(now, was) }
+  assignment = now else return true
+  assignment.receipt is none
+    and exchange.is_planned(hands, key.1, key.2)
+    and (identical(now, was) or before.is_author(key.0, key.1, assignment.reader_team))
+}
+
 // `after` is what `rebalance` has made of `before`, once it has saved these hands.
 spec fn is_rebalanced(
   before: State,
