@@ -98,21 +98,43 @@ Limits: 500 students in a round, 32 MiB in a file, 20,000 bytes of notes, 100 ve
 ## What's proved, checked and tested
 
 **Proved** of every route, taking the store and sign-in libraries on trust:
+- Nobody is assigned their own team, and nobody opens a file that a team of theirs has handed in,
+  or that they've opened before, in any round.
+- No two teams read each other in a round, and nobody is assigned a second version of a dataset.
 - An opened assignment, a stored version and a check are never changed or removed.
 - Opening records a stored version of the assigned team's dataset, and a check is saved with the
   version that its reader's assignment records.
-- Nobody is moved off a team that has handed in.
+- Nobody is moved off a team that has handed in. Only the latest round is open, and a closed one
+  stays closed.
+
+These are also checked on every change, but it's proved that no route tries to break one. So the
+planner never proposes such an assignment, and no hand-in or opening is refused because of one.
+The proofs stop here:
+- They know a file by its stored SHA-256. That this is the hash of the bytes that are sent is only
+  tested.
+- They're about data that this server has saved, starting from an empty folder.
+- They don't say that anyone is given anything, or that a request can't fail for another reason.
+  That valid requests are accepted is only tested.
 
 **Proved of the lookups that the routes use:** an assignment is found only for its reader, and the
 version found for it is the one that it records. A team is found only for its current members and
 the teacher, and a check only for those and its writer. That each route uses these lookups, lets in
 those whom it should and sends the right bytes is only tested.
 
-**Checked on every change,** which isn't saved if it fails: nobody is assigned their own team,
-nobody opens a file that a team of theirs handed in or that they've opened before, and no two teams
-read each other. That the planner never proposes such a change is only tested.
+**Proved of the functions that build a student's replies:**
+- Their assignments are listed by round, and then by neutral name.
+- Opening one shows nothing of the version but its notes, and its file's hash, size and ending.
+- A reader's view of their check doesn't depend on which team or which version had the file, and
+  a team's view of a check doesn't depend on which reader it's recorded under.
 
-**Only tested:** avoiding recent pairings, balance, the report, anonymity, and surviving crashes
-and disk faults. The planner is compared with trying every plan on small classes, random terms are
-compared with a plain record of the rules, and test/largest.py runs 500 students and the largest
-file through the built server.
+It's also proved that the planner gets the teams in the order of their lots. That lots and names
+are random, and that the routes send these views and no more, is only tested. So anonymity as a
+whole is only tested: one student's replies are compared byte for byte in two classes, which differ
+in who sent each file and check, and in when and how often they handed in. How long a reply takes
+isn't compared.
+
+**Only tested:** avoiding recent pairings, balance, the report, and surviving crashes and disk
+faults. The planner is compared with trying every plan on small classes. Random terms are compared
+with a plain record of the rules, including each shortage and its reasons, and a scene tries every
+value of `recent_rounds`. test/largest.py runs 500 students and the largest file through the built
+server.

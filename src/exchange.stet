@@ -250,8 +250,7 @@ fn Exchange.problem(self) -> Problem {
   Problem { readers, fixed_readers: @fixed_readers, readers_wanted: @settings.readers_wanted }
 }
 
-// Call this in each change that affects who may read what. Without it, the change can't be proved
-// to leave every unopened assignment safe to open.
+// Call this in each change that affects who may read what.
 pub fn rebalance(edit state: State, number: Int) {
   claim if (old state).is_valid_outside(number) { state.is_valid() }
 

@@ -2,7 +2,8 @@
 //
 // What must never happen, and what stops it. NOTES.md has the rules in full.
 // - Someone gets their own team's file or the same file twice, or two teams swap. exchange.stet
-//   keeps those from the planner, and `State.rules` refuses any change that has one.
+//   keeps those from the planner, and `State.rules` refuses any change that has one. It's proved
+//   that no route tries, since each leaves the rows as valid.stet describes them.
 // - An opened assignment changes, or a check comes loose from its version. `State.rules` refuses
 //   those too, and it's proved that no route tries.
 // - A student sees what isn't theirs. Handlers find rows through access.stet, which has claims.
