@@ -100,7 +100,8 @@ Limits: 500 students in a round, 32 MiB in a file, 20,000 bytes of notes, 100 ve
 **Proved** of every route, taking the store and sign-in libraries on trust:
 - Nobody is assigned their own team, and nobody opens a file that a team of theirs has handed in,
   or that they've opened before, in any round.
-- No two teams read each other in a round, and nobody is assigned a second version of a dataset.
+- In one round, no two teams read each other, and nobody is assigned a team's dataset twice, even
+  in another version.
 - An opened assignment, a stored version and a check are never changed or removed.
 - Opening records a stored version of the assigned team's dataset, and a check is saved with the
   version that its reader's assignment records.
