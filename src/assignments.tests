@@ -1,5 +1,5 @@
 import tasks
-import server/scenarios { power_loss, start }
+import server/scenarios { power_loss, start, stored_rows }
 import ./classroom { four_alone, with_server }
 
 with scenarios
@@ -47,6 +47,26 @@ test "only its reader can open an assignment, and the file waits for that" {
       expect other.post("/assignments/{name}/open", "").status() == 404
       expect other.get("/assignments/{name}/data").status() == 404
     }
+  })
+}
+
+test "opening an assignment again doesn't store another copy of its notes" {
+  with_server(() => {
+    class = four_alone()
+    for name in ["ann", "bo", "cy"] {
+      expect classroom.hand_in(class.student(name), 1, name, name, "n".repeat(20_000)).status()
+        == 200
+    }
+
+    class.start()
+    path = "/assignments/{class.assignments("ann")[0]}/open"
+    before = stored_rows().sum(row => row.value.size)
+    for key in 0..10 {
+      expect class.student("ann").with_header("idempotency-key", "{key}").post(path, "").status()
+        == 200
+    }
+
+    expect stored_rows().sum(row => row.value.size) - before < 20_000
   })
 }
 
