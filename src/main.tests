@@ -1,9 +1,9 @@
-// Tests of the whole server: anonymity, access, and failures.
+// Tests of the whole server: anonymity, access, failures, and what's stored.
 import multipart
 import tasks
 import server/access_test { Customer }
 import server/request_search
-import server/scenarios { Reply, TestClient, checkpoint, wait }
+import server/scenarios { Reply, TestClient, checkpoint, stored_rows, wait }
 import ./classroom { Class, enroll, form_team, four_alone, hand_in, log_in, with_server }
 
 // All that a student can be sent about a round, including the headers.
@@ -117,6 +117,48 @@ test "when a reader opens as the team replaces its file, the notes and the file 
 
     expected = if opened.text_at("notes") == "new notes" { "a second try" } else { "{team}'s data" }
     expect class.download(reader) == expected
+  })
+}
+
+// The number of rows in the whole store, including the library's own, and their bytes.
+fn stored_size() -> (Int, Int) {
+  rows = stored_rows()
+  (rows.size, rows.sum(row => row.key.size + row.value.size))
+}
+
+// Every limit in README.md counts something new, so none of them would stop a flood of repeats.
+test "a request that's sent again takes no more room, whatever its idempotency key" with scenarios {
+  with_server(() => {
+    class = four_alone()
+    _ = class.start_ring_of_three()
+    (ann, teacher) = (class.student("ann"), class.teacher)
+    (assignment, dataset) =
+      ("/assignments/{class.assignments("ann")[0]}", "/rounds/1/teams/ann/dataset")
+    (client, method, path, body, form) = each<(TestClient, Text, Text, Text, List<multipart.Part>)>(
+      (ann, "POST", "{assignment}/open", "", []),
+      (ann, "POST", "{assignment}/checks", "", [:file("check", "a.txt", "", "looks right")]),
+      (ann, "PUT", dataset, "", [:file("data", "a.csv", "", "new"), :field("notes", "in cm")]),
+      (ann, "DELETE", dataset, "", []),
+      (ann, "DELETE", "/rounds/1/students/ann", "", []),
+      (teacher, "DELETE", "/students/ann", "", []),
+      (teacher, "POST", "/rounds/1/start", "", []),
+      (teacher, "PATCH", "/rounds/1", `{"reads_per_student":2}`, []),
+      (teacher, "POST", "/rounds/1/teams", `{"team":"ann","students":["di"]}`, []),
+    )
+
+    sizes = ["first", "second", "third"].map(key => {
+      keyed = client.with_header("idempotency-key", key)
+      reply = if form.is_empty() {
+        keyed.call(method, path, body)
+      } else {
+        classroom.send_form(keyed, method, path, form)
+      }
+
+      expect reply.status() < 300
+      stored_size()
+    })
+
+    expect sizes.all(size => size == sizes[0])
   })
 }
 
