@@ -37,6 +37,8 @@ SPEC.md is a brief, so these were decided here. Each is the owner's to overrule.
   What was opened before they joined stays, even if it would now be a recent pairing.
 - A team can't hand in a file that another team has handed in during the same round.
 - Sending the latest version or check again adds nothing. A new check keeps the earlier ones.
+- An `Idempotency-Key` header is ignored, so a retry runs again. One that comes after a teammate's
+  newer version replaces it.
 - The report's `why_not` counts each student once, under the first reason that README.md lists for
   them. But a swap that nobody has opened comes after `recent_pairing`, as it could be rearranged.
 - Checks are still accepted after a round closes.

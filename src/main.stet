@@ -52,9 +52,12 @@ fn main() {
     staff_role: accounts.teacher_role,
   }
 
+  // Keeping the reply for each idempotency key would let one student fill the memory with repeats.
+  store_options = saved_state.Options { idempotency_key_ttl: 0s }
+
   // Check the settings first, since opening the data may upgrade it, and that can't be undone.
   http_config.validate(host)
-  with saved_state.Store = database.open() {
+  with saved_state.Store = database.open(store_options) {
     members.add_admin_from_env("TEACHER_NAME", "TEACHER_PASSWORD", database, accounts.teacher_role)
     cores.each(config.core_count(port), _ => {
       http.serve(
