@@ -1,5 +1,7 @@
-import server/scenarios { anonymous }
+import tasks
+import server/scenarios { Reply, anonymous }
 import ./classroom { enroll, with_server }
+import ./main
 
 with scenarios
 
@@ -44,5 +46,29 @@ test "an invitation ends when it's replaced, or when its student leaves the clas
     expect classroom.join(first, "ann password").status() == 403
     expect teacher.delete("/students/ann").status() == 204
     expect classroom.join(second, "ann password").status() == 403
+  })
+}
+
+// What README.md says to set behind a proxy.
+const proxy_settings: List<Str> = ["HOSTS=class.example.com"]
+
+fn log_in_by_proxy(address: Str, password: Str) -> Reply {
+  anonymous()
+    .with_host("class.example.com")
+    .with_header("x-forwarded-for", address)
+    .post("/login", "name=teacher&password={password}", :form)
+}
+
+test "behind a proxy, someone who guesses the teacher's password doesn't shut the teacher out" {
+  scenarios.run(main.main, settings: classroom.teacher_settings + proxy_settings, () => {
+    (_, teacher) = tasks.all(
+      () => tasks.map_index(20, at => log_in_by_proxy("198.51.100.7", "guess+number+{at}")),
+      () => {
+        scenarios.wait(1s)
+        log_in_by_proxy("203.0.113.9", "teacher+password")
+      },
+    )
+
+    expect teacher.status() == 200
   })
 }

@@ -4,10 +4,12 @@ import multipart
 import server/scenarios { Reply, TestClient, anonymous, as_user }
 import ./main
 
-pub fn with_server(scene: fn()) {
-  settings = ["TEACHER_NAME=teacher", "TEACHER_PASSWORD=teacher password"]
-  scenarios.run(main.main, settings: settings, scene)
-}
+pub const teacher_settings: List<Str> = [
+  "TEACHER_NAME=teacher",
+  "TEACHER_PASSWORD=teacher password",
+]
+
+pub fn with_server(scene: fn()) { scenarios.run(main.main, settings: teacher_settings, scene) }
 
 pub fn log_in_reply(name: Str) -> Reply {
   anonymous().post("/login", "name={name}&password={name}+password", :form)
