@@ -12,7 +12,9 @@ sees which datasets are short of readers, and why. NOTES.md has the rules.
 
 It listens on `HOST` and `PORT` (127.0.0.1:8080), and keeps its data in the folder `DATA` (data).
 The two settings add the teacher's account the first time that they name it. To serve other
-machines, put it behind a proxy with TLS, and set `HOSTS` to its public name.
+machines, put it behind a proxy with TLS that sends `X-Forwarded-For`. Set `HOSTS` to its public
+name, and `STET_BEHIND_PROXY` to `https`. Without that, everyone counts as one address, and anyone's
+wrong passwords can shut the teacher out.
 
 ## A round, with curl
 

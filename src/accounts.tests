@@ -50,7 +50,7 @@ test "an invitation ends when it's replaced, or when its student leaves the clas
 }
 
 // What README.md says to set behind a proxy.
-const proxy_settings: List<Str> = ["HOSTS=class.example.com"]
+const proxy_settings: List<Str> = ["HOSTS=class.example.com", "STET_BEHIND_PROXY=https"]
 
 fn log_in_by_proxy(address: Str, password: Str) -> Reply {
   anonymous()
