@@ -190,6 +190,15 @@ pub State is saved_state.Stored {
     kept_authors_stay = tx.keeps_rule("nobody leaves a team that has handed in", authors_stay)
     proved require kept_authors_stay
 
+    // The rule above knows by its dataset's row that a team has handed in.
+    datasets_stay = datasets.all_changes(before.datasets, (_, _, now) => now is not none)
+      and versions.all_changes(
+        before.versions,
+        ((round, team, _), _, _) => datasets.has((round, team)),
+      )
+    kept_datasets_stay = tx.keeps_rule("a team that has handed in has a dataset", datasets_stay)
+    proved require kept_datasets_stay
+
     versions_stay = versions.all_old_rows(before.versions, _ => false)
     kept_versions_stay = tx.keeps_rule("a version never changes", versions_stay)
     proved require kept_versions_stay

@@ -56,6 +56,14 @@ test "nobody leaves a team that has handed in" {
   expect refusal(class(), state => state.seats.remove((1, "ann"))) == rule
 }
 
+test "a team that has handed in has a dataset" {
+  rule = "a team that has handed in has a dataset"
+  version = Version { upload: upload_of("lark data"), notes: "" }
+  expect refusal(class(), state => hand_in(edit state, 1, "larks", 1, "lark data")) is none
+  expect refusal(class(), state => state.versions.put((1, "larks", 1), version)) == rule
+  expect refusal(class(), state => state.datasets.remove((1, "owls"))) == rule
+}
+
 test "a version never changes" {
   rule = "a version never changes"
   expect refusal(class(), state => hand_in(edit state, 1, "owls", 2, "better")) is none
