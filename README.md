@@ -124,6 +124,10 @@ version found for it is the one that it records. A team is found only for its cu
 the teacher, and a check only for those and its writer. That each route uses these lookups, lets in
 those whom it should and sends the right bytes is only tested.
 
+**Proved of the functions that save uploads:** once a hand-in is accepted, its file and notes are the
+team's latest version. Once a check is accepted, its file is stored under the assignment that its
+sender named.
+
 **Proved of the functions that build a student's replies:**
 - Their assignments are listed by round, and then by neutral name.
 - Opening one shows nothing of the version but its notes, and its file's hash, size and ending.

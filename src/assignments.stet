@@ -101,7 +101,8 @@ fn opened_view(name: Str, version: Version) -> Opened {
 
 // Opening shows nothing of a version but its notes, and its file's contents and ending.
 pub proof fn opening_shows_only_contents(name: Text, one: Version, other: Version) {
-  require one.notes == other.notes and one.upload.is_same_file(other.upload)
+  require one.notes == other.notes and one.upload.format == other.upload.format
+  require one.upload.file.sha256 == other.upload.file.sha256
   require one.upload.file.blob.size == other.upload.file.blob.size
   claim opened_view(name, one) == opened_view(name, other)
 }

@@ -24,6 +24,14 @@ pub fn add_routes(edit router: http.Router<Text>) {
 pub fn add(edit state: State, viewer: Viewer, name: Str, sent: Upload, new_id: Str) -> Text {
   claim if succeeds and (old state).is_valid() { state.is_valid() }
 
+  // The check is there, with this file, under the viewer's assignment that has this name.
+  claim if succeeds {
+    state.checks.row(result) is some(check)
+      and check.upload.file.sha256 == sent.file.sha256
+      and check.assignment.1 == viewer.id
+      and (old state).assignments.row(check.assignment)?.name == name
+  }
+
   (key, assignment) = viewer.assignment(state, name)
   version = assignments.receipt_of(assignment).version
   earlier = state.checks_of(key)

@@ -25,6 +25,13 @@ pub fn add_routes(edit router: http.Router<Text>) {
 pub fn hand_in(edit state: State, team: TeamKey, version: Version) -> Int {
   claim if succeeds and (old state).is_valid() { state.is_valid() }
 
+  // Whoever opens this dataset next gets this file and these notes.
+  claim if succeeds {
+    state.offered_file(team.0, team.1) == version.upload.file.sha256
+      and state.datasets.row(team)?.latest_version == result
+      and state.versions.row((team.0, team.1, result))?.notes == version.notes
+  }
+
   (round, name) = team
   _ = state.open_round(round)
 
