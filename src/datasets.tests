@@ -33,6 +33,16 @@ test "a team keeps every version, and a repeat adds none" with scenarios {
   })
 }
 
+test "the same bytes under a corrected ending are a new version" with scenarios {
+  with_server(() => {
+    ann = two_teams().student("ann")
+    expect classroom.hand_in(ann, 1, "owls", "a\tb").text_at("format") == "csv"
+    corrected =
+      send_form(ann, "PUT", owls, [:file("data", "a.tsv", "", "a\tb"), :field("notes", "")])
+    expect corrected.int_at("version") == 2 and corrected.text_at("format") == "tsv"
+  })
+}
+
 test "another team can't touch a dataset, hand in its file, or take its authors" with scenarios {
   with_server(() => {
     class = two_teams()

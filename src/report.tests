@@ -78,6 +78,23 @@ test "a reader who withdraws counts only once they have sent a check" {
   })
 }
 
+// Ten students want 50 datasets, and there are only 45 pairs of teams.
+test "the report says when the search for assignments was cut short" {
+  with_server(() => {
+    class = Class(`{"title":"Heights","reads_per_student":5}`, [])
+    for name in List.filled_by(10, number => "student-{number}") {
+      expect classroom.invite(class.teacher, name).status() == 201
+      expect form_team(class.teacher, 1, name, [name]).status() == 200
+      expect classroom.hand_in(class.teacher, 1, name, name).status() == 200
+    }
+
+    class.start()
+    expect class.teacher.get(path).json_at("is_best_possible") == "false"
+    expect class.teacher.patch("/rounds/1", `{"reads_per_student":1}`).status() == 200
+    expect class.teacher.get(path).json_at("is_best_possible") == "true"
+  })
+}
+
 // The reasons that the report gives for a team's dataset, in the order of their names.
 fn why_not(class: Class, round: Int, team: Str) -> List<(Text, Int)> {
   seen = json.decode<Report>(class.teacher.get("/rounds/{round}/report").body)

@@ -1,5 +1,6 @@
+import tasks
 import server/scenarios
-import ./classroom { enroll, form_team, four_alone, log_in, with_server }
+import ./classroom { Class, enroll, form_team, four_alone, log_in, with_server }
 import ./state { Round, Settings }
 
 test "the teacher forms teams, and a student sees only their own" with scenarios {
@@ -69,6 +70,48 @@ test "a reader who leaves without checking is replaced" with scenarios {
     expect class.teacher.delete("/rounds/1/students/ann").status() == 204
     expect class.download("ann") == abandoned
     expect ["bo", "cy", "di"].map(name => class.download(name)).has(abandoned)
+  })
+}
+
+test "checks from readers who have left free their replacement for another dataset" with scenarios {
+  with_server(() => {
+    teams: List<(Str, List<Str>)> = [
+      ("ann", ["ann", "al", "amy"]),
+      ("bo", ["bo"]),
+      ("cy", ["cy"]),
+      ("di", ["di"]),
+    ]
+    class = Class(`{"title":"Heights","readers_wanted":1}`, teams)
+    class.hand_in(["ann", "bo"])
+    class.start()
+    for name in ["al", "amy"] {
+      expect class.download(name) == "bo's data"
+      expect class.teacher.delete("/rounds/1/students/{name}").status() == 204
+    }
+
+    class.hand_in(["cy", "di"])
+    expect class.teacher.get("/rounds/1/report").int_at("teams.1.readers.size") == 3
+    for name in ["al", "amy"] {
+      expect class.send_check(name, "a parting gift").status() == 201
+    }
+
+    expect class.teacher.get("/rounds/1/report").int_at("teams.1.readers.size") == 2
+  })
+}
+
+// If both were accepted, Ann could be given the file that she sent.
+test "when a student is moved as they hand in, one of the two is refused" with scenarios {
+  with_server(() => {
+    class = Class(`{"title":"Heights"}`, [("owls", ["ann", "al"])])
+    (handed_in, moved) = simulate(
+      only: [],
+      () => tasks.all(
+        () => classroom.hand_in(class.student("ann"), 1, "owls", "ann's data"),
+        () => form_team(class.teacher, 1, "wrens", ["ann"]),
+      ),
+    )
+
+    expect (handed_in.status(), moved.status()) is (200, 409) | (404, 200)
   })
 }
 
