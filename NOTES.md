@@ -9,6 +9,18 @@ SPEC.md is a brief, so these were decided here. Each is the owner's to overrule.
   may not change. So a file that was handed in by mistake can't be recalled from them, or erased.
 - **What is "the same file"?** The same bytes, in any round. Two versions of one team's dataset in
   one round count as the same too.
+- **May two teams hand in the same file in one round?** No, even if the first has replaced it. So
+  only one team can use a public dataset unchanged, and a file that the teacher hands in for the
+  wrong team can't go to the right one. The other way is to accept it, and keep it from both teams.
+- **Who is a teammate?** Whoever is on your team in this round. You may read last round's teammates,
+  or a team that you were moved off before it handed in, unless the file is one that a team of yours
+  has handed in. The other way is to count those as recent pairings.
+- **May timing hint at who is at the other end?** Yes. A team is told when each check was sent, and
+  the last student to open is likely to get a late team's dataset. Holding checks until the round
+  closes would hide the first. The second comes with weaving late teams in.
+- **Is 1 GiB from each person enough?** It's for all rounds, and nothing frees it. Each version
+  counts in full, even if only its notes changed, and the teacher's hand-ins count against the
+  teacher. So after 32 of the largest files, a person's uploads get 403, including their checks.
 
 ## Rules that must always hold
 1. I never receive my own team's file.
@@ -35,7 +47,6 @@ SPEC.md is a brief, so these were decided here. Each is the owner's to overrule.
   on their team again undoes the withdrawal.
 - A student can change teams only until their team hands in, but can join a team at any time.
   What was opened before they joined stays, even if it would now be a recent pairing.
-- A team can't hand in a file that another team has handed in during the same round.
 - Sending the latest version or check again adds nothing. A new check keeps the earlier ones.
 - An `Idempotency-Key` header is ignored, so a retry runs again. One that comes after a teammate's
   newer version replaces it.

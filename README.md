@@ -122,11 +122,11 @@ The proofs stop here:
 **Proved of the lookups that the routes use:** an assignment is found only for its reader, and the
 version found for it is the one that it records. A team is found only for its current members and
 the teacher, and a check only for those and its writer. That each route uses these lookups, lets in
-those whom it should and sends the right bytes is only tested.
+those whom it should and sends the right bytes is only tested, and so is who counts as the teacher.
 
-**Proved of the functions that save uploads:** once a hand-in is accepted, its file and notes are the
-team's latest version. Once a check is accepted, its file is stored under the assignment that its
-sender named.
+**Proved of the functions that save uploads:** once a hand-in is accepted, its file and notes are
+the team's latest version. Once a check is accepted, its file is stored under the assignment that
+its sender named.
 
 **Proved of the functions that build a student's replies:**
 - Their assignments are listed by round, and then by neutral name.
@@ -138,10 +138,10 @@ It's also proved that the planner gets the teams in the order of their lots. Tha
 are random, and that the routes send these views and no more, is only tested. So anonymity as a
 whole is only tested: one student's replies are compared byte for byte in two classes, which differ
 in who sent each file and check, and in when and how often they handed in. How long a reply takes
-isn't compared.
+isn't compared, and nor is when a check was sent, which its team is told.
 
-**Only tested:** avoiding recent pairings, balance, the report, and surviving crashes and disk
-faults. The planner is compared with trying every plan on small classes. Random terms are compared
-with a plain record of the rules, including each shortage and its reasons, and a scene tries every
-value of `recent_rounds`. test/largest.py runs 500 students and the largest file through the built
-server.
+**Only tested:** that a withdrawn dataset isn't handed out and a withdrawn student is given nothing,
+avoiding recent pairings, balance, the report, and surviving crashes and disk faults. The planner is
+compared with trying every plan on small classes. Random terms are compared with a plain record of
+the rules, including each shortage and its reasons, and a scene tries every value of
+`recent_rounds`. test/largest.py runs 500 students and the largest file through the built server.
