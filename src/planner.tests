@@ -199,3 +199,19 @@ test "a reader takes a dataset that evening out has freed, with no steps left to
     expect not has_idle_reader(problem, arrange(problem, max_steps).hands)
   }
 }
+
+test "a reader takes a dataset that the search had forbidden to their team, when it's cut short" {
+  sketches = [
+    Sketch { team: 0, room: 0, barred: [], holds: [] },
+    Sketch { team: 0, room: 1, barred: [3, 2], holds: [] },
+    Sketch { team: 3, room: 1, barred: [], holds: [2] },
+    Sketch { team: 0, room: 0, barred: [], holds: [] },
+    Sketch { team: 0, room: 0, barred: [], holds: [] },
+    Sketch { team: 1, room: 1, barred: [], holds: [0] },
+  ]
+
+  problem = problem_from(1, sketches, [1, 0, 0, 1, 0], 1)
+  for max_steps in 0..1_000 {
+    expect not has_idle_reader(problem, arrange(problem, max_steps).hands)
+  }
+}
