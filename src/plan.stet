@@ -43,6 +43,26 @@ pub spec fn Problem.has_no_swap(self, hands: [List<Size>]) -> Bool {
   }
 }
 
+// The reader has their share, or has this dataset, or a constraint keeps them from it.
+pub spec fn Problem.rules_out(self, hands: [List<Size>], reader: Int, dataset: Int) -> Bool {
+  taker = @readers.get(reader) else return true
+  hand = hands.get(reader) else return true
+  hand.size >= taker.room
+    or hand.has(dataset)
+    or dataset == taker.team
+    or not @allows(reader, dataset)
+    or any other, author in @readers {
+      author.team == dataset and other < hands.size and hands[other].has(taker.team)
+    }
+}
+
+// Nobody goes without a dataset that they could be given.
+pub spec fn Problem.has_no_idle_reader(self, hands: [List<Size>]) -> Bool {
+  every reader in 0..@readers.size {
+    every dataset in 0..@fixed_readers.size { @rules_out(hands, reader, dataset) }
+  }
+}
+
 pub type Plan {
   pub readonly problem: Frozen<Problem>,
   pub readonly hands: List<List<Size>>,    // each reader's datasets

@@ -17,7 +17,9 @@ pub data Arrangement {
 }
 
 pub fn arrange(problem: Problem, max_steps: Int = usual_steps) -> Arrangement {
+  require problem.readers.all(reader => reader.team < problem.fixed_readers.size)
   claim problem.is_met_by(result.hands) and problem.has_no_swap(result.hands)
+  claim problem.has_no_idle_reader(result.hands)
 
   var best = Plan(problem), steps_left = max_steps
   settle(edit best, :avoid, edit steps_left)
