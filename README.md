@@ -140,6 +140,10 @@ whole is only tested: one student's replies are compared byte for byte in two cl
 in who sent each file and check, and in when and how often they handed in. How long a reply takes
 isn't compared, and nor is when a check was sent, which its team is told.
 
+**Proved of the planner:** however soon its search stops, a student who lacks a dataset couldn't be
+given any other without a swap or one of the obstacles that it was told of. That it's told of no
+others, and that all of its answer is saved, is only tested.
+
 **Only tested:** that a withdrawn dataset isn't handed out and a withdrawn student is given nothing,
 avoiding recent pairings, balance, the report, and surviving crashes and disk faults. The planner is
 compared with trying every plan on small classes. Random terms are compared with a plain record of

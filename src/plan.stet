@@ -72,7 +72,7 @@ pub type Plan {
   links: List<u16>,
   forbidden: List<Bool>,
 }
-  claim @problem.is_met_by(@hands)
+  claim @problem.is_met_by(@hands) and @holders.size == @problem.fixed_readers.size
   claim every reader, hand in @hands {
     every dataset in hand {
       dataset < @holders.size and @problem.readers[reader].team < @holders.size
@@ -82,6 +82,17 @@ pub type Plan {
   claim every method { identical(@problem, old @problem) }
 
 pub spec fn Plan.has_no_swap(self) -> Bool { @problem.has_no_swap(@hands) }
+
+// Every team has its dataset in the plan, and nothing has been forbidden to it.
+pub spec fn Plan.is_free(self) -> Bool {
+  (every reader in @problem.readers { reader.team < @holders.size })
+    and every is_forbidden in @forbidden { not is_forbidden }
+}
+
+// There's nothing more that this reader could be given.
+pub spec fn Plan.is_served(self, reader: Int) -> Bool {
+  every dataset in 0..@holders.size { @problem.rules_out(@hands, reader, dataset) }
+}
 
 // Nobody on the dataset's team reads this reader's.
 pub spec fn Plan.is_one_way(self, reader: Int, dataset: Int) -> Bool {
@@ -150,6 +161,9 @@ pub fn Plan.may_take(self, reader: Size, dataset: Size) -> Bool {
 // Whether the dataset's team already reads this reader's.
 pub fn Plan.would_swap(self, reader: Size, dataset: Size) -> Bool {
   claim result or @is_one_way(reader, dataset)
+  claim if result and dataset < @holders.size and @team_of(reader) < @holders.size {
+    not @is_one_way(reader, dataset)
+  }
 
   team = @team_of(reader)
   prove every other, author in @problem.readers {
@@ -158,6 +172,11 @@ pub fn Plan.would_swap(self, reader: Size, dataset: Size) -> Bool {
         and team < @holders.size
         and @problem.link_count(@hands, dataset, team) > 0
     }
+  }
+
+  proof counted_link_has_reader(@problem, @hands, dataset, team)
+  prove if dataset < @holders.size and team < @holders.size {
+    @links[dataset * @holders.size + team] == @problem.link_count(@hands, dataset, team)
   }
 
   @link(dataset, team) > 0
@@ -218,6 +237,8 @@ pub fn Plan.forbid(edit self, team: Size, dataset: Size) {
     @take_back(reader, dataset)
   }
 }
+
+pub fn Plan.forbid_nothing(edit self) { @forbidden = List.filled(@forbidden.size, false) }
 
 // Two teams that read each other.
 pub fn Plan.find_swap(self) -> (Size, Size)? {

@@ -26,8 +26,10 @@ pub fn arrange(problem: Problem, max_steps: Int = usual_steps) -> Arrangement {
   search(copy best, edit best, edit steps_left)
   is_best_possible = steps_left >= 0
 
-  // Evening out can free a dataset for a waiting reader, and a short search may not have seen that.
-  if not is_best_possible { fill(edit best, :avoid, edit steps_left) }
+  // A search that was cut short can leave a reader waiting for a dataset that evening out has
+  // freed, or that was forbidden to end a swap which has since gone.
+  best.forbid_nothing()
+  fill(edit best, :avoid, edit steps_left)
   Arrangement { hands: best.hands, is_best_possible }
 }
 
@@ -89,13 +91,26 @@ fn settle(edit plan: Plan, swaps: Swaps, edit steps_left: Int) {
 fn fill(edit plan: Plan, swaps: Swaps, edit steps_left: Int) {
   claim identical(plan.problem, old plan.problem)
   claim if swaps is :avoid and (old plan).has_no_swap() { plan.has_no_swap() }
+  claim if (old plan).is_free() { plan.problem.has_no_idle_reader(plan.hands) }
 
   var waiting: List<Size> = List.filled_by(plan.hands.size, reader => reader)
   while not waiting.is_empty() {
     invariant if swaps is :avoid and (old plan).has_no_swap() { plan.has_no_swap() }
+    invariant if (old plan).is_free() {
+      plan.is_free()
+        and every each in 0..plan.hands.size { waiting.has(each) or plan.is_served(each) }
+    }
 
-    for reader in replace(edit waiting, []) {
+    turn = replace(edit waiting, [])
+    for at, reader in turn {
       invariant if swaps is :avoid and (old plan).has_no_swap() { plan.has_no_swap() }
+      invariant if (old plan).is_free() {
+        plan.is_free() and every each in 0..plan.hands.size {
+          waiting.has(each)
+            or plan.is_served(each)
+            or any later in at..turn.size { turn[later] == each }
+        }
+      }
 
       if not plan.has_room(reader) { continue }
       steps_left -= plan.team_count()
@@ -111,10 +126,18 @@ fn fill(edit plan: Plan, swaps: Swaps, edit steps_left: Int) {
 // two read each other, and none is left with nobody to read. So that half is tried first.
 fn best_dataset(plan: Plan, reader: Size, swaps: Swaps) -> Size? {
   claim if result is some(dataset) { fits(plan, swaps, reader, dataset) }
+  claim if result is none and plan.is_free() { plan.is_served(reader) }
 
   (team, teams) = (plan.team_of(reader), plan.team_count())
   var best: Size? = none, best_rank = (false, 0)
   for distance in 1..teams {
+    invariant if best is none and plan.is_free() {
+      every other in 0..teams {
+        plan.problem.rules_out(plan.hands, reader, other)
+          or (if other > team { other - team } else { other + teams - team }) >= distance
+      }
+    }
+
     dataset = (team + distance) % teams
     if not plan.may_take(reader, dataset) { continue }
     if swaps is :avoid and plan.would_swap(reader, dataset) { continue }

@@ -18,6 +18,11 @@ spec fn Problem.are_counted(self, hands: [List<Size>], links: [u16], teams: Int)
   }
 }
 
+proof fn counted_link_has_reader(problem: Problem, hands: [List<Size>], team: Int, dataset: Int) {
+  claim problem.link_count(hands, team, dataset) == 0
+    or any reader, hand in hands { problem.is_link(reader, hand, team, dataset) }
+}
+
 proof fn cells_differ(teams: Int, team: Int, dataset: Int, other_team: Int, other_dataset: Int) {
   require 0 <= dataset < teams and 0 <= other_dataset < teams
   claim if team * teams + dataset == other_team * teams + other_dataset {
