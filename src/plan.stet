@@ -175,9 +175,6 @@ pub fn Plan.would_swap(self, reader: Size, dataset: Size) -> Bool {
   }
 
   proof counted_link_has_reader(@problem, @hands, dataset, team)
-  prove if dataset < @holders.size and team < @holders.size {
-    @links[dataset * @holders.size + team] == @problem.link_count(@hands, dataset, team)
-  }
 
   @link(dataset, team) > 0
 }

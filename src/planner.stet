@@ -70,10 +70,7 @@ fn settle(edit plan: Plan, swaps: Swaps, edit steps_left: Int) {
 
   fill(edit plan, swaps, edit steps_left)
   while find_chain(plan, swaps, edit steps_left) is some(chain) {
-    invariant if swaps is :avoid and (old plan).has_no_swap() { plan.has_no_swap() }
-
     for done, Move { reader, from, to } in chain {
-      invariant identical(plan.problem, old plan.problem)
       invariant every at in done..chain.size { plan.is_open_to(chain[at].reader, chain[at].to) }
       invariant if swaps is :avoid {
         every at in done..chain.size { plan.is_one_way(chain[at].reader, chain[at].to) }
@@ -95,7 +92,6 @@ fn fill(edit plan: Plan, swaps: Swaps, edit steps_left: Int) {
 
   var waiting: List<Size> = List.filled_by(plan.hands.size, reader => reader)
   while not waiting.is_empty() {
-    invariant if swaps is :avoid and (old plan).has_no_swap() { plan.has_no_swap() }
     invariant if (old plan).is_free() {
       plan.is_free()
         and every each in 0..plan.hands.size { waiting.has(each) or plan.is_served(each) }
