@@ -1,26 +1,13 @@
 # Notes
 
 ## Open questions
-SPEC.md is a brief, so these were decided here. Each is the owner's to overrule.
-- **Is a reader a student or a team?** A student. Teams hand in, and each student reads alone.
-- **May a constraint give way so that a dataset gets a reader?** Never. The dataset stays short, and
-  the teacher is told why. With only two teams, one of them goes unread.
-- **Does withdrawing a dataset take it from those who have opened it?** No, since their assignment
-  may not change. So a file that was handed in by mistake can't be recalled from them, or erased.
-- **What is "the same file"?** The same bytes, in any round. Two versions of one team's dataset in
-  one round count as the same too.
-- **May two teams hand in the same file in one round?** No, even if the first has replaced it. So
-  only one team can use a public dataset unchanged, and a file that the teacher hands in for the
-  wrong team can't go to the right one. The other way is to accept it, and keep it from both teams.
-- **Who is a teammate?** Whoever is on your team in this round. You may read last round's teammates,
-  or a team that you were moved off before it handed in, unless the file is one that a team of yours
-  has handed in. The other way is to count those as recent pairings.
-- **May timing hint at who is at the other end?** Yes. A team is told when each check was sent, and
-  the last student to open is likely to get a late team's dataset. Holding checks until the round
-  closes would hide the first. The second comes with weaving late teams in.
-- **Is 1 GiB from each person enough?** It's for all rounds, and nothing frees it. Each version
-  counts in full, even if only its notes changed, and the teacher's hand-ins count against the
-  teacher. So after 32 of the largest files, a person's uploads get 403, including their checks.
+The ticket on deadlines left these open, so they were decided here. Each is the owner's to overrule.
+- **May the deadline change once its round is closed?** No, as with every setting. So an extension
+  has to be given before closing, or the marks show that check as late for good.
+- **Is there a limit on extras?** No, and any file counts as a check. So a student who sends junk can
+  take each short dataset that they may read, and those then stop being reported short.
+- **Should the marks guard against spreadsheet formulas?** No, names are written exactly. Only the
+  teacher chooses them, but a spreadsheet may run one that starts with `=`, `+`, `-` or `@`.
 
 ## Rules that must always hold
 1. I never receive my own team's file.
@@ -29,19 +16,49 @@ SPEC.md is a brief, so these were decided here. Each is the owner's to overrule.
 4. My check stays attached to the exact version that I received, and goes back to that team.
 5. No two teams read each other in a round, and I don't read someone whom I read recently.
 6. The service never tells me whose dataset I'm reading, or who read mine.
-7. If a dataset is short of readers, the teacher sees it.
+7. If a dataset is short of readers, the teacher sees it. After the deadline, one that isn't
+   reported short has enough readers who sent a check or are within their grace.
+8. An extra only goes to a dataset that's short at that moment, even when several students ask at
+   once.
+9. An extra keeps every promise of an ordinary assignment, and no deadline changes what I opened or
+   loses my check.
 
 ## Other rules
 - One server is one class, and one round is open at a time.
+- Teams hand in, and each student reads alone.
+- No constraint gives way so that a dataset gets a reader. It stays short, and the teacher is told
+  why. With only two teams, one of them goes unread.
+- Withdrawing a dataset doesn't take it from those who have opened it. So a file that was handed in
+  by mistake can't be recalled from them, or erased.
+- "The same file" is the same bytes, in any round, or two versions of one team's dataset in one round.
+- Two teams can't hand in the same file in one round, even if the first has replaced it. So a file
+  that the teacher hands in for the wrong team can't go to the right one.
+- A teammate is whoever is on your team in this round. You may read last round's teammates, or a team
+  that you were moved off before it handed in, unless a team of yours has handed in that file.
+- Timing may hint at who is at the other end. A team is told when each check was sent, and the last
+  student to open, or a volunteer, is likely to get a late team's dataset.
+- A person's 1 GiB is for all rounds, and nothing frees it. Each version counts in full, even if only
+  its notes changed, and the teacher's hand-ins count against the teacher. Past it, their uploads get
+  403, including their checks.
 - Only students whose team has a dataset in the exchange are given any. Withdrawing it takes back
   their unopened assignments, and handing it in again undoes that.
 - A dataset is out of the exchange once all of its team have withdrawn.
 - Readers are spread over datasets as evenly as the constraints allow. Short datasets come first,
   then students who lack a dataset. An arrangement is left alone unless a better one is found.
+  Unopened assignments are spread as if they'll be opened, leaving out readers who opened and lapsed.
 - An unopened assignment keeps its name when it's moved, and gets the latest version when it's opened.
-- An opened assignment counts toward its reader's share, even if the dataset is withdrawn or replaced.
-- A recent pairing is a student having opened the data of anyone who is now on the other team. It
-  has a direction, so that author may read them. Rounds in which nothing was opened don't count.
+- An opened assignment counts toward its reader's share, even if the dataset is withdrawn or replaced,
+  or they've lapsed. An extra doesn't.
+- A check that's sent at the very moment of the deadline is on time. A reader lapses at the very
+  moment that their grace ends.
+- Every list of assignments, opening, extra, report, marking sheet and closing reflects the present
+  time, even if nothing else has happened or the server was down.
+- An assignment that's given after the deadline is overdue at once. An extra is `pending` until it has
+  a check, and then `on_time`.
+- Teams aren't told their readers' statuses.
+- A recent pairing is a student having opened the data of anyone who is now on the other team, even
+  as an extra. It has a direction, so that author may read them. Rounds in which nothing was opened
+  don't count.
 - A student who withdraws from a round loses their team's files and checks, but can still download
   and check what they opened. They count as a reader only once they've sent a check. Putting them
   on their team again undoes the withdrawal.
@@ -52,7 +69,8 @@ SPEC.md is a brief, so these were decided here. Each is the owner's to overrule.
   newer version replaces it.
 - The report's `why_not` counts each student once, under the first reason that README.md lists for
   them. But a swap that nobody has opened comes after `recent_pairing`, as it could be rearranged.
-- Checks are still accepted after a round closes.
+- Openings and checks are still accepted after the deadline, and checks after a round closes.
+- The marks are sorted by the bytes of the names, so capitals come first, and their lines end in LF.
 - A file's own name is dropped, apart from a well-known ending. What's inside files and notes is
   passed on untouched, so students have to keep their names out of those. In a very small class,
   they can still guess.
