@@ -7,6 +7,7 @@ import json { Json }
 import server/http { Request, Response, SignedIn }
 import server/verbs { Verbs }
 import ./access { Viewer }
+import ./deadline { Status }
 import ./state { database, Assignment, AssignmentKey, Receipt, State, Version }
 
 pub fn add_routes(edit router: http.Router<Text>) {
@@ -63,14 +64,15 @@ fn received(state: State, viewer: Viewer, name: Str) -> Version {
   state.version((round, team, receipt_of(assignment).version))
 }
 
-data AssignmentView { name: Text, round: Int, opened_at: Moment? }
+data AssignmentView { name: Text, round: Int, opened_at: Moment?, status: Status }
 data AssignmentList is Json { assignments: List<AssignmentView> }
 
 fn list(caller: SignedIn<Text>, request: Request) -> AssignmentList {
-  database.read(request, state => AssignmentList { assignments: views_for(state, caller.id) })
+  now = Clock.now()
+  database.read(request, state => AssignmentList { assignments: views_for(state, caller.id, now) })
 }
 
-fn views_for(state: State, reader: Str) -> List<AssignmentView> {
+fn views_for(state: State, reader: Str, now: Moment) -> List<AssignmentView> {
   // The rows are in the order of their teams' names, which the list mustn't show.
   claim every at in 1..result.size {
     result[at - 1].round < result[at].round
@@ -78,8 +80,13 @@ fn views_for(state: State, reader: Str) -> List<AssignmentView> {
   }
 
   views = state.rounds.all().keys().flat_map(round => {
-    state.assignments.all().under((round, reader)).values().map(assignment => {
-      AssignmentView { name: assignment.name, round, opened_at: assignment.receipt?.at }
+    state.assignments.all().under((round, reader)).to_list().map(((key, assignment)) => {
+      AssignmentView {
+        name: assignment.name,
+        round,
+        opened_at: assignment.receipt?.at,
+        status: deadline.status(state, key, now),
+      }
     })
   })
 

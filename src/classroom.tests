@@ -3,6 +3,7 @@ import json
 import multipart
 import server/scenarios { Reply, TestClient, anonymous, as_user }
 import ./main
+import ./report { ReaderReport, Report }
 
 pub const teacher_settings: List<Str> = [
   "TEACHER_NAME=teacher",
@@ -132,4 +133,31 @@ pub fn Class.next_round(self, round: Int, settings: Str, names: [Str]) {
   for name in names {
     expect form_team(@teacher, round, name, [name]).status() == 200
   }
+}
+
+// Sets the first round's deadline to this long from now.
+pub fn Class.set_deadline(self, ahead: Duration, grace_seconds: Int = 86_400) {
+  patch =
+    json.object().put("checks_due", "{Clock.now() + ahead}").put("grace_seconds", grace_seconds)
+  expect @teacher.patch("/rounds/1", patch.finish()).status() == 200
+}
+
+pub fn Class.report(self, round: Int = 1) -> Report {
+  json.decode<Report>(@teacher.get("/rounds/{round}/report").body)
+}
+
+// What the first round's report says of the assignment that has this name.
+pub fn Class.reported(self, assignment: Str) -> ReaderReport {
+  rows = @report().teams.flat_map(team => team.readers)
+  rows.first_where(row => row.assignment == assignment) else panic("the report lacks an assignment")
+}
+
+// The status of each student's first assignment, on which their list and the report have to agree.
+pub fn Class.statuses(self, students: [Str]) -> List<Text> {
+  students.map(student => {
+    listed = @student(student).get("/assignments")
+    status = listed.text_at("assignments.0.status")
+    expect @reported(listed.text_at("assignments.0.name")).status.name == status
+    status
+  })
 }

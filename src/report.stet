@@ -4,6 +4,7 @@ import error
 import json { Json }
 import server/http { Request, Staff }
 import server/verbs { Verbs }
+import ./deadline { Status }
 import ./exchange { Exchange, Obstacle }
 import ./state { database, Phase, Settings, State }
 
@@ -35,17 +36,19 @@ pub data ReaderReport {
   assignment: Text,
   opened_version: Int?,
   checks: List<Text>,
+  status: Status,
   is_counted: Bool,  // false if they withdrew without sending a check
 }
 
 fn show(_: Staff<Text>, request: Request, round: Int) -> Report {
-  database.read(request, state => report(state, round))
+  now = Clock.now()
+  database.read(request, state => report(state, round, now))
 }
 
-pub fn report(state: State, number: Int) -> Report {
+pub fn report(state: State, number: Int, now: Moment) -> Report {
   round = error.found(state.rounds.get(number))
   exchange = Exchange(state, number, round.settings)
-  teams = team_reports(state, number, exchange)
+  teams = team_reports(state, number, exchange, now)
   Report {
     phase: round.phase,
     is_best_possible: round.is_best_possible,
@@ -59,7 +62,7 @@ pub fn report(state: State, number: Int) -> Report {
   }
 }
 
-fn team_reports(state: State, round: Int, exchange: Exchange) -> List<TeamReport> {
+fn team_reports(state: State, round: Int, exchange: Exchange, now: Moment) -> List<TeamReport> {
   var teams = Map<Text, TeamReport>()
   for seat in state.seats.all().under(round).values().sorted_by(seat => seat.student_name[..]) {
     edit team = teams.get_or_insert(seat.team, TeamReport { team: seat.team })
@@ -81,6 +84,7 @@ fn team_reports(state: State, round: Int, exchange: Exchange) -> List<TeamReport
       assignment: assignment.name,
       opened_version: assignment.receipt?.version,
       checks: state.checks_of(key).map(((id, _)) => id),
+      status: deadline.status(state, key, now),
       is_counted: state.counts_as_reader(key),
     })
   }

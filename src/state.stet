@@ -1,6 +1,7 @@
 // The stored data, and the rules that every change to it has to pass.
 import error
 import json { Json }
+import time
 import server/saved_state { Tx }
 import server/store
 import ./uploads { Upload }
@@ -12,6 +13,7 @@ pub type Notes = Text where it.size <= 20_000
 pub type ReadsPerStudent = Int where 1 <= it <= 5
 pub type ReadersWanted = Int where 1 <= it <= 100
 pub type RecentRounds = Int where 0 <= it <= 10
+pub type GraceSeconds = Int where 1 <= it <= 2_592_000
 
 // What the teacher chooses for a round.
 pub data Settings is Json {
@@ -19,6 +21,8 @@ pub data Settings is Json {
   reads_per_student: ReadsPerStudent = 1,
   readers_wanted: ReadersWanted = 2,  // A dataset that has fewer is short of readers.
   recent_rounds: RecentRounds = 1,    // A pairing from this many rounds back isn't repeated.
+  checks_due: time.Timestamp? = none,
+  grace_seconds: GraceSeconds = 86_400,  // how long an opening counts for, past the deadline
 }
 
 // Datasets are handed out only while a round is `exchanging`.
@@ -127,6 +131,10 @@ pub fn State.open_round(self, number: Int) -> Round {
   }
 
   round
+}
+
+pub fn State.settings(self, round: Int) -> Settings {
+  @rounds.get(round)?.settings else panic("a row refers to a round that isn't stored")
 }
 
 pub fn State.seats_of(self, team: TeamKey) -> List<(SeatKey, Seat)> {
