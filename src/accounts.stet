@@ -86,7 +86,7 @@ fn remove(teacher: Staff<Text>, request: Request, name: Str) -> Response {
     student = error.found(find_student(tx.members, name))
     members.disable(edit tx, student.id, members.as_staff(teacher), database)
     if state.current_round() is some(round) and state.seats.has((round, student.id)) {
-      teams.withdraw_student(edit state, round, student.id)
+      teams.withdraw_student(edit state, round, student.id, tx.now)
     }
 
     http.empty(204)

@@ -6,6 +6,7 @@ import server/http { Request, Response, SignedIn }
 import server/verbs { Verbs }
 import ./access { Viewer }
 import ./assignments
+import ./deadline
 import ./exchange
 import ./state { database, Check, State }
 import ./uploads { Upload }
@@ -40,7 +41,7 @@ pub fn add(edit state: State, viewer: Viewer, name: Str, sent: Upload, new_id: S
     fail error.conflict("an assignment has at most {max_checks} checks", code: "too_many")
   }
 
-  was_counted = state.counts_as_reader(key)
+  was_counted = deadline.counts_as_reader(state, key, sent.at)
   state.checks.insert(new_id, Check {
     assignment: key,
     version,
@@ -48,7 +49,7 @@ pub fn add(edit state: State, viewer: Viewer, name: Str, sent: Upload, new_id: S
     replaces: earlier.last()?.0,
   })
 
-  if not was_counted { exchange.rebalance(edit state, key.0) }
+  if not was_counted { exchange.rebalance(edit state, key.0, sent.at) }
   new_id
 }
 

@@ -161,3 +161,14 @@ pub fn Class.statuses(self, students: [Str]) -> List<Text> {
     status
   })
 }
+
+// The teams whose datasets are short.
+pub fn Class.short(self, round: Int = 1) -> List<Text> {
+  @report(round).short_datasets.map(short => short.team)
+}
+
+// Ann, Bo and Cy hand in, and all three open. This returns the team that each of them reads.
+pub fn Class.open_ring(self) -> Map<Text, Text> {
+  _ = @start_ring_of_three()
+  Map.of(["ann", "bo", "cy"], name => ("{name}", "{@download(name).cut('\'').0}"))
+}

@@ -57,11 +57,11 @@ pub fn hand_in(edit state: State, team: TeamKey, version: Version) -> Int {
 
   dataset.is_withdrawn = false
   state.datasets.put(team, dataset)
-  exchange.rebalance(edit state, round)
+  exchange.rebalance(edit state, round, version.upload.at)
   dataset.latest_version
 }
 
-pub fn withdraw(edit state: State, team: TeamKey) {
+pub fn withdraw(edit state: State, team: TeamKey, now: Moment) {
   claim if succeeds and (old state).is_valid() { state.is_valid() }
 
   _ = state.open_round(team.0)
@@ -69,7 +69,7 @@ pub fn withdraw(edit state: State, team: TeamKey) {
     fail error.not_found()
   }
 
-  exchange.rebalance(edit state, team.0)
+  exchange.rebalance(edit state, team.0, now)
 }
 
 data VersionView is Json {
@@ -106,9 +106,9 @@ fn upload(caller: SignedIn<Text>, round: Int, team: Str, form: multipart.Form) -
 }
 
 fn delete(caller: SignedIn<Text>, request: Request, round: Int, team: Str) -> Response {
-  database.write(request, caller, (state, _) => {
+  database.write(request, caller, (state, tx) => {
     key = access.viewer_for(caller).team(state, round, team)
-    withdraw(edit state, key)
+    withdraw(edit state, key, tx.now)
     http.empty(204)
   })
 }

@@ -16,3 +16,16 @@ pub fn status(state: State, key: AssignmentKey, now: Moment) -> Status {
     none => if is_past_due(settings, now) { :overdue } else { :pending }
   }
 }
+
+// A check always counts. Without one, a student counts until they withdraw, or until both the
+// deadline and the grace since their opening have passed.
+pub fn counts_as_reader(state: State, key: AssignmentKey, now: Moment) -> Bool {
+  (round, reader, _) = key
+  if state.checks.count_by(it => it.assignment, key) > 0 { return true }
+  if state.seats.get((round, reader))?.is_withdrawn != false { return false }
+
+  settings = state.settings(round)
+  if not is_past_due(settings, now) { return true }
+  receipt = state.assignments.get(key)?.receipt else return false
+  now - receipt.at < 1s * settings.grace_seconds
+}

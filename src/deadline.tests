@@ -1,5 +1,9 @@
-import server/scenarios { wait }
+import time
+import server/attachments { fake_file }
+import server/scenarios { kill, start, wait }
 import ./classroom { four_alone, with_server }
+import ./state { Assignment, Check, Receipt, Round, Seat }
+import ./uploads { Upload }
 
 with scenarios
 
@@ -71,4 +75,87 @@ test "a status goes by the first check, and by the deadline as it now stands" {
     class.set_deadline(1h)
     expect class.statuses(names) == ["on_time", "on_time", "pending"]
   })
+}
+
+test "the deadline passes by itself, even while the server is down" {
+  with_server(() => {
+    class = four_alone()
+    reads = class.open_ring()
+    expect class.send_check("ann", "looks right").status() == 201
+    class.set_deadline(2s, grace_seconds: 1)
+    expect class.short().is_empty() and class.statuses(["bo", "cy"]) == ["pending", "pending"]
+
+    kill()
+    wait(3s)
+    start([])
+    expect class.short() == [reads["bo"], reads["cy"]].sorted()
+    for short in class.report().short_datasets {
+      expect short.readers == 0 and short.why_not.get("no_check") == 1
+    }
+
+    expect class.statuses(["ann", "bo", "cy"]) == ["on_time", "overdue", "overdue"]
+    expect ["ann", "bo", "cy"].map(name => class.reported(class.assignments(name)[0]).is_counted)
+      == [true, false, false]
+
+    expect class.send_check("bo", "sorry").status() == 201
+    expect class.statuses(["bo"]) == ["late"] and class.short() == [reads["cy"]]
+
+    expect class.teacher.patch("/rounds/1", `{"checks_due":null}`).status() == 200
+    expect class.statuses(["bo", "cy"]) == ["on_time", "pending"] and class.short().is_empty()
+  })
+}
+
+test "past the deadline, an opening counts for its grace, even once the round is closed" {
+  with_server(() => {
+    class = four_alone()
+    (author, third) = class.start_ring_of_three()
+    class.set_deadline(-1h, grace_seconds: 600)
+    expect class.short() == ["ann", third]  // Only Ann has opened hers.
+    for short in class.report().short_datasets { expect short.why_not.get("no_check") == 1 }
+
+    wait(5m)
+    expect class.download(author) == "{third}'s data"
+    expect class.teacher.post("/rounds/1/close", "").status() == 200
+    expect class.short() == ["ann"]
+    wait(6m)
+    expect class.short() == ["ann", author]
+    wait(5m)
+    expect class.short() == ["ann", "bo", "cy"]
+    expect class.report().short_datasets.all(short => short.why_not.is_empty())
+    expect class.send_check("ann", "at last").status() == 201 and class.short() == ["ann", third]
+  })
+}
+
+test "a reader who has withdrawn gets no grace, and isn't given as a reason" {
+  with_server(() => {
+    class = four_alone()
+    reads = class.open_ring()
+    class.set_deadline(-1h)
+    expect class.teacher.delete("/rounds/1/students/ann").status() == 204
+    expect class.short() == [reads["ann"]]
+    expect not class.report().short_datasets[0].why_not.has("no_check")
+  })
+}
+
+test "the deadline's own moment is in time, and the end of the grace isn't" {
+  due = Moment.from_seconds(1_000)
+  settings = Settings { title: "Heights", checks_due: time.Timestamp.of(due), grace_seconds: 60 }
+  var state = State {}
+  state.rounds.put(1, Round { settings })
+  state.seats.put((1, "ann"), Seat { student_name: "ann", team: "owls" })
+  key: AssignmentKey = (1, "ann", "wrens")
+  state.assignments.put(key, Assignment { name: "a", reader_team: "owls" })
+  expect status(state, key, due) is :pending and counts_as_reader(state, key, due)
+  expect status(state, key, due + 1us) is :overdue and not counts_as_reader(state, key, due + 1us)
+
+  receipt = Receipt { version: 1, sha256: "", at: due - 10s }
+  expect state.assignments.update(key, assignment => assignment.receipt = receipt)
+  expect counts_as_reader(state, key, due + 50s - 1us)
+  expect not counts_as_reader(state, key, due + 50s)
+
+  for (at, expected) in [(due, Status.on_time), (due + 1us, Status.late)] {
+    upload = Upload { file: fake_file("looks right"), format: :txt, at }
+    state.checks.put("id", Check { assignment: key, version: 1, upload, replaces: none })
+    expect status(state, key, due + 1h) == expected and counts_as_reader(state, key, due + 1h)
+  }
 }

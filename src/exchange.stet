@@ -1,5 +1,6 @@
 // Turns a round's rows into a problem for the planner, and saves its answer.
 import codec
+import ./deadline
 import ./plan { Problem, Reader }
 import ./planner
 import ./state { Assignment, AssignmentKey, Settings, State, TeamKey, VersionKey }
@@ -32,10 +33,10 @@ pub type Exchange {
   team_numbers: Map<Text, Size>,
   pub readonly students: List<Student> = [],
   student_numbers: Map<Text, Size> = Map(),
-  fixed_readers: List<Size> = [],  // for each dataset, its readers who have opened it
+  fixed_readers: List<Size> = [],  // for each dataset, those who have opened it and still count
 }
 
-pub fn Exchange.new(state: State, round: Int, settings: Settings) -> Exchange {
+pub fn Exchange.new(state: State, round: Int, settings: Settings, now: Moment) -> Exchange {
   claim result.round == round and result.has_seats_of(state)
   claim result.numbers_each_team() and result.avoids_opened_swaps(state)
   claim result.knows_assignments(state)
@@ -51,7 +52,7 @@ pub fn Exchange.new(state: State, round: Int, settings: Settings) -> Exchange {
     exchange.bar_known_file(state, dataset)
   }
 
-  exchange.add_assignments(state)
+  exchange.add_assignments(state, now)
   for earlier in recent_rounds(state, round, settings.recent_rounds) {
     exchange.bar_pairings(state, earlier)
   }
@@ -105,7 +106,7 @@ fn Exchange.add_team(edit self, state: State, number: Size, team: Str) {
   }
 }
 
-fn Exchange.add_assignments(edit self, state: State) {
+fn Exchange.add_assignments(edit self, state: State, now: Moment) {
   claim @narrows(old self) and @avoids_opened_swaps(state) and @knows_assignments(state)
 
   var fixed_links = Set<(Size, Size)>()
@@ -130,7 +131,7 @@ fn Exchange.add_assignments(edit self, state: State) {
 
     if student is some(s) { @students[s].opened_count += 1 }
     if dataset is some(d) {
-      if state.counts_as_reader((@round, reader, team)) { @fixed_readers[d] += 1 }
+      if deadline.counts_as_reader(state, (@round, reader, team), now) { @fixed_readers[d] += 1 }
       if student is some(s) {
         @students[s].opened.push(d)
         @students[s].bar(d, :already_received)
@@ -251,13 +252,13 @@ fn Exchange.problem(self) -> Problem {
 }
 
 // Call this in each change that affects who may read what.
-pub fn rebalance(edit state: State, number: Int) {
+pub fn rebalance(edit state: State, number: Int, now: Moment) {
   claim if (old state).is_valid_outside(number) { state.is_valid() }
 
   var round = state.rounds.get(number) else panic("a round that doesn't exist can't be rebalanced")
   if round.phase is not :exchanging { return }
 
-  exchange = Exchange(state, number, round.settings)
+  exchange = Exchange(state, number, round.settings, now)
   arranged = planner.arrange(exchange.problem())
   spec before = state
   prove exchange.accepts(arranged.hands)

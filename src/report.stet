@@ -18,7 +18,7 @@ pub data Report is Json {
   teams: List<TeamReport>,
 }
 
-// `why_not` counts the students who don't read it, by what's in their way.
+// `why_not` counts the students who aren't among its readers, by what's in their way.
 pub data ShortDataset { team: Text, readers: Int, wanted: Int, why_not: Map<Text, Int> }
 pub data ShortStudent { student: Text, datasets: Int, wanted: Int }
 pub type DatasetStatus = missing | handed_in | withdrawn
@@ -37,7 +37,7 @@ pub data ReaderReport {
   opened_version: Int?,
   checks: List<Text>,
   status: Status,
-  is_counted: Bool,  // false if they withdrew without sending a check
+  is_counted: Bool,  // false if they withdrew or lapsed without sending a check
 }
 
 fn show(_: Staff<Text>, request: Request, round: Int) -> Report {
@@ -47,7 +47,7 @@ fn show(_: Staff<Text>, request: Request, round: Int) -> Report {
 
 pub fn report(state: State, number: Int, now: Moment) -> Report {
   round = error.found(state.rounds.get(number))
-  exchange = Exchange(state, number, round.settings)
+  exchange = Exchange(state, number, round.settings, now)
   teams = team_reports(state, number, exchange, now)
   Report {
     phase: round.phase,
@@ -85,7 +85,7 @@ fn team_reports(state: State, round: Int, exchange: Exchange, now: Moment) -> Li
       opened_version: assignment.receipt?.version,
       checks: state.checks_of(key).map(((id, _)) => id),
       status: deadline.status(state, key, now),
-      is_counted: state.counts_as_reader(key),
+      is_counted: deadline.counts_as_reader(state, key, now),
     })
   }
 
@@ -105,18 +105,25 @@ fn short_datasets(
     dataset = try exchange.number_of(team.team)
     readers = team.readers.count(reader => reader.is_counted)
     if readers >= settings.readers_wanted { return none }
-    why_not = if phase is :closed { Map<Text, Int>() } else { reasons(exchange, dataset) }
+    why_not = if phase is :closed {
+      Map<Text, Int>()
+    } else {
+      reasons(exchange, dataset, team.readers)
+    }
+
     ShortDataset { team: team.team, readers, wanted: settings.readers_wanted, why_not }
   })
 }
 
-fn reasons(exchange: Exchange, dataset: Size) -> Map<Text, Int> {
+fn reasons(exchange: Exchange, dataset: Size, readers: [ReaderReport]) -> Map<Text, Int> {
+  counted = Set.of(readers.filter(reader => reader.is_counted).map(reader => reader.student))
   authors = exchange.students.filter(student => student.team == dataset)
   read_by_authors = Set.of(authors.flat_map(author => author.unopened))
   var counts = Map<Text, Int>()
   for student in exchange.students {
-    if student.opened.has(dataset) or student.unopened.has(dataset) { continue }
+    if counted.has(student.name) { continue }
     counts.increment(match student.obstacles[dataset] {
+      _ if student.opened.has(dataset) or student.unopened.has(dataset) => "no_check"
       some(obstacle) => obstacle.name
       none if read_by_authors.has(student.team) => Obstacle.mutual_swap.name
       none if student.unopened.is_empty() => "opened_their_share"

@@ -54,10 +54,10 @@ fn create(teacher: Staff<Text>, request: Request, settings: Settings) -> Respons
 
 // Hands out what has come in. From here on, each late submission is woven in as it arrives.
 fn start_exchange(teacher: Staff<Text>, request: Request, round: Int) -> Response {
-  database.write(request, teacher, (state, _) => {
+  database.write(request, teacher, (state, tx) => {
     started = Round { ..state.open_round(round), phase: :exchanging }
     state.rounds.put(round, started)
-    exchange.rebalance(edit state, round)
+    exchange.rebalance(edit state, round, tx.now)
     http.json_of(200, view(round, started))
   })
 }
@@ -68,11 +68,11 @@ fn change_settings(
   round: Int,
   patch: http.Patch<Settings>,
 ) -> Response {
-  database.write(request, teacher, (state, _) => {
+  database.write(request, teacher, (state, tx) => {
     var changed = state.open_round(round)
     changed.settings = patch.applied_to(changed.settings)
     state.rounds.put(round, changed)
-    exchange.rebalance(edit state, round)
+    exchange.rebalance(edit state, round, tx.now)
     http.json_of(200, view(round, changed))
   })
 }

@@ -164,13 +164,6 @@ pub fn State.checks_of(self, key: AssignmentKey) -> List<(Text, Check)> {
   @checks.all_with_key(it => it.assignment, key).to_list()
 }
 
-// A student who withdraws before sending a check leaves the dataset in need of another reader.
-pub fn State.counts_as_reader(self, key: AssignmentKey) -> Bool {
-  (round, reader, _) = key
-  @seats.get((round, reader))?.is_withdrawn == false
-    or @checks.count_by(it => it.assignment, key) > 0
-}
-
 pub State is saved_state.Stored {
   keeps_members = true
   keeps_files = true

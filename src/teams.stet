@@ -34,7 +34,7 @@ pub fn seat_student(edit state: State, team: TeamKey, student: Str, student_name
   }
 }
 
-pub fn withdraw_student(edit state: State, round: Int, student: Str) {
+pub fn withdraw_student(edit state: State, round: Int, student: Str, now: Moment) {
   claim if succeeds and (old state).is_valid() { state.is_valid() }
 
   _ = state.open_round(round)
@@ -42,7 +42,7 @@ pub fn withdraw_student(edit state: State, round: Int, student: Str) {
     fail error.not_found()
   }
 
-  exchange.rebalance(edit state, round)
+  exchange.rebalance(edit state, round, now)
 }
 
 fn is_team_name(name: Str) -> Bool {
@@ -67,7 +67,7 @@ fn add_students(teacher: Staff<Text>, request: Request, round: Int, new: NewMemb
       seat_student(edit state, team, student.id, student.name)
     }
 
-    exchange.rebalance(edit state, round)
+    exchange.rebalance(edit state, round, tx.now)
     active = state.seats_of(team).filter(((_, seat)) => not seat.is_withdrawn)
     students = active.map(((_, seat)) => seat.student_name).sorted()
     http.json_of(200, TeamView { team: new.team, students })
@@ -78,7 +78,7 @@ fn remove_student(caller: SignedIn<Text>, request: Request, round: Int, name: St
   database.write(request, caller, (state, tx) => {
     student = error.found(accounts.find_student(tx.members, name))
     if not access.viewer_for(caller).may_withdraw(student.id) { fail error.not_found() }
-    withdraw_student(edit state, round, student.id)
+    withdraw_student(edit state, round, student.id, tx.now)
     http.empty(204)
   })
 }
