@@ -8,10 +8,11 @@ import server/http { Request, Response, SignedIn }
 import server/verbs { Verbs }
 import ./access { Viewer }
 import ./deadline { Status }
+import ./exchange
 import ./state { database, Assignment, AssignmentKey, Receipt, State, Version }
 
 pub fn add_routes(edit router: http.Router<Text>) {
-  router.read("GET /assignments", list)
+  router.write("GET /assignments", list)
   router.write("POST /assignments/:name/open", open)
   router.stream("GET /assignments/:name/data", download)
 }
@@ -68,7 +69,7 @@ data AssignmentView { name: Text, round: Int, opened_at: Moment?, status: Status
 data AssignmentList is Json { assignments: List<AssignmentView> }
 
 fn list(caller: SignedIn<Text>, request: Request) -> AssignmentList {
-  now = Clock.now()
+  now = exchange.save_catch_up(caller)
   database.read(request, state => AssignmentList { assignments: views_for(state, caller.id, now) })
 }
 
@@ -117,6 +118,7 @@ pub proof fn opening_shows_only_contents(name: Text, one: Version, other: Versio
 fn open(caller: SignedIn<Text>, request: Request, name: Str) -> Response {
   database.write(request, caller, (state, tx) => {
     viewer = access.viewer_for(caller)
+    if viewer.assignment(state, name).1.receipt is none { exchange.catch_up(edit state, tx.now) }
     mark_opened(edit state, viewer, name, tx.now)
     http.json_of(200, opened_view(name, received(state, viewer, name)))
   })

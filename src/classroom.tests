@@ -172,3 +172,19 @@ pub fn Class.open_ring(self) -> Map<Text, Text> {
   _ = @start_ring_of_three()
   Map.of(["ann", "bo", "cy"], name => ("{name}", "{@download(name).cut('\'').0}"))
 }
+
+// Di joins the ring late, and is given the dataset of X, which she leaves unopened. X reads Y, who
+// reads Z, who reads X. This returns those three.
+pub fn Class.open_ring_with_di(self) -> (Text, Text, Text) {
+  reads = @open_ring()
+  @hand_in(["di"])
+  x = @team_read_by("di")
+  (x, reads[x], reads[reads[x]])
+}
+
+// The one team that the first round's report has this student reading.
+pub fn Class.team_read_by(self, student: Str) -> Text {
+  teams = @report().teams.filter(team => team.readers.any(row => row.student == student))
+  expect teams.size == 1
+  teams[0].team
+}

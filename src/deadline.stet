@@ -4,7 +4,7 @@ import ./state { AssignmentKey, Settings, State }
 
 pub type Status = on_time | late | overdue | pending
 
-fn is_past_due(settings: Settings, time: Moment) -> Bool {
+pub fn is_past_due(settings: Settings, time: Moment) -> Bool {
   settings.checks_due is some(due) and time > due.moment()
 }
 

@@ -1,7 +1,7 @@
 import time
 import server/attachments { fake_file }
-import server/scenarios { kill, start, wait }
-import ./classroom { four_alone, with_server }
+import server/scenarios { kill, start, stored_rows, wait }
+import ./classroom { Class, form_team, four_alone, with_server }
 import ./state { Assignment, Check, Receipt, Round, Seat }
 import ./uploads { Upload }
 
@@ -158,4 +158,94 @@ test "the deadline's own moment is in time, and the end of the grace isn't" {
     state.checks.put("id", Check { assignment: key, version: 1, upload, replaces: none })
     expect status(state, key, due + 1h) == expected and counts_as_reader(state, key, due + 1h)
   }
+}
+
+test "a straggler goes where she's needed, with no request in between" {
+  with_server(() => {
+    class = four_alone()
+    (x, y, z) = class.open_ring_with_di()
+    (di, name) = (class.student("di"), class.assignments("di")[0])
+    for reader in [z, x] {
+      expect class.send_check(reader, "looks right").status() == 201
+    }
+
+    class.set_deadline(2s, grace_seconds: 1)
+    expect class.team_read_by("di") == x
+
+    is_down = each(false, true)
+    if is_down { kill() }
+    wait(3s)
+    if is_down { start([]) }
+    if each(false, true) { expect class.team_read_by("di") == z }
+    expect di.post("/assignments/{name}/open", "").status() == 200
+    expect di.get("/assignments/{name}/data").body == "{z}'s data"
+
+    // The reader who lapsed keeps what they opened, and their check doesn't move hers.
+    expect class.download(y) == "{z}'s data" and class.send_check(y, "sorry").status() == 201
+    expect class.download("di") == "{z}'s data"
+  })
+}
+
+test "a straggler moves on when a lapsed reader counts again" {
+  with_server(() => {
+    class = four_alone()
+    (x, y, z) = class.open_ring_with_di()
+    expect class.send_check(z, "looks right").status() == 201
+    class.set_deadline(-1h, grace_seconds: 60)
+    wait(2m)
+    (first, second) = if class.team_read_by("di") == y { (x, z) } else { (y, y) }
+    expect class.team_read_by("di") != x
+    expect class.send_check(first, "sorry").status() == 201
+    expect class.team_read_by("di") == second
+  })
+}
+
+test "looking saves nothing unless a reader has lapsed" {
+  with_server(() => {
+    class = four_alone()
+    _ = class.open_ring_with_di()
+    class.set_deadline(-1h, grace_seconds: 60)
+    for has_lapsed in [false, true, false] {
+      before = stored_rows()
+      wait(if has_lapsed { 1m } else { 10s })
+      expect class.statuses(["di"]) == ["overdue"]
+      expect (stored_rows() != before) == has_lapsed
+    }
+  })
+}
+
+// Ann and Al are to read Bo. In a minute Ann's only reader will lapse, and it will be better for Bo
+// to read her.
+fn about_to_turn() -> Class {
+  teams: List<(Str, List<Str>)> = [
+    ("ann", ["ann"]),
+    ("bo", ["bo"]),
+    ("cy", ["cy", "cat", "cal"]),
+    ("al", ["al"]),
+  ]
+  class = Class(`{"title":"Heights","readers_wanted":1}`, teams)
+  class.hand_in(["ann", "cy"])
+  class.start()
+  expect class.download("cy") == "ann's data"
+  expect class.teacher.delete("/rounds/1/teams/ann/dataset").status() == 204
+  class.hand_in(["bo"])
+  for name in ["cat", "cal"] {
+    expect class.download(name) == "bo's data" and class.send_check(name, "fine").status() == 201
+  }
+
+  expect form_team(class.teacher, 1, "ann", ["al"]).status() == 200
+  class.hand_in(["ann"])
+  class.set_deadline(1m, grace_seconds: 1)
+  expect ["ann", "al", "bo"].map(name => class.assignments(name).size) == [1, 1, 0]
+  class
+}
+
+test "when a lapse changes who has something to read, their lists show it" {
+  with_server(() => {
+    class = about_to_turn()
+    name = class.assignments("ann")[0]
+    wait(2m)
+    expect class.student("ann").post("/assignments/{name}/open", "").status() == 404
+    expect class.assignments("ann").is_empty() and class.download("bo") == "ann's data"
+  })
 }

@@ -8,7 +8,9 @@ import ./deadline { Status }
 import ./exchange { Exchange, Obstacle }
 import ./state { database, Phase, Settings, State }
 
-pub fn add_routes(edit router: http.Router<Text>) { router.read("GET /rounds/:round/report", show) }
+pub fn add_routes(edit router: http.Router<Text>) {
+  router.write("GET /rounds/:round/report", show)
+}
 
 pub data Report is Json {
   phase: Phase,
@@ -40,8 +42,8 @@ pub data ReaderReport {
   is_counted: Bool,  // false if they withdrew or lapsed without sending a check
 }
 
-fn show(_: Staff<Text>, request: Request, round: Int) -> Report {
-  now = Clock.now()
+fn show(teacher: Staff<Text>, request: Request, round: Int) -> Report {
+  now = exchange.save_catch_up(teacher)
   database.read(request, state => report(state, round, now))
 }
 

@@ -91,7 +91,8 @@ pub fn close_round(edit state: State, number: Int) -> Round {
 }
 
 fn close(teacher: Staff<Text>, request: Request, round: Int) -> Response {
-  database.write(request, teacher, (state, _) => {
+  database.write(request, teacher, (state, tx) => {
+    exchange.catch_up(edit state, tx.now)
     http.json_of(200, view(round, close_round(edit state, round)))
   })
 }

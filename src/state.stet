@@ -32,6 +32,7 @@ pub data Round {
   settings: Settings,
   phase: Phase = :collecting,
   is_best_possible: Bool = true,  // false if the planner's latest search was cut short
+  balanced_at: Moment? = none,    // the time for which the planner last counted the readers
 }
 
 pub type TeamKey = (Int, Text)  // a round, and the team's name
