@@ -2,7 +2,7 @@
 import error
 import server/http
 import ./accounts
-import ./state { Assignment, AssignmentKey, Check, State, TeamKey }
+import ./state { Assignment, AssignmentKey, Check, Seat, State, TeamKey }
 
 // Who is asking.
 pub check Viewer { pub readonly id: Text, pub readonly is_teacher: Bool }
@@ -30,6 +30,11 @@ pub fn Viewer.team(self, state: State, round: Int, name: Str) -> TeamKey {
 
   if not may_see { fail error.not_found() }
   team
+}
+
+// A round is only open to those who have a place in it, which the teacher never does.
+pub fn Viewer.seat(self, state: State, round: Int) -> Seat {
+  error.found(state.seats.get((round, @id)))
 }
 
 // An assignment is for its reader alone. Not even the teacher can open it for them.

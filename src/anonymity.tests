@@ -40,19 +40,23 @@ fn play_classmates(class: Class, cast: [Str], drafts: [Str; 2], late_by: Duratio
 test "Ann can't tell who sent which file or check, nor when or how often they handed in" {
   set_time_limit(5m)
   two_worlds.run(with_server, worlds => {
-    names = ["ann", "bo", "cy", "di", "ed"]
-    class = Class(`{"title":"Heights","reads_per_student":2}`, names.map(name => (name, [name])))
+    names = ["ann", "bo", "cy", "di", "ed", "flo"]
+    settings = `{"title":"Heights","reads_per_student":2,"readers_wanted":3}`
+    class = Class(settings, names.map(name => (name, [name])))
     ann = class.student("ann")
     class.hand_in(["ann"])
     _ = worlds.secretly_either(
       owner: class.teacher,
       outsiders: [ann],
-      () => play_classmates(class, ["bo", "cy", "di", "ed"], ["draft", "draft"], 1s),
-      () => play_classmates(class, ["ed", "di", "cy", "bo"], ["draft", "better"], 1m),
+      () => play_classmates(class, ["bo", "cy", "di", "ed", "flo"], ["draft", "draft"], 1s),
+      () => play_classmates(class, ["flo", "ed", "di", "cy", "bo"], ["draft", "better"], 1m),
     )
 
     check_everything(class, "ann", "looks right")
-    expect class.assignments("ann").size == 2
+    extra = class.volunteer("ann").text_at("name")
+    expect class.send_check_of("ann", extra, "looks right").status() == 201
+    expect class.volunteer("ann").text_at("error") == "nothing_needed"
+    expect class.assignments("ann").size == 3
     for name in class.assignments("ann") {
       expect ann.get("/assignments/{name}/data").status() == 200
       expect ann.get("/assignments/{name}/checks").int_at("checks.size") == 1

@@ -18,7 +18,7 @@ pub fn add_routes(edit router: http.Router<Text>) {
 }
 
 // Fixes the assignment to its team's latest version. Opening it again changes nothing.
-fn mark_opened(edit state: State, viewer: Viewer, name: Str, now: Moment) {
+pub fn mark_opened(edit state: State, viewer: Viewer, name: Str, now: Moment) {
   claim if succeeds and (old state).is_valid() { state.is_valid() }
 
   // The file isn't one that the reader's team handed in, and this is their only receipt for it.
@@ -50,7 +50,7 @@ pub fn receipt_of(assignment: Assignment) -> Receipt {
 }
 
 // The version that the viewer got when they opened this assignment.
-fn received(state: State, viewer: Viewer, name: Str) -> Version {
+pub fn received(state: State, viewer: Viewer, name: Str) -> Version {
   claim if succeeds {
     any key: AssignmentKey {
       key.1 == viewer.id
@@ -65,7 +65,7 @@ fn received(state: State, viewer: Viewer, name: Str) -> Version {
   state.version((round, team, receipt_of(assignment).version))
 }
 
-data AssignmentView { name: Text, round: Int, opened_at: Moment?, status: Status }
+data AssignmentView { name: Text, round: Int, opened_at: Moment?, status: Status, is_extra: Bool }
 data AssignmentList is Json { assignments: List<AssignmentView> }
 
 fn list(caller: SignedIn<Text>, request: Request) -> AssignmentList {
@@ -87,6 +87,7 @@ fn views_for(state: State, reader: Str, now: Moment) -> List<AssignmentView> {
         round,
         opened_at: assignment.receipt?.at,
         status: deadline.status(state, key, now),
+        is_extra: assignment.is_extra,
       }
     })
   })
@@ -95,9 +96,9 @@ fn views_for(state: State, reader: Str, now: Moment) -> List<AssignmentView> {
 }
 
 // The version's number and time are left out, since classmates may know who was late.
-data Opened is Json { file_name: Text, notes: Text, bytes: Int, sha256: Text }
+pub data Opened is Json { file_name: Text, notes: Text, bytes: Int, sha256: Text }
 
-fn opened_view(name: Str, version: Version) -> Opened {
+pub fn opened_view(name: Str, version: Version) -> Opened {
   Version { upload, notes } = version
   Opened {
     file_name: upload.file_name(name),

@@ -122,7 +122,17 @@ pub fn Class.start_ring_of_three(self) -> (Text, Text) {
 
 // Sends a check of the student's first assignment.
 pub fn Class.send_check(self, student: Str, contents: Str, round: Int = 1) -> Reply {
-  path = "/assignments/{@assignments(student, round)[0]}/checks"
+  @send_check_of(student, @assignments(student, round)[0], contents)
+}
+
+pub fn Class.send_checks(self, students: [Str], round: Int = 1) {
+  for student in students {
+    expect @send_check(student, "looks right", round).status() == 201
+  }
+}
+
+pub fn Class.send_check_of(self, student: Str, assignment: Str, contents: Str) -> Reply {
+  path = "/assignments/{assignment}/checks"
   send_form(@student(student), "POST", path, [:file("check", "by {student}.pdf", "", contents)])
 }
 
@@ -177,7 +187,7 @@ pub fn Class.open_ring(self) -> Map<Text, Text> {
 // reads Z, who reads X. This returns those three.
 pub fn Class.open_ring_with_di(self) -> (Text, Text, Text) {
   reads = @open_ring()
-  @hand_in(["di"])
+  expect hand_in(@student("di"), 1, "di", "di's data", "di's notes").status() == 200
   x = @team_read_by("di")
   (x, reads[x], reads[reads[x]])
 }
@@ -187,4 +197,8 @@ pub fn Class.team_read_by(self, student: Str) -> Text {
   teams = @report().teams.filter(team => team.readers.any(row => row.student == student))
   expect teams.size == 1
   teams[0].team
+}
+
+pub fn Class.volunteer(self, student: Str, round: Int = 1) -> Reply {
+  @student(student).post("/rounds/{round}/extra", "")
 }

@@ -14,7 +14,7 @@ pub type Obstacle = own_team | already_received | mutual_swap | recent_pairing
 pub data Student {
   name: Text,
   team: Size,
-  opened_count: Size = 0,  // This includes datasets that have since been withdrawn.
+  opened_count: Size = 0,  // This includes datasets that have since been withdrawn, but no extras.
   opened: List<Size> = [],
   unopened: List<Size> = [],
   obstacles: List<Obstacle?>,  // for each dataset
@@ -62,6 +62,17 @@ pub fn Exchange.new(state: State, round: Int, settings: Settings, now: Moment) -
 }
 
 pub fn Exchange.number_of(self, team: Str) -> Size? { @team_numbers.get(team) }
+
+// The teams that no obstacle keeps this student from, or none if they aren't taking part.
+pub fn Exchange.teams_allowed(self, id: Str) -> List<Text>? {
+  student = @students[try @student_numbers.get(id)]
+  var allowed = List<Text>()
+  for dataset, team in @teams {
+    if student.obstacles[dataset] is none { allowed.push(team) }
+  }
+
+  allowed
+}
 
 fn teams_taking_part(state: State, round: Int) -> List<Text> {
   claim every team in result { state.datasets.row((round, team)) is not none }
@@ -130,7 +141,7 @@ fn Exchange.add_assignments(edit self, state: State, now: Moment) {
       continue
     }
 
-    if student is some(s) { @students[s].opened_count += 1 }
+    if student is some(s) and not assignment.is_extra { @students[s].opened_count += 1 }
     if dataset is some(d) {
       if deadline.counts_as_reader(state, (@round, reader, team), now) { @fixed_readers[d] += 1 }
       if student is some(s) {
@@ -371,4 +382,4 @@ fn assign(edit state: State, key: AssignmentKey, take assignment: Assignment) {
 }
 
 // This isn't `tx.new_id()`, which would show when the assignment was made.
-fn neutral_name() -> Text { "dataset-{codec.hex(Random.bytes(8))}" }
+pub fn neutral_name() -> Text { "dataset-{codec.hex(Random.bytes(8))}" }

@@ -22,6 +22,7 @@ import ./accounts
 import ./assignments
 import ./checks
 import ./datasets
+import ./extras
 import ./report
 import ./rounds
 import ./state { database }
@@ -33,6 +34,7 @@ fn add_routes(edit router: http.Router<Text>) {
   teams.add_routes(edit router)
   datasets.add_routes(edit router)
   assignments.add_routes(edit router)
+  extras.add_routes(edit router)
   checks.add_routes(edit router)
   report.add_routes(edit router)
   router.health("/healthz", () => true)

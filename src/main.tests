@@ -101,6 +101,22 @@ test "whatever fails, a reader keeps the version that they were shown, and their
   })
 }
 
+test "whatever fails, an extra is given whole or not at all" with scenarios {
+  with_server(() => {
+    class = four_alone()
+    (_, y, _) = class.open_ring_with_di()
+    class.send_checks([y])
+    reply = simulate(() => class.volunteer(y))
+
+    names = class.assignments(y)
+    if reply.end is :status(201) { expect names.has(reply.text_at("name")) }
+    files = names.map(name => class.student(y).get("/assignments/{name}/data").body)
+    is_saved = names.size == 2
+    expect files.has("di's data") == is_saved and class.short().is_empty() == is_saved
+    expect class.volunteer(y).status() == if is_saved { 409 } else { 201 }
+  })
+}
+
 test "when a reader opens as the team replaces its file, the notes and the file agree"
     with scenarios {
   with_server(() => {
@@ -175,10 +191,10 @@ fn set_up_customer(name: Str) -> Customer {
   teacher = log_in("teacher")
   earlier = teacher.get("/rounds").int_at("rounds.size")
   _ = teacher.post("/rounds/{earlier}/close", "")
-  round = teacher.post("/rounds", `{"title":"Heights"}`).int_at("round")
+  round = teacher.post("/rounds", `{"title":"Heights","readers_wanted":4}`).int_at("round")
 
   var class = Class { teacher, students: Map() }
-  names: List<Text> = [name, "{name}-second", "{name}-third"]
+  names: List<Text> = [name, "{name}-second", "{name}-third", "{name}-fourth"]
   for each in names {
     class.students[each] = enroll(teacher, each)
     expect form_team(teacher, round, each, [each]).status() == 200
@@ -203,6 +219,9 @@ fn set_up_customer(name: Str) -> Customer {
   expect classroom.invite(teacher, "{name}-gone").status() == 201
   expect teacher.post("/students/{name}-gone/invitation", "").status() == 201
   expect teacher.delete("/students/{name}-gone").status() == 204
+
+  // In a ring of four, the team that's opposite is free to be read.
+  expect class.volunteer(name, round).status() == 201
   Customer {
     people: [class.student(name), mate],
     staff: [teacher],
@@ -226,13 +245,13 @@ test "each route keeps students apart" with scenarios {
   access_test.run(with_a_round, set_up_customer, [:shared_input("POST /join", "invitation")])
 }
 
-// The search can only open an assignment whose name it has seen. So two more teams come late,
-// there's more to read, and everyone lists what they've been given and leaves it unopened.
+// The search can only open an assignment whose name it has seen. So more teams come late, there's
+// more to read, and everyone lists what they've been given. All but a volunteer leave it unopened.
 fn set_up_waiting_readers(name: Str) -> Customer {
   var customer = set_up_customer(name)
   teacher = customer.staff[0]
   round = teacher.get("/rounds").int_at("rounds.size")
-  for late in ["{name}-fourth", "{name}-fifth"] {
+  for late in ["{name}-fifth", "{name}-sixth", "{name}-keen"] {
     student = enroll(teacher, late)
     expect form_team(teacher, round, late, [late]).status() == 200
     expect hand_in(student, round, late, "{late}'s data").status() == 200
@@ -242,6 +261,14 @@ fn set_up_waiting_readers(name: Str) -> Customer {
   expect teacher.patch("/rounds/{round}", `{"reads_per_student":2}`).status() == 200
   for person in customer.people {
     expect person.get("/assignments").int_at("assignments.size") > 0
+  }
+
+  keen = "{name}-keen"
+  var class = Class { teacher, students: Map() }
+  class.students[keen] = customer.people.last() else panic("the volunteer came last")
+  for assignment in class.assignments(keen, round) {
+    expect class.student(keen).post("/assignments/{assignment}/open", "").status() == 200
+    expect class.send_check_of(keen, assignment, "{name}'s check").status() == 201
   }
 
   customer

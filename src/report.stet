@@ -39,6 +39,7 @@ pub data ReaderReport {
   opened_version: Int?,
   checks: List<Text>,
   status: Status,
+  is_extra: Bool,
   is_counted: Bool,  // false if they withdrew or lapsed without sending a check
 }
 
@@ -87,6 +88,7 @@ fn team_reports(state: State, round: Int, exchange: Exchange, now: Moment) -> Li
       opened_version: assignment.receipt?.version,
       checks: state.checks_of(key).map(((id, _)) => id),
       status: deadline.status(state, key, now),
+      is_extra: assignment.is_extra,
       is_counted: deadline.counts_as_reader(state, key, now),
     })
   }

@@ -73,13 +73,20 @@ pub type AssignmentKey = (Int, Text, Text)  // a round, the reader's id, and the
 pub data Receipt { version: Int, sha256: Text, at: Moment }
 
 // `name` is random, and is all that the reader knows it by. Until it has a receipt, an assignment
-// may be moved to another team, and follows its team's latest version.
-pub data Assignment { name: Text, reader_team: Text, receipt: Receipt? = none }
+// may be moved to another team, and follows its team's latest version. An extra is one that its
+// reader volunteered for, and has a receipt from the start.
+pub data Assignment {
+  name: Text,
+  reader_team: Text,
+  receipt: Receipt? = none,
+  is_extra: Bool = false,
+}
 
 pub data AssignmentIndexes {
   name: store.Index<Text>,
   received: store.Index<(Text, Text)>,   // a file's hash, and the reader who opened it
   link: store.Index<(Int, Text, Text)>,  // a round, the reader's team, and the team that they read
+  team: store.Index<TeamKey>,            // the team that's read
 }
 
 pub AssignmentIndexes is store.Indexes<AssignmentKey, Assignment> {
@@ -87,6 +94,7 @@ pub AssignmentIndexes is store.Indexes<AssignmentKey, Assignment> {
     (round, reader, team) = key
     @name.add_unique(assignment.name)
     @link.add((round, assignment.reader_team, team))
+    @team.add((round, team))
     if assignment.receipt is some(receipt) { @received.add((receipt.sha256, reader)) }
   }
 }
