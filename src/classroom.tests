@@ -202,3 +202,9 @@ pub fn Class.team_read_by(self, student: Str) -> Text {
 pub fn Class.volunteer(self, student: Str, round: Int = 1) -> Reply {
   @student(student).post("/rounds/{round}/extra", "")
 }
+
+// A student's row of the marks.
+pub fn Class.marks_of(self, student: Str, round: Int = 1) -> Text {
+  sheet = @teacher.get("/rounds/{round}/marks").body
+  sheet.lines().first_where(row => row.starts_with("{student},")) else panic("they have no row")
+}

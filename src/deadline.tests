@@ -249,3 +249,14 @@ test "when a lapse changes who has something to read, their lists show it" {
     expect class.assignments("ann").is_empty() and class.download("bo") == "ann's data"
   })
 }
+
+test "the marks show a lapse, whether or not anyone looked before the round closed" {
+  with_server(() => {
+    class = about_to_turn()
+    wait(2m)
+    if each(false, true) { expect class.marks_of("bo") == "bo,bo,no,0,0,1,0,0,0" }
+    expect class.teacher.post("/rounds/1/close", "").status() == 200
+    expect class.marks_of("bo") == "bo,bo,no,0,0,0,0,1,0"
+    expect class.marks_of("ann") == "ann,ann,no,0,0,0,0,0,0"
+  })
+}

@@ -72,6 +72,7 @@ test "an extra lapses, but is never overdue or late" {
       == "di's data"
     expect class.reported(name).status is :pending and not class.reported(name).is_counted
     expect class.student(y).get("/assignments/{name}/data").body == "di's data"
+    expect class.marks_of(y) == "{y},{y},no,0,1,0,0,0,0"
     expect class.send_check_of(y, name, "at last").status() == 201
     expect class.reported(name).status is :on_time
   })
@@ -86,6 +87,7 @@ test "an extra is outside the share, and is a pairing" {
     expect class.teacher.patch("/rounds/1", `{"reads_per_student":2}`).status() == 200
     expect class.report().short_students
       .any(short => short.student == y and short.datasets == 1 and short.wanted == 2)
+    expect class.marks_of(y) == "{y},{y},no,1,0,0,0,0,1"
 
     class.next_round(2, `{"title":"Sleep","readers_wanted":1}`, [y, "di"])
     class.hand_in_new([y, "di"], 2)

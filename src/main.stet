@@ -23,6 +23,7 @@ import ./assignments
 import ./checks
 import ./datasets
 import ./extras
+import ./marks
 import ./report
 import ./rounds
 import ./state { database }
@@ -37,6 +38,7 @@ fn add_routes(edit router: http.Router<Text>) {
   extras.add_routes(edit router)
   checks.add_routes(edit router)
   report.add_routes(edit router)
+  marks.add_routes(edit router)
   router.health("/healthz", () => true)
 }
 

@@ -232,6 +232,7 @@ fn set_up_customer(name: Str) -> Customer {
       "/rounds/:round/start",
       "/rounds/:round/close",
       "/rounds/:round/report",
+      "/rounds/:round/marks",
       "POST /rounds/:round/teams",
     ],
     leavers: [(spare, teacher.new_request("DELETE", "/students/{name}-spare", ""))],
@@ -294,6 +295,7 @@ test "a student is refused by each of the teacher's routes" with scenarios {
       ann.post("/rounds/1/start", ""),
       ann.post("/rounds/1/close", ""),
       ann.get("/rounds/1/report"),
+      ann.get("/rounds/1/marks"),
       form_team(ann, 1, "bo", ["ann"]),
     ]
 

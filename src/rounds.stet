@@ -77,14 +77,19 @@ fn change_settings(
   })
 }
 
-// Drops the assignments that nobody has opened. The rest can still be downloaded and checked.
+// Drops the assignments that nobody has opened, and counts them for the marks. The rest can still
+// be downloaded and checked.
 pub fn close_round(edit state: State, number: Int) -> Round {
   claim if succeeds and (old state).is_valid() { state.is_valid() }
 
   closed = Round { ..state.open_round(number), phase: :closed }
   state.rounds.put(number, closed)
   for key in state.assignments.all().under(number).keys() {
-    if state.assignments.get(key)?.receipt is none { state.assignments.remove(key) }
+    if state.assignments.get(key)?.receipt is not none { continue }
+    state.assignments.remove(key)
+    if not state.seats.update((number, key.1), seat => seat.dropped += 1) {
+      panic("a reader has no seat")
+    }
   }
 
   closed

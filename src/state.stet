@@ -39,7 +39,13 @@ pub type TeamKey = (Int, Text)  // a round, and the team's name
 pub type SeatKey = (Int, Text)  // a round, and the student's id
 
 // A student's place in a round. It's kept when they withdraw, as they may have worked on the data.
-pub data Seat { student_name: Text, team: Text, is_withdrawn: Bool = false }
+pub data Seat {
+  student_name: Text,
+  team: Text,
+  is_withdrawn: Bool = false,
+  dropped: Int = 0,  // how many of their assignments were still unopened when the round closed
+}
+
 pub data SeatIndexes { team: store.Index<TeamKey> }
 
 pub SeatIndexes is store.Indexes<SeatKey, Seat> {
