@@ -145,11 +145,11 @@ pub fn Class.next_round(self, round: Int, settings: Str, names: [Str]) {
   }
 }
 
-// Sets the first round's deadline to this long from now.
-pub fn Class.set_deadline(self, ahead: Duration, grace_seconds: Int = 86_400) {
+// Sets a round's deadline to this long from now.
+pub fn Class.set_deadline(self, ahead: Duration, grace_seconds: Int = 86_400, round: Int = 1) {
   patch =
     json.object().put("checks_due", "{Clock.now() + ahead}").put("grace_seconds", grace_seconds)
-  expect @teacher.patch("/rounds/1", patch.finish()).status() == 200
+  expect @teacher.patch("/rounds/{round}", patch.finish()).status() == 200
 }
 
 pub fn Class.report(self, round: Int = 1) -> Report {

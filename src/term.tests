@@ -1,15 +1,16 @@
 // Plays a random term through the routes, beside a plain record of what the people in it have
-// done. The record is written from SPEC.md and NOTES.md, and calls none of the server's code.
+// done. The record is written from SPEC.md, README.md and NOTES.md, and calls none of the server's
+// code.
 import json { Json }
 import multipart
 import random { Rng }
-import server/scenarios
+import server/scenarios { wait }
 import ./classroom { Class, form_team, with_server }
 
 const students: List<Text> = ["ann", "bo", "cy", "di", "ed", "flo", "gus"]
 const teams: List<Text> = ["owls", "wrens", "jays", "larks", "terns"]
 
-data Row { student: Text, assignment: Text }
+data Row { student: Text, assignment: Text, status: Text, is_extra: Bool, is_counted: Bool }
 data TeamRows { team: Text, readers: List<Row> }
 data Short { team: Text, readers: Int, wanted: Int, why_not: Map<Text, Int> }
 data Waiting { student: Text, datasets: Int, wanted: Int }
@@ -21,7 +22,16 @@ data Seen is Json {
 }
 
 data Upload { round: Int, team: Text, contents: Text }
-data Download { student: Text, upload: Upload, check: Text? = none }
+
+data Download {
+  student: Text,
+  upload: Upload,
+  is_extra: Bool,
+  opened_hour: Int,
+  check: Text? = none,
+  checked_hour: Int? = none,
+}
+
 data Pair { student: Text, team: Text, assignment: Text }
 
 type Term {
@@ -31,6 +41,12 @@ type Term {
   reads: Int = 1,
   readers_wanted: Int = 2,
   recent_rounds: Size = 1,
+
+  // Time passes in whole hours. A deadline and a grace each have half an hour more than these say,
+  // so the time that requests take never matters.
+  hour: Int = 0,
+  due_hour: Int? = none,
+  grace_hours: Int = 24,
   seats: Map<(Int, Text), Text> = Map(),
   withdrawn: Set<Text> = Set(),      // students, in this round
   offered: Map<Text, Text> = Map(),  // each team's present file
@@ -45,6 +61,12 @@ fn Term.team_of(self, student: Str) -> Text? { @seats.get((@round, student)) }
 fn Term.is_in(self, team: Str) -> Bool {
   @offered.has(team) and students.any(each => @team_of(each) == team and not @withdrawn.has(each))
 }
+
+fn Term.takes_part(self, student: Str) -> Bool {
+  not @withdrawn.has(student) and @team_of(student) is some(team) and @is_in(team)
+}
+
+fn Term.is_extra(self, pair: Pair) -> Bool { @downloads.get(pair.assignment)?.is_extra == true }
 
 fn Term.seen(self) -> Seen {
   json.decode<Seen>(@class.teacher.get("/rounds/{@round}/report").body)
@@ -101,10 +123,19 @@ fn Term.open(edit self, pair: Pair) {
   if @downloads.has(pair.assignment) { return }
   reader = @class.student(pair.student)
   expect reader.post("/assignments/{pair.assignment}/open", "").status() == 200
-  contents = reader.get("/assignments/{pair.assignment}/data").body
+  @download(pair, is_extra: false)
+}
+
+fn Term.download(edit self, pair: Pair, is_extra: Bool) {
+  contents = @class.student(pair.student).get("/assignments/{pair.assignment}/data").body
   expect @offered.get(pair.team) == contents and not @knows_file(pair.student, contents)
   upload = Upload { round: @round, team: pair.team, contents }
-  @downloads[pair.assignment] = Download { student: pair.student, upload }
+  @downloads[pair.assignment] = Download {
+    student: pair.student,
+    upload,
+    is_extra,
+    opened_hour: @hour,
+  }
 }
 
 fn Term.send_check(edit self, assignment: Str) {
@@ -112,6 +143,59 @@ fn Term.send_check(edit self, assignment: Str) {
   path = "/assignments/{assignment}/checks"
   form: List<multipart.Part> = [:file("check", "check.txt", "", "about {assignment}")]
   got.check = classroom.send_form(@class.student(got.student), "POST", path, form).text_at("id")
+  if got.checked_hour is none { got.checked_hour = @hour }
+}
+
+fn Term.move_deadline(edit self) {
+  if @rng.below(4) == 0 {
+    expect @class.teacher.patch("/rounds/{@round}", `{"checks_due":null}`).status() == 200
+    @due_hour = none
+    return
+  }
+
+  ahead = @rng.below(4) - 2
+  @due_hour = @hour + ahead
+  @grace_hours = @rng.below(2)
+  @class.set_deadline(1h * ahead + 30m, 3_600 * @grace_hours + 1_800, @round)
+}
+
+// Most volunteers finish their work first, since they'd get no further otherwise.
+fn Term.volunteer(edit self, student: Str) {
+  if @rng.below(4) > 0 {
+    for _ in 0..@reads + 1 {
+      pair = @unfinished(pairs_in(@seen()), student) else break
+      @open(pair)
+      @send_check(pair.assignment)
+    }
+  }
+
+  pairs = pairs_in(@seen())
+  needy = teams.filter(team => {
+    @may_read(pairs, student, team)
+      and not pairs.any(pair => pair.student == student and pair.team == team)
+      and @reader_count(pairs, team) < @readers_wanted
+  })
+
+  reply = @class.volunteer(student, @round)
+  if not @takes_part(student) {
+    expect reply.text_at("error") == "not_taking_part"
+  } else if @unfinished(pairs, student) is not none {
+    expect reply.text_at("error") == "unfinished"
+  } else if needy.is_empty() {
+    expect reply.text_at("error") == "nothing_needed"
+  } else {
+    given = pairs_in(@seen()).first_where(pair => pair.assignment == reply.text_at("name"))
+      else panic("the report lacks the extra")
+    expect given.student == student and needy.has(given.team)
+    expect needy.all(team => @reader_count(pairs, team) >= @reader_count(pairs, given.team))
+    @download(given, is_extra: true)
+  }
+}
+
+fn Term.unfinished(self, pairs: [Pair], student: Str) -> Pair? {
+  pairs.first_where(
+    pair => pair.student == student and @downloads.get(pair.assignment)?.check is none
+  )
 }
 
 fn Term.begin_round(edit self) {
@@ -123,20 +207,26 @@ fn Term.begin_round(edit self) {
 }
 
 fn Term.next_round(edit self) {
+  pairs = pairs_in(@seen())
+  expect @class.teacher.post("/rounds/{@round}/close", "").status() == 200
+  @check_marks(pairs, is_closed: true)
+
   @round += 1
+  @due_hour = none
   @reads = 1
   @readers_wanted = 2
   @withdrawn = Set()
   @offered = Map()
   @recent_rounds = @rng.below(4)
-  @class.next_round(@round, "\{\"title\":\"Next\",\"recent_rounds\":{@recent_rounds}}", [])
+  settings = json.object().put("title", "Next").put("recent_rounds", @recent_rounds)
+  expect @class.teacher.post("/rounds", settings.finish()).int_at("round") == @round
   @begin_round()
 }
 
 fn Term.step(edit self) {
   (student, pair) = (@pick(students), @rng.choice(pairs_in(@seen())))
   teacher = @class.teacher
-  match @rng.below(13) {
+  match @rng.below(20) {
     0 | 1 => @seat(student)
     2..=4 => @hand_in(student)
     5..=7 => if pair is some(chosen) { @open(chosen) }
@@ -154,6 +244,12 @@ fn Term.step(edit self) {
       patch = "\{\"recent_rounds\":{@recent_rounds}}"
       expect teacher.patch("/rounds/{@round}", patch).status() == 200
     }
+    12 | 13 => @move_deadline()
+    14 | 15 => {
+      wait(1h, jumps: 1)
+      @hour += 1
+    }
+    16..=18 => @volunteer(student)
     else => {
       @reads = 1 + @rng.below(2)
       @readers_wanted = 1 + @rng.below(4)
@@ -185,11 +281,39 @@ fn Term.may_read(self, pairs: [Pair], student: Str, team: Str) -> Bool {
     and not pairs.any(pair => @team_of(pair.student) == team and pair.team == own)
 }
 
+fn Term.is_after_deadline(self, hour: Int) -> Bool { @due_hour is some(due) and hour > due }
+
+fn Term.is_counted(self, pair: Pair) -> Bool {
+  got = @downloads.get(pair.assignment)
+  is_in_grace = got is some(opened) and @hour - opened.opened_hour <= @grace_hours
+  got?.check is not none
+    or (not @withdrawn.has(pair.student) and (is_in_grace or not @is_after_deadline(@hour)))
+}
+
+fn Term.status(self, pair: Pair) -> Text {
+  checked = @downloads.get(pair.assignment)?.checked_hour
+  is_behind = not @is_extra(pair) and @is_after_deadline(checked else @hour)
+  match (checked, is_behind) {
+    (some(_), false) => "on_time"
+    (some(_), true) => "late"
+    (none, false) => "pending"
+    (none, true) => "overdue"
+  }
+}
+
 fn Term.reader_count(self, pairs: [Pair], team: Str) -> Int {
-  pairs.count(pair => {
-    has_checked = @downloads.get(pair.assignment)?.check is not none
-    pair.team == team and (has_checked or not @withdrawn.has(pair.student))
-  })
+  pairs.count(pair => pair.team == team and @is_counted(pair))
+}
+
+// The same, if every unopened assignment were opened now.
+fn Term.hoped_count(self, pairs: [Pair], team: Str) -> Int {
+  pairs.count(
+    pair => pair.team == team and (@is_counted(pair) or not @downloads.has(pair.assignment))
+  )
+}
+
+fn Term.share(self, pairs: [Pair], student: Str) -> List<Pair> {
+  pairs.filter(pair => pair.student == student and not @is_extra(pair))
 }
 
 fn Term.check_round(self) {
@@ -205,23 +329,52 @@ fn Term.check_round(self) {
     mine = pairs.filter(pair => pair.student == student)
     others =
       teams.filter(team => @may_read(pairs, student, team) and mine.all(pair => pair.team != team))
-    expect mine.size >= @reads or others.is_empty()  // Nobody waits while there's work for them.
+    share = @share(pairs, student)
+    expect share.size >= @reads or others.is_empty()  // Nobody waits while there's work for them.
     for pair in mine.filter(each => not @downloads.has(each.assignment)) {
-      expect @may_read(pairs, student, pair.team) and mine.size <= @reads
+      expect @may_read(pairs, student, pair.team) and share.size <= @reads
 
       // Nor would moving them make things more even.
-      expect others.all(team => @reader_count(pairs, team) + 2 > @reader_count(pairs, pair.team))
+      expect others.all(team => @hoped_count(pairs, team) + 2 > @hoped_count(pairs, pair.team))
     }
   }
 
+  for at, row in seen.teams.flat_map(rows => rows.readers) {
+    expect row.status == @status(pairs[at]) and row.is_extra == @is_extra(pairs[at])
+    expect row.is_counted == @is_counted(pairs[at])
+  }
+
   @check_shortages(seen, pairs)
+  @check_marks(pairs, is_closed: false)
 }
 
-// The reason that the report gives for a student who doesn't read this team.
+// For a closed round, `pairs` is from just before it closed.
+fn Term.check_marks(self, pairs: [Pair], is_closed: Bool) {
+  rows = students.map(student => {
+    statuses = @share(pairs, student).map(pair => {
+      if is_closed and not @downloads.has(pair.assignment) { "dropped" } else { @status(pair) }
+    })
+
+    counts = ["on_time", "late", "overdue", "pending", "dropped"].map(
+      column => "{statuses.count(status => status == column)}"
+    )
+    extras = pairs.count(
+      pair => pair.student == student and @is_extra(pair) and @status(pair) == "on_time"
+    )
+    team = @team_of(student) else panic("everyone is seated as a round begins")
+    withdrawn = if @withdrawn.has(student) { "yes" } else { "no" }
+    "{student},{team},{withdrawn},{counts.join(",")},{extras}"
+  })
+
+  expect @class.teacher.get("/rounds/{@round}/marks").body.lines()[1..].join(" ") == rows.join(" ")
+}
+
+// The reason that the report gives for a student who isn't counted as a reader of this team.
 fn Term.why_not(self, pairs: [Pair], student: Str, team: Str) -> Text {
   contents = @offered.get(team) else panic("only a dataset in the exchange can be short")
   swaps = pairs.filter(pair => @team_of(pair.student) == team and @team_of(student) == pair.team)
-  opened = pairs.count(pair => pair.student == student and @downloads.has(pair.assignment))
+  opened = @share(pairs, student).count(pair => @downloads.has(pair.assignment))
+  if pairs.any(pair => pair.student == student and pair.team == team) { return "no_check" }
   if @is_author(student, contents) { return "own_team" }
   if @knows_file(student, contents) { return "already_received" }
   if swaps.any(pair => @downloads.has(pair.assignment)) { return "mutual_swap" }
@@ -231,14 +384,14 @@ fn Term.why_not(self, pairs: [Pair], student: Str, team: Str) -> Text {
 }
 
 fn Term.check_shortages(self, seen: Seen, pairs: [Pair]) {
-  active = students.filter(student => {
-    not @withdrawn.has(student) and @team_of(student) is some(team) and @is_in(team)
-  })
-
+  active = students.filter(student => @takes_part(student))
   datasets = teams.sorted().filter(team => @is_in(team)).map(team => {
     var why_not = Map<Text, Int>()
     for student in active {
-      if pairs.any(pair => pair.student == student and pair.team == team) { continue }
+      if pairs.any(pair => pair.student == student and pair.team == team and @is_counted(pair)) {
+        continue
+      }
+
       why_not.increment(@why_not(pairs, student, team))
     }
 
@@ -246,7 +399,7 @@ fn Term.check_shortages(self, seen: Seen, pairs: [Pair]) {
   })
 
   shares = active.sorted().map(student => {
-    Waiting { student, datasets: pairs.count(pair => pair.student == student), wanted: @reads }
+    Waiting { student, datasets: @share(pairs, student).size, wanted: @reads }
   })
 
   expect seen.short_datasets == datasets.filter(dataset => dataset.readers < dataset.wanted)
@@ -278,8 +431,8 @@ test "a random term keeps every rule" (seed: u32) with scenarios {
     }
 
     term.begin_round()
-    for step in 1..80 {
-      if step % 20 == 0 { term.next_round() } else { term.step() }
+    for step in 1..120 {
+      if step % 30 == 0 { term.next_round() } else { term.step() }
       term.check_round()
     }
 
