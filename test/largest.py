@@ -1,7 +1,10 @@
 #!/usr/bin/env python3
-"""Runs the built server at its limits: 500 students in several shapes of team, and the largest
-file. It starts in an empty folder, with the program in PROGRAM and a free port in PORT.
+"""Runs the built server at its limits: 500 students in several shapes of team, a deadline that
+most of them miss, and the largest file. It starts in an empty folder, with the program in PROGRAM
+and a free port in PORT.
 """
+import concurrent.futures
+import csv
 import http.client
 import json
 import os
@@ -107,6 +110,42 @@ def play_round(team_count, reads, recent):
     call(teacher, "POST", f"/rounds/{number}/close")
 
 
+def volunteers_cover_a_missed_deadline():
+    """Everyone who logs in opens all five, 40 send their checks, and those then ask at once."""
+    number = begin_round(500, 5, 0)
+    path = f"/rounds/{number}"
+    for team in range(500):
+        hand_in(number, team)
+    call(teacher, "POST", f"{path}/start")
+    keen = readers[:40]
+    for token in readers:
+        for name in assignments(token, number):
+            call(token, "POST", f"/assignments/{name}/open")
+            if token in keen:
+                send_file(token, "POST", f"/assignments/{name}/checks", "check", b"fine")
+    settings = {"checks_due": "2000-01-01T00:00:00Z", "grace_seconds": 1, "readers_wanted": 1}
+    call(teacher, "PATCH", path, settings)
+    time.sleep(1.1)
+    short = {each["team"] for each in call(teacher, "GET", f"{path}/report")["short_datasets"]}
+    assert len(short) >= 300
+
+    def volunteer(token):
+        name = call(token, "POST", f"{path}/extra", status=201)["name"]
+        send_file(token, "POST", f"/assignments/{name}/checks", "check", b"fine")
+
+    with concurrent.futures.ThreadPoolExecutor(len(keen)) as pool:
+        list(pool.map(volunteer, keen))
+    teams = call(teacher, "GET", f"{path}/report")["teams"]
+    covered = [team["team"] for team in teams for each in team["readers"] if each["is_extra"]]
+    assert len(covered) == len(keen) and short.issuperset(covered)
+
+    call(teacher, "POST", f"{path}/close")
+    rows = list(csv.DictReader(call(teacher, "GET", f"{path}/marks").decode().splitlines()))
+    assert [row["student"] for row in rows] == sorted(STUDENTS)
+    totals = {"late": 200, "overdue": 550, "dropped": 1750, "extras": 40, "on_time": 0, "pending": 0}
+    assert {column: sum(int(row[column]) for row in rows) for column in totals} == totals
+
+
 def largest_file_survives_a_kill():
     global server
     number = begin_round(3, 1, 0)
@@ -142,6 +181,7 @@ try:
         play_round(team_count, reads=5, recent=0)
     for team_count in [250, 50]:
         play_round(team_count, reads=5, recent=10)
+    volunteers_cover_a_missed_deadline()
     largest_file_survives_a_kill()
     print({route: round(seconds, 2) for route, seconds in slowest.items() if seconds > 0.05})
 
