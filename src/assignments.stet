@@ -18,7 +18,7 @@ pub fn add_routes(edit router: http.Router<Text>) {
 }
 
 // Fixes the assignment to its team's latest version. Opening it again changes nothing.
-pub fn mark_opened(edit state: State, viewer: Viewer, name: Str, now: Moment) {
+fn mark_opened(edit state: State, viewer: Viewer, name: Str, now: Moment) {
   claim if succeeds and (old state).is_valid() { state.is_valid() }
 
   // The file isn't one that the reader's team handed in, and this is their only receipt for it.

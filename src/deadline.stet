@@ -20,9 +20,25 @@ pub fn status(state: State, key: AssignmentKey, now: Moment) -> Status {
   }
 }
 
+// The rule for who counts, as README.md words it. Only claims use this.
+spec fn is_reader(state: State, key: AssignmentKey, now: Moment) -> Bool {
+  settings = state.rounds.row(key.0)?.settings else return false
+  has_checked = state.checks.rows_with(it => it.assignment, key).size() > 0
+  has_stayed = state.seats.row((key.0, key.1)) is some(seat) and not seat.is_withdrawn
+  is_in_grace = state.assignments.row(key)?.receipt is some(receipt)
+    and now.micros() - receipt.at.micros() < settings.grace_seconds * 1_000_000
+  if settings.checks_due is some(due) and due.moment() < now {
+    has_checked or (is_in_grace and has_stayed)
+  } else {
+    has_checked or has_stayed
+  }
+}
+
 // A check always counts. Without one, a student counts until they withdraw, or until both the
 // deadline and the grace since their opening have passed.
 pub fn counts_as_reader(state: State, key: AssignmentKey, now: Moment) -> Bool {
+  claim if state.rounds.row(key.0) is not none { result == is_reader(state, key, now) }
+
   (round, reader, _) = key
   if state.checks.count_by(it => it.assignment, key) > 0 { return true }
   if state.seats.get((round, reader))?.is_withdrawn != false { return false }
@@ -33,8 +49,30 @@ pub fn counts_as_reader(state: State, key: AssignmentKey, now: Moment) -> Bool {
   now - receipt.at < 1s * settings.grace_seconds
 }
 
-// A dataset is short if this is less than its round's `readers_wanted`.
-pub fn reader_count(state: State, team: TeamKey, now: Moment) -> Size {
+// The assignments that count toward a dataset. It's short if there are fewer than `readers_wanted`.
+pub fn readers(state: State, team: TeamKey, now: Moment) -> List<AssignmentKey> {
+  claim if state.rounds.row(team.0) is not none {
+    every key: AssignmentKey {
+      result.has(key)
+        == (state.assignments.row(key) is not none
+          and (key.0, key.2) == team
+          and is_reader(state, key, now))
+    }
+  }
+
+  claim every at, key in result {
+    every earlier in 0..at { result[earlier] != key }
+  }
+
   keys = state.assignments.all_with_key(it => it.team, team).keys()
-  keys.count(key => counts_as_reader(state, key, now))
+  keys.filter(key => counts_as_reader(state, key, now))
+}
+
+pub fn reader_count(state: State, team: TeamKey, now: Moment) -> Size {
+  readers(state, team, now).size
+}
+
+pub spec fn is_short(state: State, team: TeamKey, now: Moment) -> Bool {
+  state.rounds.row(team.0) is some(round)
+    and reader_count(state, team, now) < round.settings.readers_wanted
 }

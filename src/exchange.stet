@@ -64,7 +64,23 @@ pub fn Exchange.new(state: State, round: Int, settings: Settings, now: Moment) -
 pub fn Exchange.number_of(self, team: Str) -> Size? { @team_numbers.get(team) }
 
 // The teams that no obstacle keeps this student from, or none if they aren't taking part.
-pub fn Exchange.teams_allowed(self, id: Str) -> List<Text>? {
+pub fn teams_allowed(state: State, round: Int, id: Str, now: Moment) -> List<Text>? {
+  claim if result is some(teams) {
+    state.seats.row((round, id)) is some(seat)
+      and state.is_author(round, id, seat.team)
+      and every team in teams { state.is_safe_to_open((round, id, team)) }
+  }
+
+  Exchange(state, round, state.settings(round), now).teams_allowed(id)
+}
+
+fn Exchange.teams_allowed(self, id: Str) -> List<Text>? {
+  claim if result is some(teams) {
+    every team in teams {
+      any dataset in 0..@teams.size { @teams[dataset] == team and @allows(id, dataset) }
+    }
+  }
+
   student = @students[try @student_numbers.get(id)]
   var allowed = List<Text>()
   for dataset, team in @teams {
@@ -266,6 +282,7 @@ fn Exchange.problem(self) -> Problem {
 // Call this in each change that affects who may read what.
 pub fn rebalance(edit state: State, number: Int, now: Moment) {
   claim if (old state).is_valid_outside(number) { state.is_valid() }
+  claim state.is_rearranged(old state)
 
   var round = state.rounds.get(number) else panic("a round that doesn't exist can't be rebalanced")
   if round.phase is not :exchanging { return }
@@ -303,6 +320,7 @@ fn outdated_round(state: State, now: Moment) -> Int? {
 // assignments are.
 pub fn catch_up(edit state: State, now: Moment) {
   claim if (old state).is_valid() { state.is_valid() }
+  claim state.is_rearranged(old state)
 
   if outdated_round(state, now) is some(number) { rebalance(edit state, number, now) }
 }

@@ -6,9 +6,9 @@ import server/http { Request, Response, SignedIn }
 import server/verbs { Verbs }
 import ./access { Viewer }
 import ./assignments { Opened }
-import ./deadline
-import ./exchange { Exchange }
-import ./state { database, Assignment, State }
+import ./deadline { is_short, reader_count }
+import ./exchange
+import ./state { database, Assignment, AssignmentKey, Receipt, State, same_receipts }
 
 pub fn add_routes(edit router: http.Router<Text>) {
   router.write("POST /rounds/:round/extra", volunteer)
@@ -16,41 +16,122 @@ pub fn add_routes(edit router: http.Router<Text>) {
 
 // One of the short datasets that have the fewest readers, chosen by chance.
 fn neediest(state: State, round: Int, teams: [Text], now: Moment) -> Text? {
-  fewest = try teams.map(team => deadline.reader_count(state, (round, team), now)).min()
+  claim if result is some(chosen) { teams.has(chosen) and is_short(state, (round, chosen), now) }
+  claim every team in teams {
+    match result {
+      some(chosen) =>
+        reader_count(state, (round, chosen), now) <= reader_count(state, (round, team), now)
+      none => not is_short(state, (round, team), now)
+    }
+  }
+
+  fewest = try teams.map(team => reader_count(state, (round, team), now)).min()
   if fewest >= state.settings(round).readers_wanted { return none }
-  tied = teams.filter(team => deadline.reader_count(state, (round, team), now) == fewest)
+  tied = teams.filter(team => reader_count(state, (round, team), now) == fewest)
   tied[Random.below(tied.size)]
 }
 
-// Gives the viewer an extra that's already opened, and returns its name.
-fn give(edit state: State, viewer: Viewer, number: Int, now: Moment) -> Text {
-  claim if succeeds and (old state).is_valid() { state.is_valid() }
+// The team whose dataset the viewer should get as an extra. This makes every refusal.
+fn choose(state: State, viewer: Viewer, round: Int, now: Moment) -> Text {
+  claim if succeeds {
+    is_short(state, (round, result), now) and may_add(state, (round, viewer.id, result))
+  }
 
-  seat = viewer.seat(state, number)
-  round = state.open_round(number)
-  if round.phase is :collecting {
+  seat = viewer.seat(state, round)
+  if state.open_round(round).phase is :collecting {
     fail error.conflict("the round hasn't started", code: "not_started")
   }
 
-  allowed = Exchange(state, number, round.settings, now).teams_allowed(viewer.id)
+  allowed = exchange.teams_allowed(state, round, viewer.id, now)
     else fail error.conflict("you aren't taking part in the exchange", code: "not_taking_part")
-  mine = state.assignments.all().under((number, viewer.id)).keys()
+  mine = state.assignments.all().under((round, viewer.id)).keys()
   if mine.any(key => state.checks_of(key).is_empty()) {
     fail error.conflict("send a check of each of your assignments first", code: "unfinished")
   }
 
   // The obstacles leave out a swap with an unopened assignment, as the planner could move that.
-  one_way = allowed.filter(
-    team => state.assignments.count_by(it => it.link, (number, team, seat.team)) == 0
-  )
-  team = neediest(state, number, one_way, now)
-    else fail error.conflict("there's nothing more for you to read", code: "nothing_needed")
+  one_way = allowed.filter(team => {
+    state.assignments.count_by(it => it.link, (round, team, seat.team)) == 0
+  })
 
+  neediest(state, round, one_way, now)
+    else fail error.conflict("there's nothing more for you to read", code: "nothing_needed")
+}
+
+// This could be an unopened assignment in a valid State.
+spec fn may_add(state: State, key: AssignmentKey) -> Bool {
+  seat = state.seats.row((key.0, key.1)) else return false
+  state.rounds.row(key.0)?.phase == :exchanging
+    and state.is_author(key.0, key.1, seat.team)
+    and state.is_safe_to_open(key)
+    and every other: AssignmentKey {
+      if other.0 == key.0 and other.2 == seat.team {
+        state.assignments.row(other)?.reader_team != key.2
+      }
+    }
+}
+
+// Saves an extra, which its reader has now opened.
+fn add(edit state: State, key: AssignmentKey, name: Str, now: Moment) {
+  proved require may_add(state, key)
+  claim if (old state).is_valid() { state.is_valid_outside(key.0) }
+  claim state.assignments.differs_only_at((old state).assignments, key)
+  claim state.assignments.row(key)?.receipt is some(receipt)
+    and state.is_not_own(key.1, receipt.sha256)
+    and state.assignments.rows_with(it => it.received, (receipt.sha256, key.1)).size() <= 1
+
+  (round, reader, team) = key
+  seat = state.seats.get((round, reader)) else panic("a reader has no seat")
+  (number, version) = state.latest_version((round, team))
+  receipt = Receipt { version: number, sha256: version.upload.file.sha256, at: now }
+  prove state.is_not_received(reader, receipt.sha256)
+    and state.assignments.rows_with(it => it.received, (receipt.sha256, reader)).size() == 0
+
+  state.assignments.insert(key, Assignment {
+    name,
+    reader_team: seat.team,
+    receipt,
+    is_extra: true,
+  })
+}
+
+// Gives the viewer an extra, and returns its name.
+fn give(edit state: State, viewer: Viewer, round: Int, now: Moment) -> Text {
+  claim if succeeds and (old state).is_valid() { state.is_valid() }
+
+  // The file isn't one that the reader's team handed in, and this is their only receipt for it.
+  claim if succeeds { state.has_opened_no_own_file(old state) }
+  claim if succeeds {
+    every key: AssignmentKey {
+      if (old state).assignments.row(key)?.receipt is none
+          and state.assignments.row(key)?.receipt is some(receipt) {
+        state.assignments.count_by(it => it.received, (receipt.sha256, key.1)) == 1
+      }
+    }
+  }
+
+  // The viewer now has a dataset that was short, under this name and at its latest version.
+  claim if succeeds {
+    any team: Text {
+      is_short(old state, (round, team), now)
+        and state.assignments.row((round, viewer.id, team)) is some(extra)
+        and extra.name == result
+        and extra.is_extra
+        and extra.receipt?.version == state.datasets.row((round, team))?.latest_version
+    }
+  }
+
+  key: AssignmentKey = (round, viewer.id, choose(state, viewer, round, now))
   name = exchange.neutral_name()
-  extra = Assignment { name, reader_team: seat.team, is_extra: true }
-  state.assignments.insert((number, viewer.id, team), extra)
-  assignments.mark_opened(edit state, viewer, name, now)
-  exchange.rebalance(edit state, number, now)
+  add(edit state, key, name, now)
+  spec added = state
+  spec file = added.assignments.row(key)?.receipt?.sha256 else ""
+  exchange.rebalance(edit state, round, now)
+  proof same_receipts(added, state, file, key.1)
+  prove state.assignments.row(key)?.receipt is some(receipt)
+    and state.is_not_own(key.1, receipt.sha256)
+    and state.assignments.rows_with(it => it.received, (receipt.sha256, key.1)).size() <= 1
+
   name
 }
 

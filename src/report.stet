@@ -6,7 +6,7 @@ import server/http { Request, Staff }
 import server/verbs { Verbs }
 import ./deadline { Status }
 import ./exchange { Exchange, Obstacle }
-import ./state { database, Phase, Settings, State }
+import ./state { database, Phase, Round, Settings, State }
 
 pub fn add_routes(edit router: http.Router<Text>) {
   router.write("GET /rounds/:round/report", show)
@@ -49,13 +49,28 @@ fn show(teacher: Staff<Text>, request: Request, round: Int) -> Report {
 }
 
 pub fn report(state: State, number: Int, now: Moment) -> Report {
+  claim if succeeds { state.rounds.row(number)?.phase == result.phase }
+
+  // Once the round has started, a dataset is reported as short exactly when it is.
+  claim if succeeds and result.phase is not :collecting {
+    every team in result.teams {
+      if team.dataset is :handed_in and deadline.is_short(state, (number, team.team), now) {
+        any short in result.short_datasets { short.team == team.team }
+      }
+    }
+  }
+
+  claim if succeeds {
+    every short in result.short_datasets { deadline.is_short(state, (number, short.team), now) }
+  }
+
   round = error.found(state.rounds.get(number))
   exchange = Exchange(state, number, round.settings, now)
   teams = team_reports(state, number, exchange, now)
   Report {
     phase: round.phase,
     is_best_possible: round.is_best_possible,
-    short_datasets: short_datasets(teams, exchange, round.settings, round.phase),
+    short_datasets: short_datasets(state, number, teams, exchange, now),
     short_students: if round.phase is :exchanging {
       short_students(exchange, round.settings)
     } else {
@@ -99,15 +114,18 @@ fn team_reports(state: State, round: Int, exchange: Exchange, now: Moment) -> Li
 // The counts come from the saved assignments, and not from the planner. A closed round still shows
 // what went unread, though nothing is in anyone's way any more.
 fn short_datasets(
+  state: State,
+  round: Int,
   teams: [TeamReport],
   exchange: Exchange,
-  settings: Settings,
-  phase: Phase,
+  now: Moment,
 ) -> List<ShortDataset> {
+  Round { settings, phase, .. } = state.rounds.get(round) else panic("the round was found before")
   if phase is :collecting { return [] }
   teams.filter_map(team => {
-    dataset = try exchange.number_of(team.team)
-    readers = team.readers.count(reader => reader.is_counted)
+    if team.dataset is not :handed_in { return none }
+    dataset = exchange.number_of(team.team) else panic("a dataset that's handed in has a number")
+    readers = deadline.reader_count(state, (round, team.team), now)
     if readers >= settings.readers_wanted { return none }
     why_not = if phase is :closed {
       Map<Text, Int>()

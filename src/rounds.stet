@@ -5,7 +5,7 @@ import server/http { Created, Reply, Request, Response, SignedIn, Staff }
 import server/verbs { Verbs }
 import ./access
 import ./exchange
-import ./state { database, Phase, Round, Settings, State }
+import ./state { database, AssignmentKey, Phase, Round, SeatKey, Settings, State }
 
 pub fn add_routes(edit router: http.Router<Text>) {
   router.read("GET /rounds", list)
@@ -84,7 +84,19 @@ pub fn close_round(edit state: State, number: Int) -> Round {
 
   closed = Round { ..state.open_round(number), phase: :closed }
   state.rounds.put(number, closed)
-  for key in state.assignments.all().under(number).keys() {
+  keys = state.assignments.all().under(number).keys()
+  for at, key in keys {
+    invariant every place: SeatKey {
+      state.seats.row(place)?.team == (old state).seats.row(place)?.team
+    }
+
+    invariant every each: AssignmentKey {
+      state.assignments.row(each) is none
+        or identical(state.assignments.row(each), (old state).assignments.row(each))
+    }
+
+    invariant every done in 0..at { not state.is_waiting(keys[done]) }
+
     if state.assignments.get(key)?.receipt is not none { continue }
     state.assignments.remove(key)
     if not state.seats.update((number, key.1), seat => seat.dropped += 1) {

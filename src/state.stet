@@ -179,6 +179,16 @@ pub fn State.checks_of(self, key: AssignmentKey) -> List<(Text, Check)> {
   @checks.all_with_key(it => it.assignment, key).to_list()
 }
 
+fn gives_no_own_file(before: State, after: State) -> Bool {
+  claim if after.has_opened_no_own_file(before) { result }
+
+  after.assignments.all_changes(before.assignments, ((_, reader, _), _, now) => {
+    receipt = now?.receipt else return true
+    after.versions_with(receipt.sha256)
+      .all(((round, team, _)) => after.seats.get((round, reader))?.team != team)
+  })
+}
+
 pub State is saved_state.Stored {
   keeps_members = true
   keeps_files = true
@@ -253,12 +263,7 @@ pub State is saved_state.Stored {
     proved require kept_true_receipts
 
     // These two go by the bytes, since a file can come back in a later round.
-    never_own_file = assignments.all_changes(before.assignments, ((_, reader, _), _, now) => {
-      receipt = now?.receipt else return true
-      after.versions_with(receipt.sha256)
-        .all(((round, team, _)) => seats.get((round, reader))?.team != team)
-    })
-
+    never_own_file = gives_no_own_file(before, after)
     tx.guard_rule("nobody receives a file that a team of theirs handed in", never_own_file)
 
     never_twice = assignments.all_changes(before.assignments, ((_, reader, _), _, now) => {

@@ -100,6 +100,46 @@ pub spec fn State.is_valid(self) -> Bool {
   }
 }
 
+// Since `before`, the open round's unopened assignments may have been rearranged, and that's all.
+pub spec fn State.is_rearranged(self, before: State) -> Bool {
+  identical(@seats, before.seats)
+    and identical(@datasets, before.datasets)
+    and identical(@versions, before.versions)
+    and identical(@checks, before.checks)
+    and @rounds.size() == before.rounds.size()
+    and (every number: Int {
+      (was, now) = (before.rounds.row(number), @rounds.row(number))
+      identical(now, was)
+        or (was?.phase == :exchanging
+          and now?.phase == :exchanging
+          and now?.settings == was?.settings)
+    })
+    and every key: AssignmentKey {
+      (was, now) = (before.assignments.row(key), @assignments.row(key))
+      identical(now, was) or (was?.receipt is none and now?.receipt is none)
+    }
+}
+
+// Since `before`, nobody has opened a file that a team of theirs handed in.
+pub spec fn State.has_opened_no_own_file(self, before: State) -> Bool {
+  every key: AssignmentKey {
+    if @assignments.row(key) is some(row) and row.receipt is some(receipt) {
+      identical(before.assignments.row(key), some(row)) or @is_not_own(key.1, receipt.sha256)
+    }
+  }
+}
+
+// Rearranging gives nobody another receipt for a file.
+pub proof fn same_receipts(before: State, after: State, file: Text, reader: Text) {
+  require after.is_rearranged(before)
+  claim after.assignments.rows_with(it => it.received, (file, reader)).size()
+    == before.assignments.rows_with(it => it.received, (file, reader)).size()
+
+  spec was = before.assignments.rows_with(it => it.received, (file, reader))
+  spec now = after.assignments.rows_with(it => it.received, (file, reader))
+  prove every key: AssignmentKey { was.has(key) == now.has(key) }
+}
+
 pub proof fn new_state_is_valid() { claim State {}.is_valid() }
 
 // `State.rules` looks for a swap in an index, and this says that it finds none.
