@@ -129,6 +129,25 @@ test "an extra is refused with the first code that applies" {
   })
 }
 
+test "the short dataset with the fewest counted readers comes first" {
+  with_server(() => {
+    names = ["ann", "bo", "cy", "di", "ed"]
+    class = Class(`{"title":"Heights"}`, names.map(name => (name, [name])))
+    class.hand_in(names)
+    class.start()
+    for name in names { _ = class.download(name) }
+
+    // Ann may read what either of the next two in the ring reads, and one of those two lapses.
+    next = class.team_read_by("ann")
+    idle = each(next, class.team_read_by(next))
+    class.send_checks(names.filter(name => name != idle))
+    class.set_deadline(1m, grace_seconds: 1)
+    wait(2m)
+    name = class.volunteer("ann").text_at("name")
+    expect class.student("ann").get("/assignments/{name}/data").body == class.download(idle)
+  })
+}
+
 // Of five in a ring, Ann may read two more, which have as many readers as each other. By chance
 // alone, this would fail less than once in a million runs.
 test "a tie goes by chance, and not by name or by the order of hand-ins" {
