@@ -148,6 +148,18 @@ test "the short dataset with the fewest counted readers comes first" {
   })
 }
 
+test "a swap stops barring an extra once a lapse has moved the straggler" {
+  with_server(() => {
+    class = four_alone()
+    (x, _, z) = class.open_ring_with_di()
+    class.send_checks([x, z])
+    class.set_deadline(1m, grace_seconds: 1)
+    expect class.refusal(x) == "nothing_needed"
+    wait(2m)
+    expect class.volunteer(x).text_at("notes") == "di's notes" and class.team_read_by("di") == z
+  })
+}
+
 // Of five in a ring, Ann may read two more, which have as many readers as each other. By chance
 // alone, this would fail less than once in a million runs.
 test "a tie goes by chance, and not by name or by the order of hand-ins" {
