@@ -52,7 +52,8 @@ The ticket on deadlines left these open, so they were decided here. Each is the 
 - A check that's sent at the very moment of the deadline is on time. A reader lapses at the very
   moment that their grace ends.
 - Every list of assignments, opening, extra, report, marking sheet and closing reflects the present
-  time, even if nothing else has happened or the server was down.
+  time, even if nothing else has happened or the server was down. So a lapse, like a late team, can
+  now and then take an unopened assignment from one student, and give one to another.
 - An assignment that's given after the deadline is overdue at once. An extra is `pending` until it has
   a check, and then `on_time`.
 - Teams aren't told their readers' statuses.

@@ -3,7 +3,8 @@
 An HTTP drop box for one statistics class. Each team hands in a dataset with notes, and classmates
 get it under a neutral name to reanalyze. Their checks go back to the team, unsigned. Late teams
 and withdrawals are woven in by moving only the assignments that nobody has opened, and the teacher
-sees which datasets are short of readers, and why. NOTES.md has the rules.
+sees which datasets are short of readers, and why. After a deadline, readers who send no check stop
+counting, and students who have finished can volunteer in their place. NOTES.md has the rules.
 
 ## Running it
 
@@ -49,6 +50,7 @@ as ann $URL/assignments/$mine/checks -F check=@check.txt
 as bo $URL/rounds/1/teams/bo-team/checks
 as cy $URL/rounds/1/teams/cy-team/checks
 as teacher $URL/rounds/1/report
+as teacher $URL/rounds/1/marks
 ```
 
 ## Routes
@@ -69,12 +71,14 @@ Bodies are JSON, and uploads are multipart forms. An error has a code in `error`
 | | `POST /rounds/:round/start` | Hands out what has come in, and from then on what comes late |
 | | `POST /rounds/:round/close` | Ends submissions, and drops unopened assignments |
 | | `GET /rounds/:round/report` | Shows who reads what, and what's short |
+| | `GET /rounds/:round/marks` | Downloads a CSV file that has a row for each student |
 | Team or teacher | `PUT /rounds/:round/teams/:team/dataset` | Hands in a version: the file `data` and the text `notes` |
 | | `GET`, `DELETE` on the same path | Lists the versions, or withdraws the dataset |
 | | `GET …/dataset/versions/:number` | Downloads a version |
 | | `GET /rounds/:round/teams/:team/checks` | Lists the checks, each with the version that it's about |
 | Self or teacher | `DELETE /rounds/:round/students/:name` | Withdraws a student from the round |
-| Reader | `GET /assignments` | Lists their assignments |
+| Student in the round | `POST /rounds/:round/extra` | Gives them one more dataset, already opened |
+| Reader | `GET /assignments` | Lists their assignments, each with its `status` and `is_extra` |
 | | `POST /assignments/:name/open` | Begins the download: fixes the assignment, and returns the notes |
 | | `GET /assignments/:name/data` | Downloads the file, once it's opened |
 | | `POST`, `GET /assignments/:name/checks` | Sends the file `check`, or lists those sent |
@@ -87,19 +91,40 @@ A round has a `title`, and these settings:
 | `reads_per_student` | 1 (1 to 5) | How many datasets each student is given |
 | `readers_wanted` | 2 (1 to 100) | A dataset that has fewer readers is reported as short |
 | `recent_rounds` | 1 (0 to 10) | How many rounds back a pairing counts as recent |
+| `checks_due` | none | The deadline, such as `2027-03-05T17:00:00Z`. It may be past, and `null` clears it |
+| `grace_seconds` | 86,400 (1 to 2,592,000) | Past the deadline, how long after opening a reader still counts |
 
-For each short dataset, the report's `why_not` counts the students who can't read it, by reason:
-`own_team`, `already_received`, `mutual_swap`, `recent_pairing`, `opened_their_share` or
+For each short dataset, the report's `why_not` counts the other students who take part, by reason:
+`no_check`, `own_team`, `already_received`, `mutual_swap`, `recent_pairing`, `opened_their_share` or
 `needed_elsewhere`. Raising `reads_per_student` or lowering `recent_rounds` often closes the gap.
 The search for assignments has a limit, which a round can reach when almost every pair of teams is
 needed. The report's `is_best_possible` is then false, and the constraints still hold.
+
+**The deadline.** An assignment's first check makes it `on_time`, or `late` if it was sent after the
+deadline as that now stands. Without a check it's `pending`, or `overdue` once the deadline has
+passed. From then on a reader counts only if they've sent a check, or opened the dataset less than
+`grace_seconds` ago and haven't withdrawn. Any other has lapsed, and is a `no_check` in `why_not`.
+Unopened assignments then move to where they're needed. The report, the marks and a student's list
+save that move if they're the first to notice it. So they can fail when the disk is full, and they
+don't answer `HEAD`.
+
+**Extras.** A volunteer gets the short dataset with the fewest counted readers, of those that the
+constraints allow them, and ties go by chance. The reply has its `name` and what opening returns.
+It's outside their share, and is never `overdue` or `late`. A refusal is 409, with the first of
+these that applies: `round_closed`, `not_started`, `not_taking_part` (they've withdrawn, or their
+team has no dataset in the exchange), `unfinished` (one of their assignments in the round has no
+check) and `nothing_needed`.
+
+**The marks** have the columns `student,team,withdrawn,on_time,late,overdue,pending,dropped,extras`.
+The statuses count ordinary assignments, `dropped` those that were unopened at closing, and `extras`
+the extras that have a check. `dropped` is 0 for a round that closed before there were marks.
 
 Limits: 500 students in a round, 32 MiB in a file, 20,000 bytes of notes, 100 versions of a dataset,
 20 checks of an assignment, and 1 GiB of files from each person.
 
 ## What's proved, checked and tested
 
-**Proved** of every route, taking the store and sign-in libraries on trust:
+**Proved** of every route, including the one for extras, taking the store and sign-in libraries on trust:
 - Nobody is assigned their own team, and nobody opens a file that a team of theirs has handed in,
   or that they've opened before, in any round.
 - In one round, no two teams read each other, and nobody is assigned a team's dataset twice, even
@@ -111,7 +136,7 @@ Limits: 500 students in a round, 32 MiB in a file, 20,000 bytes of notes, 100 ve
   stays closed.
 
 These are also checked on every change, but it's proved that no route tries to break one. So the
-planner never proposes such an assignment, and no hand-in or opening is refused because of one.
+planner never proposes such an assignment, and no hand-in, opening or extra is refused because of one.
 The proofs stop here:
 - They know a file by its stored SHA-256. That this is the hash of the bytes that are sent is only
   tested.
@@ -127,6 +152,18 @@ those whom it should and sends the right bytes is only tested, and so is who cou
 **Proved of the functions that save uploads:** once a hand-in is accepted, its file and notes are
 the team's latest version. Once a check is accepted, its file is stored under the assignment that
 its sender named.
+
+**Proved of the functions behind the report and extras,** for the time that they're given:
+- A dataset's readers are exactly those who count by the rule above, each once.
+- Once a round has started, a dataset that the report lists as handed in is reported short if it has
+  too few of those, and no dataset that has enough is. Which ones it lists as handed in is only tested.
+- An extra is of a dataset that was short just before, and is saved as opened at its latest version.
+  Of the datasets that were found to be allowed, none has fewer readers. That all of the allowed ones
+  are found, and that ties go by chance, is only tested.
+- Rebalancing, whether after a lapse or anything else, changes no opened assignment and no check.
+
+That the routes pass the present time, and choose and save an extra in one change so that two
+volunteers can't both fill one gap, is only tested.
 
 **Proved of the functions that build a student's replies:**
 - Their assignments are listed by round, and then by neutral name.
@@ -145,7 +182,8 @@ given any other without a swap or one of the obstacles that it was told of. That
 others, and that all of its answer is saved, is only tested.
 
 **Only tested:** that a withdrawn dataset isn't handed out and a withdrawn student is given nothing,
-avoiding recent pairings, balance, the report, and surviving crashes and disk faults. The planner is
-compared with trying every plan on small classes. Random terms are compared with a plain record of
-the rules, including each shortage and its reasons, and a scene tries every value of
-`recent_rounds`. test/largest.py runs 500 students and the largest file through the built server.
+avoiding recent pairings, balance, statuses, an extra's refusals, the marks, the rest of the report,
+and surviving crashes and disk faults. The planner is compared with trying every plan on small
+classes. Random terms are compared with a plain record of the rules, including each shortage and its
+reasons, each status, each extra and the marks. A scene tries every value of `recent_rounds`.
+test/largest.py runs 500 students, 40 volunteers at once and the largest file through the built server.

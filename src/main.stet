@@ -6,6 +6,8 @@
 //   that no route tries, since each leaves the rows as valid.stet describes them.
 // - An opened assignment changes, or a check comes loose from its version. `State.rules` refuses
 //   those too, and it's proved that no route tries.
+// - A short dataset goes unreported, or an extra goes to one that isn't short. report.stet and
+//   extras.stet both count by `deadline.readers`, and have claims about that.
 // - A student sees what isn't theirs. Handlers find rows through access.stet, which has claims.
 // - A student learns who is at the other end. Replies have their own types, and only the one in
 //   report.stet names both ends.
