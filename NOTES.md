@@ -1,16 +1,19 @@
 # Notes
 
 ## Open questions
-The ticket on deadlines left these open, so they were decided here. Each is the owner's to overrule.
-- **May the deadline change once its round is closed?** No, as with every setting. So an extension
-  has to be given before closing, or the marks show that check as late for good.
-- **Is there a limit on extras?** No, and any file counts as a check. So a student who sends junk can
-  take each short dataset that they may read, and those then stop being reported short.
-- **Should the marks guard against spreadsheet formulas?** No, names are written exactly. Only the
-  teacher chooses them, but a spreadsheet may run one that starts with `=`, `+`, `-` or `@`.
+The ticket on moving students left these open, so they were decided here. Each is the owner's to
+overrule.
+- **May a student be moved to a team whose dataset they've opened?** No, that gets 409 `own_team`.
+  They'd be reading their own team's file, and would see whose it was (rules 1 and 6).
+- **May a move make two teams read each other?** Not if both have opened, which gets 409
+  `mutual_swap` (rule 5). So late in a round, some students can't go to some teams.
+- **Is a moved student still an author of the old team's dataset?** Yes, of every version, even those
+  handed in after they left. They're never given it, and reading it is a pairing with them.
+- **Once a student who opened blue's dataset has left red, may blue read red?** No, since red did read
+  blue in this round. Nor may blue read the student's present team. That can leave a dataset short.
 
 ## Rules that must always hold
-1. I never receive my own team's file.
+1. I never receive my own team's file, even once I've been moved off that team.
 2. I never receive the same file twice.
 3. Once I have begun to download an assignment, it never changes.
 4. My check stays attached to the exact version that I received, and goes back to that team.
@@ -22,6 +25,8 @@ The ticket on deadlines left these open, so they were decided here. Each is the 
    once.
 9. An extra keeps every promise of an ordinary assignment, and no deadline changes what I opened or
    loses my check.
+10. A move loses no work: every version and check is still there afterwards.
+11. A refused request moves nobody.
 
 ## Other rules
 - One server is one class, and one round is open at a time.
@@ -57,21 +62,30 @@ The ticket on deadlines left these open, so they were decided here. Each is the 
 - An assignment that's given after the deadline is overdue at once. An extra is `pending` until it has
   a check, and then `on_time`.
 - Teams aren't told their readers' statuses.
-- A recent pairing is a student having opened the data of anyone who is now on the other team, even
+- A recent pairing is a student having opened the data of any of the other dataset's authors, even
   as an extra. It has a direction, so that author may read them. Rounds in which nothing was opened
-  don't count.
+  don't count. A dataset's authors are its team, and anyone who left that after it had handed in.
 - A student who withdraws from a round loses their team's files and checks, but can still download
   and check what they opened. They count as a reader only once they've sent a check. Putting them
-  on their team again undoes the withdrawal.
-- A student can change teams only until their team hands in, but can join a team at any time.
-  What was opened before they joined stays, even if it would now be a recent pairing.
+  on any team undoes the withdrawal.
+- A student can join a team or be moved until the round closes, any number of times. What was opened
+  before they joined stays, even if it would now be a recent pairing, or they opened the same bytes in
+  an earlier round.
+- A moved student has the new team's dataset and checks, and loses the old team's, which keeps them
+  all. What they opened stays theirs, and counts as it did.
+- A team that has handed in keeps at least one student, withdrawn or not.
 - Sending the latest version or check again adds nothing. A new check keeps the earlier ones.
 - An `Idempotency-Key` header is ignored, so a retry runs again. One that comes after a teammate's
   newer version replaces it.
 - The report's `why_not` counts each student once, under the first reason that README.md lists for
   them. But a swap that nobody has opened comes after `recent_pairing`, as it could be rearranged.
 - Openings and checks are still accepted after the deadline, and checks after a round closes.
+- The deadline can't change once its round is closed, like every setting. So an extension has to be
+  given before closing, or the marks show that check as late for good.
+- There's no limit on extras, and any file counts as a check. So a student who sends junk can take
+  each short dataset that they may read, and those then stop being reported short.
 - The marks are sorted by the bytes of the names, so capitals come first, and their lines end in LF.
+  Names are written exactly, so a spreadsheet may run one that starts with `=`, `+`, `-` or `@`.
 - A file's own name is dropped, apart from a well-known ending. What's inside files and notes is
   passed on untouched, so students have to keep their names out of those. In a very small class,
   they can still guess.
