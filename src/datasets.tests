@@ -43,7 +43,8 @@ test "the same bytes under a corrected ending are a new version" with scenarios 
   })
 }
 
-test "another team can't touch a dataset, hand in its file, or take its authors" with scenarios {
+test "another team can't touch a dataset, hand in its file, or take all of its authors"
+    with scenarios {
   with_server(() => {
     class = two_teams()
     bo = class.student("bo")
@@ -53,7 +54,7 @@ test "another team can't touch a dataset, hand in its file, or take its authors"
     expect classroom.hand_in(bo, 1, "owls", "forged").status() == 404
     expect classroom.hand_in(class.teacher, 1, "nobody", "stray").status() == 404
     expect classroom.hand_in(bo, 1, "wrens", "first").text_at("error") == "same_file"
-    expect form_team(class.teacher, 1, "wrens", ["al"]).text_at("error") == "team_handed_in"
+    expect form_team(class.teacher, 1, "wrens", ["ann", "al"]).text_at("error") == "team_handed_in"
   })
 }
 

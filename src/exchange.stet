@@ -224,6 +224,7 @@ fn authors_of(state: State, sha256: Str) -> List<Text> {
     }
 
     authors.append(members_of(state, team))
+    authors.append(leavers_of(state, team))
   }
 
   authors
@@ -235,6 +236,10 @@ fn members_of(state: State, team: TeamKey) -> List<Text> {
   }
 
   state.seats_of(team).map(((key, _)) => key.1)
+}
+
+fn leavers_of(state: State, team: TeamKey) -> List<Text> {
+  state.departures.all().under(team).keys().map(key => key.2)
 }
 
 fn readers_of(state: State, sha256: Str) -> List<Text> {
@@ -354,11 +359,14 @@ fn save(edit state: State, exchange: Exchange, hands: [List<Size>]) {
 
     if assignment.receipt is not none { continue }
     (_, reader, team) = key
-    is_kept = exchange.student_numbers.get(reader) is some(student)
-      and exchange.team_numbers.get(team) is some(dataset)
-      and hands[student].has(dataset)
-
-    if not is_kept {
+    if exchange.student_numbers.get(reader) is some(student)
+        and exchange.team_numbers.get(team) is some(dataset)
+        and hands[student].has(dataset) {
+      reader_team = exchange.teams[exchange.students[student].team]  // They may have been moved.
+      if reader_team != assignment.reader_team {
+        state.assignments.put(key, Assignment { ..assignment, reader_team })
+      }
+    } else {
       state.assignments.remove(key)
       freed_names.get_or_insert(reader, []).push(assignment.name)
     }

@@ -52,6 +52,10 @@ pub SeatIndexes is store.Indexes<SeatKey, Seat> {
   fn add_keys(edit self, key: SeatKey, seat: Seat) { @team.add((key.0, seat.team)) }
 }
 
+// A round, a team, and the id of a student who was moved off it after it had handed in. They know
+// its data, so they stay one of its authors. That gives them no access.
+pub type DepartureKey = (Int, Text, Text)
+
 pub type VersionKey = (Int, Text, Int)  // a round, a team, and the version's number from 1
 
 // One dataset and its notes, exactly as a team handed them in.
@@ -120,6 +124,7 @@ pub CheckIndexes is store.Indexes<Text, Check> {
 pub type State {
   pub rounds: store.Table<Int, Round> = store.Table(),  // numbered from 1
   pub seats: store.Table<SeatKey, Seat, store.InMemory, SeatIndexes> = store.Table(),
+  pub departures: store.Table<DepartureKey, ()> = store.Table(),
   pub datasets: store.Table<TeamKey, Dataset> = store.Table(),
   pub versions: store.Table<VersionKey, Version, store.InMemory, VersionIndexes> = store.Table(),
   pub assignments: store.Table<AssignmentKey, Assignment, store.InMemory, AssignmentIndexes> =
@@ -184,8 +189,10 @@ fn gives_no_own_file(before: State, after: State) -> Bool {
 
   after.assignments.all_changes(before.assignments, ((_, reader, _), _, now) => {
     receipt = now?.receipt else return true
-    after.versions_with(receipt.sha256)
-      .all(((round, team, _)) => after.seats.get((round, reader))?.team != team)
+    after.versions_with(receipt.sha256).all(((round, team, _)) => {
+      after.seats.get((round, reader))?.team != team
+        and not after.departures.has((round, team, reader))
+    })
   })
 }
 
@@ -197,7 +204,7 @@ pub State is saved_state.Stored {
   // no route can break those that use `keeps_rule`, or those that are listed at the end.
   fn rules(before: State, after: State, edit tx: Tx) {
     // A new table won't compile until it's listed here.
-    State { rounds, seats, datasets, versions, assignments, checks } = after
+    State { rounds, seats, departures, datasets, versions, assignments, checks } = after
 
     // Earlier rounds are then fixed history, which a hand-out can rely on.
     one_at_a_time = rounds.all_changes(before.rounds, (number, was, _) => match was {
@@ -208,15 +215,27 @@ pub State is saved_state.Stored {
     tx.guard_rule("only the latest round is open, and a closed one stays closed", one_at_a_time)
 
     // Otherwise a student could move away from their own file, and then be handed it.
-    authors_stay = seats.all_changes(before.seats, ((round, _), was, now) => match was {
-      some(seat) => now?.team == seat.team or not before.datasets.has((round, seat.team))
-      none => true
-    })
+    authors_stay = departures.all_old_rows(before.departures, _ => false)
+      and seats.all_changes(before.seats, ((round, student), was, now) => {
+        seat = was else return true
+        now?.team == seat.team
+          or not before.datasets.has((round, seat.team))
+          or (now is not none and departures.has((round, seat.team, student)))
+      })
 
-    kept_authors_stay = tx.keeps_rule("nobody leaves a team that has handed in", authors_stay)
+    kept_authors_stay =
+      tx.keeps_rule("whoever leaves a team that has handed in stays its author", authors_stay)
     proved require kept_authors_stay
 
-    // The rule above knows by its dataset's row that a team has handed in.
+    teams_stay = seats.all_changes(before.seats, ((round, _), was, _) => {
+      team: TeamKey = (round, was?.team else return true)
+      not datasets.has(team) or seats.count_by(it => it.team, team) > 0
+    })
+
+    kept_teams_stay = tx.keeps_rule("a team that has handed in keeps a student", teams_stay)
+    proved require kept_teams_stay
+
+    // The rules above know by its dataset's row that a team has handed in.
     datasets_stay = datasets.all_changes(before.datasets, (_, _, now) => now is not none)
       and versions.all_changes(
         before.versions,

@@ -49,11 +49,27 @@ fn class() -> State {
   state
 }
 
-test "nobody leaves a team that has handed in" {
-  rule = "nobody leaves a team that has handed in"
+fn move_off(edit state: State, student: Str, from: Str, to: Str) {
+  state.departures.put((1, from, student), ())
+  seat(edit state, 1, student, to)
+}
+
+test "whoever leaves a team that has handed in stays its author" {
+  rule = "whoever leaves a team that has handed in stays its author"
   expect refusal(class(), state => seat(edit state, 1, "cy", "owls")) is none
-  expect refusal(class(), state => seat(edit state, 1, "ann", "larks")) == rule
-  expect refusal(class(), state => state.seats.remove((1, "ann"))) == rule
+  var before = class()
+  seat(edit before, 1, "al", "owls")
+  expect refusal(before, state => seat(edit state, 1, "ann", "larks")) == rule
+  expect refusal(before, state => state.seats.remove((1, "ann"))) == rule
+  expect refusal(before, state => move_off(edit state, "ann", "owls", "larks")) is none
+
+  move_off(edit before, "ann", "owls", "larks")
+  expect refusal(before, state => state.departures.remove((1, "owls", "ann"))) == rule
+}
+
+test "a team that has handed in keeps a student" {
+  expect refusal(class(), state => move_off(edit state, "ann", "owls", "larks"))
+    == "a team that has handed in keeps a student"
 }
 
 test "a team that has handed in has a dataset" {
@@ -156,4 +172,8 @@ test "a file that comes back in a later round doesn't go to its author or its re
     == "nobody receives a file that a team of theirs handed in"
   expect refusal(before, state => open(edit state, key, 3, "wren data"))
     == "nobody receives the same file twice"
+
+  move_off(edit before, "ann", "owls", "larks")
+  expect refusal(before, state => open(edit state, key, 2, "owl data"))
+    == "nobody receives a file that a team of theirs handed in"
 }

@@ -25,7 +25,21 @@ pub fn seat_student(edit state: State, team: TeamKey, student: Str, student_name
   if state.seats.get((round, student)) is some(seat)
       and seat.team != team.1
       and state.datasets.has((round, seat.team)) {
-    fail error.conflict("a student can't leave a team that has handed in", code: "team_handed_in")
+    if state.seats.count_by(it => it.team, (round, seat.team)) == 1 {
+      fail error.conflict(
+        "a team that has handed in has to keep at least one student",
+        code: "team_handed_in",
+      )
+    }
+
+    if state.assignments.all()
+        .under((round, student))
+        .values()
+        .any(each => each.receipt is not none) {
+      fail error.conflict("a student who has opened a dataset can't leave", code: "team_handed_in")
+    }
+
+    state.departures.put((round, seat.team, student), ())
   }
 
   state.seats.put((round, student), Seat { student_name, team: team.1 })

@@ -99,10 +99,10 @@ test "checks from readers who have left free their replacement for another datas
   })
 }
 
-// If both were accepted, Ann could be given the file that she sent.
-test "when a student is moved as they hand in, one of the two is refused" with scenarios {
+test "a student who is moved as they hand in is never given the file that they sent"
+    with scenarios {
   with_server(() => {
-    class = Class(`{"title":"Heights"}`, [("owls", ["ann", "al"])])
+    class = Class(`{"title":"Heights"}`, [("owls", ["ann", "al"]), ("wrens", ["bo"])])
     (handed_in, moved) = simulate(
       only: [],
       () => tasks.all(
@@ -111,7 +111,12 @@ test "when a student is moved as they hand in, one of the two is refused" with s
       ),
     )
 
-    expect (handed_in.status(), moved.status()) is (200, 409) | (404, 200)
+    expect (handed_in.status(), moved.status()) is (200, 200) | (404, 200)
+    expect classroom.hand_in(class.student("bo"), 1, "wrens", "bo's data").status() == 200
+    class.start()
+    expect class.assignments("ann").is_empty()
+    expect class.assignments("al").size + class.assignments("bo").size
+      == if handed_in.status() == 200 { 1 } else { 0 }
   })
 }
 

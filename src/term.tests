@@ -48,8 +48,9 @@ type Term {
   due_hour: Int? = none,
   grace_hours: Int = 24,
   seats: Map<(Int, Text), Text> = Map(),
-  withdrawn: Set<Text> = Set(),      // students, in this round
-  offered: Map<Text, Text> = Map(),  // each team's present file
+  left: Set<(Int, Text, Text)> = Set(),  // a round, a student, and a team that had handed in
+  withdrawn: Set<Text> = Set(),          // students, in this round
+  offered: Map<Text, Text> = Map(),      // each team's present file
   uploads: List<Upload> = [],
   downloads: Map<Text, Download> = Map(),  // by the assignment's name
 }
@@ -84,13 +85,38 @@ fn pairs_in(seen: Seen) -> List<Pair> {
 
 fn Term.seat(edit self, student: Str) {
   team = if @rng.below(2) == 0 { @team_of(student) else @pick(teams) } else { @pick(teams) }
-  is_tied = @uploads.any(upload => upload.round == @round and @team_of(student) == upload.team)
-  status = form_team(@class.teacher, @round, team, [student]).status()
-  expect status == if is_tied and @team_of(student) != team { 409 } else { 200 }
-  if status == 200 {
-    @seats[(@round, student)] = team
-    _ = @withdrawn.swap_remove(student)
+  reply = form_team(@class.teacher, @round, team, [student])
+  if @refusal_to_seat(student, team) is some(code) {
+    expect reply.status() == 409 and reply.text_at("error") == code
+    return
   }
+
+  expect reply.status() == 200
+  if @team_of(student) is some(from) and @has_handed_in(from) {
+    _ = @left.add((@round, student, from))
+  }
+
+  @seats[(@round, student)] = team
+  _ = @withdrawn.swap_remove(student)
+}
+
+fn Term.has_handed_in(self, team: Str) -> Bool {
+  @uploads.any(upload => upload.round == @round and upload.team == team)
+}
+
+fn Term.refusal_to_seat(self, student: Str, team: Str) -> Text? {
+  from = try @team_of(student)
+  if from == team { return none }
+  if @has_handed_in(from) and students.count(each => @team_of(each) == from) == 1 {
+    return "team_handed_in"
+  }
+
+  opened = @downloads.values().filter(got => got.upload.round == @round)
+  if opened.any(got => got.student == student) { "team_handed_in" } else { none }
+}
+
+fn Term.worked_on(self, round: Int, student: Str, team: Str) -> Bool {
+  @seats.get((round, student)) == team or @left.has((round, student, team))
 }
 
 // There are few files, so that they come back in later rounds.
@@ -110,7 +136,7 @@ fn Term.hand_in(edit self, student: Str) {
 
 fn Term.is_author(self, student: Str, contents: Str) -> Bool {
   @uploads.any(
-    upload => upload.contents == contents and @seats.get((upload.round, student)) == upload.team
+    upload => upload.contents == contents and @worked_on(upload.round, student, upload.team)
   )
 }
 

@@ -1,0 +1,164 @@
+// Moving a student off a team that has handed in.
+import tasks
+import server/scenarios { Reply, kill, start, stored_rows }
+import ./classroom { Class, form_team, hand_in, with_server }
+
+with scenarios
+
+// Ann and Al are on red, Bo is on blue and Cy is on green. Each team has handed in "TEAM's data".
+fn three_teams(settings: Str = `{"title":"Heights"}`) -> Class {
+  class = Class(settings, [("red", ["ann", "al"]), ("blue", ["bo"]), ("green", ["cy"])])
+  for (name, team) in [("ann", "red"), ("bo", "blue"), ("cy", "green")] {
+    class.hand_in_for(team, name)
+  }
+
+  class
+}
+
+fn Class.hand_in_for(self, team: Str, student: Str, round: Int = 1) {
+  expect hand_in(@student(student), round, team, "{team}'s data").status() == 200
+}
+
+fn Class.put_on(self, team: Str, students: [Str], round: Int = 1) {
+  expect form_team(@teacher, round, team, students).status() == 200
+}
+
+// The reply to a move that's refused, which has to leave the store as it was.
+fn Class.refused_move(self, team: Str, students: [Str]) -> Reply {
+  before = stored_rows()
+  reply = form_team(@teacher, 1, team, students)
+  expect reply.status() == 409 and stored_rows() == before
+  reply
+}
+
+// What the first round's report says of each team's dataset and students.
+fn Class.teams(self) -> List<Text> {
+  @report().teams.map(team => "{team.team} {team.dataset.name}: {team.students.join(" ")}")
+}
+
+// The reasons that the report gives for a short dataset, in the order of their names.
+fn Class.why_not(self, team: Str, round: Int = 1) -> List<(Text, Int)> {
+  short = @report(round).short_datasets.first_where(dataset => dataset.team == team)
+    else panic("the dataset isn't short")
+  short.why_not.map((reason, count) => (reason, count)).sorted()
+}
+
+const red = "/rounds/1/teams/red"
+const blue = "/rounds/1/teams/blue"
+
+test "a student who is moved before the start has the new team's files, and not the old one's" {
+  with_server(() => {
+    class = three_teams()
+    ann = class.student("ann")
+    moved = form_team(class.teacher, 1, "blue", ["ann"])
+    expect moved.status() == 200 and moved.body == `{"team":"blue","students":["ann","bo"]}`
+
+    kill()
+    start([])
+    expect ann.get("/rounds").text_at("rounds.0.my_team") == "blue"
+    expect ann.get("{blue}/dataset/versions/1").body == "blue's data"
+    expect hand_in(ann, 1, "blue", "a second try").int_at("version") == 2
+    for path in ["dataset", "dataset/versions/1", "checks"] {
+      expect ann.get("{red}/{path}").status() == 404
+    }
+
+    expect hand_in(ann, 1, "red", "forged").status() == 404
+      and ann.delete("{red}/dataset").status() == 404
+    expect class.student("al").get("{red}/dataset/versions/1").body == "red's data"
+    expect class.teams() == ["blue handed_in: ann bo", "green handed_in: cy", "red handed_in: al"]
+
+    class.put_on("red", ["ann"])
+    expect ann.get("{red}/dataset/versions/1").body == "red's data"
+    expect ann.get("{blue}/dataset").status() == 404
+  })
+}
+
+test "a student who is moved to a team that hasn't handed in is given nothing" {
+  with_server(() => {
+    class = three_teams()
+    class.start()
+    class.put_on("pink", ["ann"])
+    expect ["ann", "al", "bo", "cy"].map(name => class.assignments(name).size) == [0, 1, 1, 1]
+    expect class.volunteer("ann").text_at("error") == "not_taking_part"
+    expect class.teams()[2..] == ["pink missing: ann", "red handed_in: al"]
+  })
+}
+
+test "a team may be left with only a student who has withdrawn" {
+  with_server(() => {
+    class = three_teams()
+    expect class.student("al").delete("/rounds/1/students/al").status() == 204
+    class.put_on("pink", ["ann"])
+    expect class.teams()[3] == "red withdrawn: "
+    expect class.refused_move("pink", ["al"]).text_at("error") == "team_handed_in"
+    class.put_on("red", ["al"])
+    expect class.teams()[3] == "red handed_in: al"
+  })
+}
+
+test "a request that can't be carried out in full moves nobody" {
+  with_server(() => {
+    class = three_teams()
+    if each(false, true) { class.start() }
+    before = class.teacher.get("/rounds/1/report").body
+    expect class.refused_move("green", ["bo"]).text_at("error") == "team_handed_in"
+    expect class.refused_move("green", ["ann", "al"]).text_at("error") == "team_handed_in"
+    expect form_team(class.teacher, 1, "green", ["ann", "nobody"]).status() == 400
+    expect class.teacher.get("/rounds/1/report").body == before
+
+    expect class.teacher.post("/rounds/1/close", "").status() == 200
+    expect class.refused_move("green", ["ann"]).text_at("error") == "round_closed"
+  })
+}
+
+test "when a team's last two students are moved at once, one of them stays" {
+  with_server(() => {
+    class = three_teams()
+    (one, other) = simulate(
+      only: [],
+      () => tasks.all(
+        () => form_team(class.teacher, 1, "blue", ["ann"]),
+        () => form_team(class.teacher, 1, "green", ["al"]),
+      ),
+    )
+
+    expect (one.status(), other.status()) is (200, 409) | (409, 200)
+    expect class.teams()[2] == "red handed_in: {if one.status() == 200 { "al" } else { "ann" }}"
+  })
+}
+
+test "an unopened assignment keeps its name when its reader is moved, even to the team that it's of" {
+  with_server(() => {
+    class = three_teams()
+    class.put_on("pink", ["al"])
+    class.hand_in_for("pink", "al")
+    class.put_on("red", [classroom.enroll(class.teacher, "ed").name])
+    class.start()
+    names = class.assignments("ann")
+    team = each("blue", "green", "pink")
+    class.put_on(team, ["ann"])
+    expect class.assignments("ann") == names
+    expect not ["red's data", "{team}'s data"].has(class.download("ann"))
+  })
+}
+
+test "a moved student is never given a dataset of a team that they left, in any version or round" {
+  with_server(() => {
+    class = three_teams(`{"title":"Heights","reads_per_student":5,"readers_wanted":9}`)
+    class.put_on("blue", ["ann"])
+    class.put_on("pink", ["ann"])
+    class.hand_in_for("pink", "ann")
+    expect hand_in(class.student("al"), 1, "red", "a second try").status() == 200
+    expect class.student("cy").delete("/rounds/1/students/cy").status() == 204
+    class.start()
+    expect class.assignments("ann").is_empty()
+    expect class.volunteer("ann").text_at("error") == "nothing_needed"
+    for team in ["red", "blue"] { expect class.why_not(team).has(("own_team", 2)) }
+
+    class.next_round(2, `{"title":"Again"}`, ["ann", "al"])
+    class.hand_in_new(["ann"], 2)
+    expect hand_in(class.student("al"), 2, "al", each("red's data", "blue's data")).status() == 200
+    class.start(2)
+    expect class.assignments("ann", 2).is_empty() and class.why_not("al", 2) == [("own_team", 2)]
+  })
+}
