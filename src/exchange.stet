@@ -255,14 +255,25 @@ fn recent_rounds(state: State, round: Int, count: Size) -> List<Int> {
   copy earlier.filter(number => state.assignments.count_under(number) > 0).last_items(count)
 }
 
-// Keeps each student from any team that has someone whose data they opened in that round.
+// Each team in a round with each of its authors, who include those who have been moved off it.
+fn authors_in(state: State, round: Int) -> List<(Text, Text)> {
+  members = state.seats.all().under(round).map(row => (row.value().team, row.key().1))
+  members + state.departures.all().under(round).keys().map(((_, team, id)) => (team, id))
+}
+
+// Keeps each student from any dataset that has an author whose data they opened in that round.
 fn Exchange.bar_pairings(edit self, state: State, earlier: Int) {
   claim @narrows(old self)
 
+  var datasets_by = Map<Text, List<Size>>()  // this round's, for each author
+  for (team, id) in authors_in(state, @round) {
+    if @team_numbers.get(team) is some(dataset) { datasets_by.get_or_insert(id, []).push(dataset) }
+  }
+
   var teams_now = Map<Text, Set<Size>>()  // where each of that round's teams has gone
-  for ((_, id), seat) in state.seats.all().under(earlier).to_list() {
-    if state.seats.get((@round, id)) is some(now) and @team_numbers.get(now.team) is some(team) {
-      _ = teams_now.get_or_insert(seat.team, Set()).add(team)
+  for (team, id) in authors_in(state, earlier) {
+    if datasets_by.get(id) is some(datasets) {
+      teams_now.get_or_insert(team, Set()).extend(datasets)
     }
   }
 

@@ -162,3 +162,28 @@ test "a moved student is never given a dataset of a team that they left, in any 
     expect class.assignments("ann", 2).is_empty() and class.why_not("al", 2) == [("own_team", 2)]
   })
 }
+
+// Starts the round, and returns the student who has opened red's dataset.
+fn Class.start_and_open_red(self) -> Text {
+  @start()
+  reader = if @team_read_by("bo") == "red" { "bo" } else { "cy" }
+  expect @download(reader) == "red's data"
+  reader
+}
+
+test "opening a dataset is a pairing with an author who has left its team, then or now" {
+  with_server(() => {
+    class = three_teams()
+    reader = class.start_and_open_red()
+    class.put_on("pink", ["ann"])
+
+    class.next_round(2, `{"title":"Sleep"}`, ["ann", reader])
+    class.put_on("ann", [classroom.enroll(class.teacher, "ed").name], 2)
+    class.hand_in_new(["ann", reader], 2)
+    class.start(2)
+    expect class.why_not("ann", 2) == [("own_team", 2), ("recent_pairing", 1)]
+
+    class.put_on("pink", ["ann"], 2)
+    expect class.why_not("ann", 2) == [("own_team", 1), ("recent_pairing", 1)]
+  })
+}

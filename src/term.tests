@@ -290,7 +290,7 @@ fn Term.read_recently(self, student: Str, team: Str) -> Bool {
   @downloads.values().any(got => {
     age = rounds.count(round => got.upload.round <= round < @round)
     got.student == student and 1 <= age <= @recent_rounds and students.any(author => {
-      @seats.get((got.upload.round, author)) == got.upload.team and @team_of(author) == team
+      @worked_on(got.upload.round, author, got.upload.team) and @worked_on(@round, author, team)
     })
   })
 }
