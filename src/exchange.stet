@@ -165,7 +165,10 @@ fn Exchange.add_assignments(edit self, state: State, now: Moment) {
         @students[s].bar(d, :already_received)
       }
 
+      // A reader who has been moved links both the team that they were on and their present one.
+      seat = state.seats.get((@round, reader)) else panic("a reader has no seat")
       if @team_numbers.get(assignment.reader_team) is some(t) { fixed_links.add((t, d)) }
+      if @team_numbers.get(seat.team) is some(t) { fixed_links.add((t, d)) }
     }
   }
 

@@ -187,3 +187,136 @@ test "opening a dataset is a pairing with an author who has left its team, then 
     expect class.why_not("ann", 2) == [("own_team", 1), ("recent_pairing", 1)]
   })
 }
+
+const everyone: List<Str> = ["ann", "al", "bo", "cy"]
+
+// Ed is put on pink, and hands in.
+fn Class.add_pink(edit self) {
+  @students["ed"] = classroom.enroll(@teacher, "ed")
+  @put_on("pink", ["ed"])
+  @hand_in_for("pink", "ed")
+}
+
+test "a student's reading goes with them" {
+  with_server(() => {
+    var class = three_teams()
+    class.start()
+    files = everyone.map(name => class.download(name))
+    (ann, author) = (class.student("ann"), class.team_read_by("ann"))
+    id = class.send_check("ann", "looks right").text_at("id")
+    class.add_pink()
+
+    listed = ann.get("/assignments").body
+    class.put_on("pink", ["ann"])
+    expect ann.get("/assignments").body == listed and class.download("ann") == files[0]
+    reader = class.student(if author == "blue" { "bo" } else { "cy" })
+    expect reader.get("/rounds/1/teams/{author}/checks").text_at("checks.0.id") == id
+    expect reader.get("/checks/{id}").body == "looks right"
+    expect class.team_read_by("ann") == author
+      and class.reported(class.assignments("ann")[0]).is_counted
+    expect class.marks_of("ann") == "ann,pink,no,1,0,0,0,0,0"
+    expect class.send_check("ann", "on second thoughts").text_at("replaces") == id
+  })
+}
+
+test "the checks stay with the team" {
+  with_server(() => {
+    class = three_teams()
+    reader = class.start_and_open_red()
+    for name in everyone { _ = class.download(name) }
+    first = class.send_check(reader, "check 0").text_at("id")
+    class.put_on("pink", ["ann"])
+    second = class.send_check(reader, "check 1").text_at("id")
+
+    (ann, al) = (class.student("ann"), class.student("al"))
+    expect ann.get("{red}/checks").status() == 404
+    for at, id in [first, second] {
+      expect al.get("{red}/checks").text_at("checks.{at}.id") == id
+      expect al.get("/checks/{id}").body == "check {at}" and ann.get("/checks/{id}").status() == 404
+    }
+  })
+}
+
+// The three teams read in a ring. Ann opens hers, and this returns the team that she reads, its
+// student, and the team that they've been given.
+fn Class.start_and_open_anns(self) -> (Text, Text, Text) {
+  @start()
+  if @download("ann") == "blue's data" { ("blue", "bo", "green") } else { ("green", "cy", "blue") }
+}
+
+test "a student can't be moved to a team whose dataset they've opened, even by way of another" {
+  with_server(() => {
+    class = three_teams()
+    (author, _, _) = class.start_and_open_anns()
+    expect class.refused_move(author, ["ann", "al"]).text_at("error") == "team_handed_in"
+
+    if each(false, true) { class.put_on("pink", ["ann"]) }
+    if each(false, true) {
+      expect class.teacher.delete("/rounds/1/teams/{author}/dataset").status() == 204
+    }
+
+    expect classroom.invite(class.teacher, "ed").status() == 201
+    refused = class.refused_move(author, ["ed", "ann"])
+    expect refused.text_at("error") == "own_team"
+    expect refused.text_at("message").starts_with("students[1] has opened this team's dataset")
+  })
+}
+
+test "a move can't make two teams read each other, and an unopened assignment gives way to it" {
+  with_server(() => {
+    class = three_teams()
+    (_, author, third) = class.start_and_open_anns()
+    expect class.team_read_by(author) == third
+    if each(false, true) {
+      class.put_on(third, ["ann"])
+      expect class.assignments(author).is_empty()
+    } else {
+      _ = class.download(author)
+      if each(false, true) {
+        expect class.teacher.delete("/rounds/1/students/{author}").status() == 204
+      }
+
+      refused = class.refused_move(third, ["ann"])
+      expect refused.text_at("error") == "mutual_swap"
+      expect refused.text_at("message").ends_with("the two would read each other")
+    }
+  })
+}
+
+test "the team that a moved student has read is given neither their old team's dataset nor their new one's" {
+  with_server(() => {
+    class = three_teams()
+    (_, author, _) = class.start_and_open_anns()
+    _ = class.download(author)
+    class.send_checks([author])
+    class.put_on("pink", ["ann"])
+    class.hand_in_for("pink", "ann")
+    expect class.volunteer(author).text_at("error") == "nothing_needed"
+
+    expect class.teacher.patch("/rounds/1", `{"reads_per_student":5,"readers_wanted":9}`).status()
+      == 200
+    expect class.assignments(author).size == 1
+    for team in ["red", "pink"] {
+      expect class.why_not(team).any(((reason, _)) => reason == "mutual_swap")
+    }
+  })
+}
+
+test "when a student opens a dataset as they're moved to its team, they don't get both" {
+  with_server(() => {
+    class = three_teams()
+    class.start()
+    (team, name) = (class.team_read_by("ann"), class.assignments("ann")[0])
+    (opened, moved) = simulate(
+      only: [],
+      () => tasks.all(
+        () => class.student("ann").post("/assignments/{name}/open", ""),
+        () => form_team(class.teacher, 1, team, ["ann"]),
+      ),
+    )
+
+    expect (opened.status(), moved.status()) is (200, 409) | (200, 200) | (404, 200)
+    received = class.student("ann").get("/assignments/{name}/data").body
+    expect (received == "{team}'s data") == (moved.status() == 409)
+  })
+}

@@ -84,7 +84,8 @@ pub data Receipt { version: Int, sha256: Text, at: Moment }
 
 // `name` is random, and is all that the reader knows it by. Until it has a receipt, an assignment
 // may be moved to another team, and follows its team's latest version. An extra is one that its
-// reader volunteered for, and has a receipt from the start.
+// reader volunteered for, and has a receipt from the start. `reader_team` is the team that its
+// reader was on when they opened it, or until then the one that they're on now.
 pub data Assignment {
   name: Text,
   reader_team: Text,
@@ -161,6 +162,12 @@ pub fn State.seats_of(self, team: TeamKey) -> List<(SeatKey, Seat)> {
   @seats.all_with_key(it => it.team, team).to_list()
 }
 
+// The assignments of one team's dataset whose readers are on the team `reading` now.
+pub fn State.readings(self, round: Int, reading: Str, team: Str) -> List<Assignment> {
+  members = @seats.all_with_key(it => it.team, (round, reading)).keys()
+  members.filter_map(((_, id)) => @assignments.get((round, id, team)))
+}
+
 // Rows only refer to versions that exist, and a version is never removed.
 pub fn State.version(self, key: VersionKey) -> Version {
   @versions.get(key) else panic("a row refers to a version that isn't stored")
@@ -193,6 +200,21 @@ fn gives_no_own_file(before: State, after: State) -> Bool {
       after.seats.get((round, reader))?.team != team
         and not after.departures.has((round, team, reader))
     })
+  })
+}
+
+fn makes_no_swap_with_movers(before: State, after: State) -> Bool {
+  assigned = after.assignments.all_changes(before.assignments, ((round, _, team), _, now) => {
+    assignment = now else return true
+    after.readings(round, team, assignment.reader_team).is_empty()
+  })
+
+  assigned and after.seats.all_changes(before.seats, (key, was, now) => {
+    seat = now else return true
+    was?.team == seat.team or after.assignments.all()
+      .under(key)
+      .keys()
+      .all(((round, _, team)) => { after.readings(round, team, seat.team).is_empty() })
   })
 }
 
@@ -267,6 +289,10 @@ pub State is saved_state.Stored {
 
     tx.guard_rule("no two teams read each other", no_swaps)
 
+    // The rule above goes by where each reader was. This one has their reading move with them.
+    no_moved_swaps = makes_no_swap_with_movers(before, after)
+    tx.guard_rule("as the teams are now, none reads itself or its reader", no_moved_swaps)
+
     opened_stay =
       assignments.all_old_rows(before.assignments, assignment => assignment.receipt is none)
     kept_opened_stay = tx.keeps_rule("an opened assignment never changes", opened_stay)
@@ -312,6 +338,7 @@ pub State is saved_state.Stored {
       proved require if before.is_valid() { from_other_teams }
       proof reverse_links_are_empty(after)
       proved require if before.is_valid() { no_swaps }
+      proved require if before.is_valid() { no_moved_swaps }
       proved require if before.is_valid() { never_own_file }
       proved require if before.is_valid() { never_twice }
     }

@@ -135,6 +135,24 @@ test "no two teams read each other" {
     == "no two teams read each other"
 }
 
+test "as the teams are now, none reads itself or its reader" {
+  rule = "as the teams are now, none reads itself or its reader"
+  var before = class()
+  seat(edit before, 1, "al", "owls")
+  hand_in(edit before, 1, "larks", 1, "lark data")
+  assign(edit before, 1, "ann", "owls", "wrens")
+  open(edit before, ann_reads_wrens, 1, "wren data")
+  expect refusal(before, state => move_off(edit state, "ann", "owls", "wrens")) == rule
+  expect refusal(before, state => move_off(edit state, "ann", "owls", "larks")) is none
+
+  var moved = copy before
+  move_off(edit moved, "ann", "owls", "larks")
+  expect refusal(moved, state => assign(edit state, 1, "bo", "wrens", "larks")) == rule
+
+  assign(edit before, 1, "bo", "wrens", "larks")
+  expect refusal(before, state => move_off(edit state, "ann", "owls", "larks")) == rule
+}
+
 fn check_version(edit state: State, version: Int) {
   upload = upload_of("looks right")
   state.checks.put("id", Check { assignment: ann_reads_wrens, version, upload, replaces: none })

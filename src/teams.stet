@@ -32,13 +32,6 @@ pub fn seat_student(edit state: State, team: TeamKey, student: Str, student_name
       )
     }
 
-    if state.assignments.all()
-        .under((round, student))
-        .values()
-        .any(each => each.receipt is not none) {
-      fail error.conflict("a student who has opened a dataset can't leave", code: "team_handed_in")
-    }
-
     state.departures.put((round, seat.team, student), ())
   }
 
@@ -46,6 +39,21 @@ pub fn seat_student(edit state: State, team: TeamKey, student: Str, student_name
   if state.seats.count_under(round) > max_seats {
     fail error.conflict("a round has at most {max_seats} students", code: "round_full")
   }
+}
+
+type Clash = own_team | mutual_swap
+
+// The rule that's broken by what this student has opened, now that they're on this team. Unopened
+// assignments don't matter, since rebalancing moves them out of the way.
+fn clash(state: State, team: TeamKey, student: Str) -> Clash? {
+  (round, own) = team
+  rows = state.assignments.all().under((round, student)).to_list()
+  opened = rows.filter(((_, assignment)) => assignment.receipt is not none).map(((key, _)) => key.2)
+  if opened.has(own) { return :own_team }
+
+  is_read_back =
+    opened.any(other => state.readings(round, other, own).any(each => each.receipt is not none))
+  if is_read_back { :mutual_swap } else { none }
 }
 
 pub fn withdraw_student(edit state: State, round: Int, student: Str, now: Moment) {
@@ -71,6 +79,7 @@ data TeamView is Json { team: Text, students: List<Text> }
 fn add_students(teacher: Staff<Text>, request: Request, round: Int, new: NewMembers) -> Response {
   database.write(request, teacher, (state, tx) => {
     team: TeamKey = (round, new.team)
+    var seated = List<Text>()
     for index, name in new.students {
       student = accounts.find_student(tx.members, name)
         else fail error.bad_request("students[{index}] isn't in the class", code: "unknown_student")
@@ -79,6 +88,22 @@ fn add_students(teacher: Staff<Text>, request: Request, round: Int, new: NewMemb
       }
 
       seat_student(edit state, team, student.id, student.name)
+      seated.push(student.id)
+    }
+
+    // This comes second, so that a request that would empty a team is always told so.
+    for index, student in seated {
+      match clash(state, team, student) {
+        some(:own_team) => fail error.conflict(
+          "students[{index}] has opened this team's dataset, and nobody may read their own team's",
+          code: "own_team",
+        )
+        some(:mutual_swap) => fail error.conflict(
+          "students[{index}] has opened the dataset of a team that has opened this one's, so the two would read each other",
+          code: "mutual_swap",
+        )
+        none => {}
+      }
     }
 
     exchange.rebalance(edit state, round, tx.now)

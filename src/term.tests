@@ -28,6 +28,7 @@ data Download {
   upload: Upload,
   is_extra: Bool,
   opened_hour: Int,
+  opened_on: Text?,  // the team that they were on
   check: Text? = none,
   checked_hour: Int? = none,
 }
@@ -112,7 +113,12 @@ fn Term.refusal_to_seat(self, student: Str, team: Str) -> Text? {
   }
 
   opened = @downloads.values().filter(got => got.upload.round == @round)
-  if opened.any(got => got.student == student) { "team_handed_in" } else { none }
+  theirs = opened.filter(got => got.student == student).map(got => got.upload.team)
+  if theirs.has(team) { return "own_team" }
+  is_swap = opened.any(
+    got => got.upload.team == team and theirs.any(other => @team_of(got.student) == other)
+  )
+  if is_swap { "mutual_swap" } else { none }
 }
 
 fn Term.worked_on(self, round: Int, student: Str, team: Str) -> Bool {
@@ -161,6 +167,7 @@ fn Term.download(edit self, pair: Pair, is_extra: Bool) {
     upload,
     is_extra,
     opened_hour: @hour,
+    opened_on: @team_of(pair.student),
   }
 }
 
@@ -252,8 +259,8 @@ fn Term.next_round(edit self) {
 fn Term.step(edit self) {
   (student, pair) = (@pick(students), @rng.choice(pairs_in(@seen())))
   teacher = @class.teacher
-  match @rng.below(20) {
-    0 | 1 => @seat(student)
+  match @rng.below(22) {
+    0 | 1 | 20 | 21 => @seat(student)
     2..=4 => @hand_in(student)
     5..=7 => if pair is some(chosen) { @open(chosen) }
     8 => if pair is some(chosen) { @send_check(chosen.assignment) }
@@ -295,6 +302,11 @@ fn Term.read_recently(self, student: Str, team: Str) -> Bool {
   })
 }
 
+// Whether this pair's reader is on the team, or was when they opened it.
+fn Term.reads_for(self, pair: Pair, team: Str) -> Bool {
+  @team_of(pair.student) == team or @downloads.get(pair.assignment)?.opened_on == team
+}
+
 fn Term.may_read(self, pairs: [Pair], student: Str, team: Str) -> Bool {
   own = @team_of(student) else return false
   contents = @offered.get(team) else return false
@@ -304,7 +316,7 @@ fn Term.may_read(self, pairs: [Pair], student: Str, team: Str) -> Bool {
     and not @withdrawn.has(student)
     and not @knows_file(student, contents)
     and not @read_recently(student, team)
-    and not pairs.any(pair => @team_of(pair.student) == team and pair.team == own)
+    and not pairs.any(pair => @reads_for(pair, team) and pair.team == own)
 }
 
 fn Term.is_after_deadline(self, hour: Int) -> Bool { @due_hour is some(due) and hour > due }
@@ -349,6 +361,12 @@ fn Term.check_round(self) {
     if got.upload.round == @round {
       expect pairs.has(Pair { student: got.student, team: got.upload.team, assignment })
     }
+  }
+
+  for pair in pairs {  // No team reads itself, or a team that reads it.
+    expect not pairs.any(
+      other => @team_of(other.student) == pair.team and @team_of(pair.student) == other.team
+    )
   }
 
   for student in students {
@@ -398,7 +416,7 @@ fn Term.check_marks(self, pairs: [Pair], is_closed: Bool) {
 // The reason that the report gives for a student who isn't counted as a reader of this team.
 fn Term.why_not(self, pairs: [Pair], student: Str, team: Str) -> Text {
   contents = @offered.get(team) else panic("only a dataset in the exchange can be short")
-  swaps = pairs.filter(pair => @team_of(pair.student) == team and @team_of(student) == pair.team)
+  swaps = pairs.filter(pair => @reads_for(pair, team) and @team_of(student) == pair.team)
   opened = @share(pairs, student).count(pair => @downloads.has(pair.assignment))
   if pairs.any(pair => pair.student == student and pair.team == team) { return "no_check" }
   if @is_author(student, contents) { return "own_team" }
