@@ -117,6 +117,25 @@ test "whatever fails, an extra is given whole or not at all" with scenarios {
   })
 }
 
+test "whatever fails, a move is made whole or not at all, and loses no work" with scenarios {
+  with_server(() => {
+    class =
+      Class(`{"title":"Heights"}`, [("ann", ["ann", "al", "amy"]), ("bo", ["bo"]), ("cy", ["cy"])])
+    (author, reader) = class.start_ring_of_three()
+    _ = class.download(reader)
+    ids = ["ann", reader].map(name => class.send_check(name, "by {name}").text_at("id"))
+    reply = simulate(() => form_team(class.teacher, 1, "pink", ["ann", "al"]))
+
+    is_saved = class.student("ann").get("/rounds").text_at("rounds.0.my_team") == "pink"
+    expect is_saved or reply.end is not :status(200)
+    expect class.assignments("al").is_empty() == is_saved
+    expect class.student("amy").get("/rounds/1/teams/ann/dataset/versions/1").body == "ann's data"
+    expect class.student("amy").get("/checks/{ids[1]}").body == "by {reader}"
+    expect class.student(author).get("/checks/{ids[0]}").body == "by ann"
+    expect class.download("ann") == "{author}'s data"
+  })
+}
+
 test "when a reader opens as the team replaces its file, the notes and the file agree"
     with scenarios {
   with_server(() => {

@@ -1,7 +1,7 @@
 #!/usr/bin/env python3
 """Runs the built server at its limits: 500 students in several shapes of team, a deadline that
-most of them miss, and the largest file. It starts in an empty folder, with the program in PROGRAM
-and a free port in PORT.
+most of them miss, hundreds of moves, and the largest file. It starts in an empty folder, with the
+program in PROGRAM and a free port in PORT.
 """
 import concurrent.futures
 import csv
@@ -146,6 +146,50 @@ def volunteers_cover_a_missed_deadline():
     assert {column: sum(int(row[column]) for row in rows) for column in totals} == totals
 
 
+def most_of_the_class_is_moved():
+    """Everyone who logs in opens all five. Then 400 are moved at once, and again, and 60 go back."""
+    number = begin_round(100, 5, 10)
+    path = f"/rounds/{number}"
+    for team in range(100):
+        hand_in(number, team)
+    call(teacher, "POST", f"{path}/start")
+    for token in readers:
+        for name in assignments(token, number):
+            call(token, "POST", f"/assignments/{name}/open")
+
+    def teams():
+        return call(teacher, "GET", f"{path}/report")["teams"]
+
+    def readings(report):
+        return [(each, team["team"]) for team in report for each in team["readers"]]
+
+    def opened(report):
+        return [row for row in readings(report) if "opened_version" in row[0]]
+
+    def move(team, students, status=None):
+        call(teacher, "POST", f"{path}/teams", {"team": team, "students": students}, status=status)
+
+    before = teams()
+    first_team = {name: team["team"] for team in before for name in team["students"]}
+    movers = [name for team in before for name in team["students"][1:]]
+    move("t100", STUDENTS, status=409)
+    move("t0", movers, status=409)
+    assert teams() == before
+    for team, students in [(100, movers), (101, movers[1:])]:
+        move(f"t{team}", students)
+        hand_in(number, team)
+    for name in random.sample(movers[1:], 60):
+        move(first_team[name], [name])
+
+    after = teams()
+    team_of = {name: team["team"] for team in after for name in team["students"]}
+    links = {(team_of[each["student"]], team) for each, team in readings(after)}
+    assert not any((read, reading) in links for reading, read in links), "a swap, or a team's own"
+    assert all(first_team[each["student"]] != team for each, team in readings(after))
+    assert opened(before) == opened(after) != []
+    call(teacher, "POST", f"{path}/close")
+
+
 def largest_file_survives_a_kill():
     global server
     number = begin_round(3, 1, 0)
@@ -182,6 +226,7 @@ try:
     for team_count in [250, 50]:
         play_round(team_count, reads=5, recent=10)
     volunteers_cover_a_missed_deadline()
+    most_of_the_class_is_moved()
     largest_file_survives_a_kill()
     print({route: round(seconds, 2) for route, seconds in slowest.items() if seconds > 0.05})
 
