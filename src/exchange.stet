@@ -68,7 +68,9 @@ pub fn teams_allowed(state: State, round: Int, id: Str, now: Moment) -> List<Tex
   claim if result is some(teams) {
     state.seats.row((round, id)) is some(seat)
       and state.is_author(round, id, seat.team)
-      and every team in teams { state.is_safe_to_open((round, id, team)) }
+      and every team in teams {
+        state.is_safe_to_open((round, id, team)) and not state.has_opened(round, team, seat.team)
+      }
   }
 
   Exchange(state, round, state.settings(round), now).teams_allowed(id)
@@ -150,6 +152,15 @@ fn Exchange.add_assignments(edit self, state: State, now: Moment) {
       }
     }
 
+    invariant every done in 0..at {
+      if rows[done].1.receipt is not none
+          and state.seats.row((@round, rows[done].0.1)) is some(seat)
+          and @team_numbers.get(seat.team) is some(reading)
+          and @team_numbers.get(rows[done].0.2) is some(read_team) {
+        fixed_links.has((reading, read_team))
+      }
+    }
+
     // Either may have stopped taking part.
     (student, dataset) = (@student_numbers.get(reader), @team_numbers.get(team))
     if assignment.receipt is none {
@@ -222,7 +233,10 @@ fn authors_of(state: State, sha256: Str) -> List<Text> {
   for team in teams {
     invariant every done in teams {
       _rest.has(done) or every id: Text {
-        if state.seats.row((done.0, id))?.team == done.1 { authors.has(id) }
+        if state.seats.row((done.0, id))?.team == done.1
+            or state.departures.row((done.0, done.1, id)) is not none {
+          authors.has(id)
+        }
       }
     }
 
@@ -242,6 +256,10 @@ fn members_of(state: State, team: TeamKey) -> List<Text> {
 }
 
 fn leavers_of(state: State, team: TeamKey) -> List<Text> {
+  claim every id: Text {
+    if state.departures.row((team.0, team.1, id)) is not none { result.has(id) }
+  }
+
   state.departures.all().under(team).keys().map(key => key.2)
 }
 

@@ -64,6 +64,7 @@ spec fn may_add(state: State, key: AssignmentKey) -> Bool {
   state.rounds.row(key.0)?.phase == :exchanging
     and state.is_author(key.0, key.1, seat.team)
     and state.is_safe_to_open(key)
+    and not state.has_opened(key.0, key.2, seat.team)
     and every other: AssignmentKey {
       if other.0 == key.0 and other.2 == seat.team {
         state.assignments.row(other)?.reader_team != key.2

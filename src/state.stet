@@ -164,6 +164,20 @@ pub fn State.seats_of(self, team: TeamKey) -> List<(SeatKey, Seat)> {
 
 // The assignments of one team's dataset whose readers are on the team `reading` now.
 pub fn State.readings(self, round: Int, reading: Str, team: Str) -> List<Assignment> {
+  claim every id: Text {
+    if @seats.row((round, id))?.team == reading
+        and @assignments.row((round, id, team)) is some(row) {
+      any found in result { identical(found, row) }
+    }
+  }
+
+  claim every found in result {
+    any id: Text {
+      @seats.row((round, id))?.team == reading
+        and identical(@assignments.row((round, id, team)), some(found))
+    }
+  }
+
   members = @seats.all_with_key(it => it.team, (round, reading)).keys()
   members.filter_map(((_, id)) => @assignments.get((round, id, team)))
 }
@@ -203,18 +217,24 @@ fn gives_no_own_file(before: State, after: State) -> Bool {
   })
 }
 
+// Nobody who is now on the team that's read has been given the reader's present team's dataset.
+fn State.is_one_way(self, key: AssignmentKey) -> Bool {
+  claim if @is_valid() and @assignments.row(key) is not none { result }
+
+  (round, reader, team) = key
+  @seats.get((round, reader)) is some(seat) and @readings(round, team, seat.team).is_empty()
+}
+
 fn makes_no_swap_with_movers(before: State, after: State) -> Bool {
-  assigned = after.assignments.all_changes(before.assignments, ((round, _, team), _, now) => {
-    assignment = now else return true
-    after.readings(round, team, assignment.reader_team).is_empty()
+  claim if after.is_valid() { result }
+
+  assigned = after.assignments.all_changes(before.assignments, (key, _, now) => {
+    now is none or after.is_one_way(key)
   })
 
   assigned and after.seats.all_changes(before.seats, (key, was, now) => {
-    seat = now else return true
-    was?.team == seat.team or after.assignments.all()
-      .under(key)
-      .keys()
-      .all(((round, _, team)) => { after.readings(round, team, seat.team).is_empty() })
+    was?.team == now?.team
+      or after.assignments.all().under(key).keys().all(each => after.is_one_way(each))
   })
 }
 
@@ -249,9 +269,9 @@ pub State is saved_state.Stored {
       tx.keeps_rule("whoever leaves a team that has handed in stays its author", authors_stay)
     proved require kept_authors_stay
 
-    teams_stay = seats.all_changes(before.seats, ((round, _), was, _) => {
+    teams_stay = seats.all_changes(before.seats, ((round, _), was, now) => {
       team: TeamKey = (round, was?.team else return true)
-      not datasets.has(team) or seats.count_by(it => it.team, team) > 0
+      now?.team == team.1 or not datasets.has(team) or seats.count_by(it => it.team, team) > 0
     })
 
     kept_teams_stay = tx.keeps_rule("a team that has handed in keeps a student", teams_stay)

@@ -2,11 +2,14 @@
 import error
 import json { Json }
 import server/http { Request, Response, SignedIn, Staff }
+import server/members { Members }
 import server/verbs { Verbs }
 import ./access
 import ./accounts
 import ./exchange
-import ./state { database, Seat, State, TeamKey }
+import ./state { database, AssignmentKey, DepartureKey, Seat, SeatKey, State, TeamKey }
+
+part proofs/moving
 
 // Each change works out the round's assignments again, and has to do so in well under a second.
 const max_seats = 500
@@ -18,7 +21,8 @@ pub fn add_routes(edit router: http.Router<Text>) {
 
 // Puts a student on a team, and takes them off any other in that round. It undoes a withdrawal.
 pub fn seat_student(edit state: State, team: TeamKey, student: Str, student_name: Str) {
-  claim if succeeds and (old state).is_valid_outside(team.0) { state.is_valid_outside(team.0) }
+  claim if succeeds and (old state).is_ready_outside(team.0) { state.is_ready_outside(team.0) }
+  claim if succeeds { is_only_reseated(old state, state, team, [student]) }
 
   round = team.0
   _ = state.open_round(round)
@@ -46,14 +50,105 @@ type Clash = own_team | mutual_swap
 // The rule that's broken by what this student has opened, now that they're on this team. Unopened
 // assignments don't matter, since rebalancing moves them out of the way.
 fn clash(state: State, team: TeamKey, student: Str) -> Clash? {
-  (round, own) = team
-  rows = state.assignments.all().under((round, student)).to_list()
-  opened = rows.filter(((_, assignment)) => assignment.receipt is not none).map(((key, _)) => key.2)
-  if opened.has(own) { return :own_team }
+  claim if state.seats.row((team.0, student))?.team == team.1 {
+    (result is not none) == state.has_opened_swap(team.0, student)
+  }
 
-  is_read_back =
-    opened.any(other => state.readings(round, other, own).any(each => each.receipt is not none))
-  if is_read_back { :mutual_swap } else { none }
+  (round, own) = team
+  opened = teams_opened(state, round, student)
+  prove every key: AssignmentKey {
+    if key.0 == round
+        and key.2 == own
+        and state.is_opened(key)
+        and state.seats.row((round, student))?.team == own
+        and state.seats.row((round, key.1)) is some(seat)
+        and opened.has(seat.team) {
+      state.is_swap((round, student, seat.team), key)
+    }
+  }
+
+  if opened.has(own) { return :own_team }
+  if opened.any(other => is_opened_by(state, team, other)) { :mutual_swap } else { none }
+}
+
+fn teams_opened(state: State, round: Int, student: Str) -> List<Text> {
+  claim every team: Text { result.has(team) == state.is_opened((round, student, team)) }
+
+  keys = state.assignments.all().under((round, student)).keys()
+  prove every key: AssignmentKey {
+    keys.has(key)
+      == (key.0 == round and key.1 == student and state.assignments.row(key) is not none)
+  }
+
+  keys.filter(key => state.assignments.get(key)?.receipt is not none).map(key => key.2)
+}
+
+// Whether anyone who is now on the team `reading` has opened this team's dataset.
+fn is_opened_by(state: State, team: TeamKey, reading: Str) -> Bool {
+  claim result == state.has_opened(team.0, reading, team.1)
+
+  state.readings(team.0, reading, team.1).any(assignment => assignment.receipt is not none)
+}
+
+// Returns the students' ids.
+fn seat_all(edit state: State, class: Members, team: TeamKey, names: [Text]) -> List<Text> {
+  claim if succeeds and (old state).is_ready_outside(team.0) { state.is_ready_outside(team.0) }
+  claim if succeeds { is_only_reseated(old state, state, team, result) }
+
+  var seated = List<Text>()
+  for index, name in names {
+    invariant if (old state).is_ready_outside(team.0) { state.is_ready_outside(team.0) }
+    invariant is_only_reseated(old state, state, team, seated)
+
+    student = accounts.find_student(class, name)
+      else fail error.bad_request("students[{index}] isn't in the class", code: "unknown_student")
+    if student.disabled {
+      fail error.conflict("students[{index}] has left the class", code: "left_class")
+    }
+
+    spec earlier = state
+    seat_student(edit state, team, student.id, student.name)
+    proof reseating_goes_on(old state, earlier, state, team, seated, student.id)
+    seated.push(student.id)
+  }
+
+  seated
+}
+
+// A failure leaves some students moved, so it has to end the change.
+fn put_on_team(edit state: State, class: Members, team: TeamKey, names: [Text], now: Moment) {
+  claim if succeeds and (old state).is_valid() { state.is_valid() }
+
+  // A move loses no work.
+  claim identical(state.datasets, (old state).datasets)
+    and identical(state.versions, (old state).versions)
+    and identical(state.checks, (old state).checks)
+  claim every key: AssignmentKey {
+    if (old state).is_opened(key) {
+      identical(state.assignments.row(key), (old state).assignments.row(key))
+    }
+  }
+
+  // Everyone is seated first, so that a request that would empty a team is always told so.
+  seated = seat_all(edit state, class, team, names)
+  for index, student in seated {
+    invariant every done in 0..index { not state.has_opened_swap(team.0, seated[done]) }
+
+    match clash(state, team, student) {
+      some(:own_team) => fail error.conflict(
+        "students[{index}] has opened this team's dataset, and nobody may read their own team's",
+        code: "own_team",
+      )
+      some(:mutual_swap) => fail error.conflict(
+        "students[{index}] has opened the dataset of a team that has opened this one's, so the two would read each other",
+        code: "mutual_swap",
+      )
+      none => {}
+    }
+  }
+
+  prove if (old state).is_valid() { state.is_valid_outside(team.0) }
+  exchange.rebalance(edit state, team.0, now)
 }
 
 pub fn withdraw_student(edit state: State, round: Int, student: Str, now: Moment) {
@@ -79,34 +174,7 @@ data TeamView is Json { team: Text, students: List<Text> }
 fn add_students(teacher: Staff<Text>, request: Request, round: Int, new: NewMembers) -> Response {
   database.write(request, teacher, (state, tx) => {
     team: TeamKey = (round, new.team)
-    var seated = List<Text>()
-    for index, name in new.students {
-      student = accounts.find_student(tx.members, name)
-        else fail error.bad_request("students[{index}] isn't in the class", code: "unknown_student")
-      if student.disabled {
-        fail error.conflict("students[{index}] has left the class", code: "left_class")
-      }
-
-      seat_student(edit state, team, student.id, student.name)
-      seated.push(student.id)
-    }
-
-    // This comes second, so that a request that would empty a team is always told so.
-    for index, student in seated {
-      match clash(state, team, student) {
-        some(:own_team) => fail error.conflict(
-          "students[{index}] has opened this team's dataset, and nobody may read their own team's",
-          code: "own_team",
-        )
-        some(:mutual_swap) => fail error.conflict(
-          "students[{index}] has opened the dataset of a team that has opened this one's, so the two would read each other",
-          code: "mutual_swap",
-        )
-        none => {}
-      }
-    }
-
-    exchange.rebalance(edit state, round, tx.now)
+    put_on_team(edit state, tx.members, team, new.students, tx.now)
     active = state.seats_of(team).filter(((_, seat)) => not seat.is_withdrawn)
     students = active.map(((_, seat)) => seat.student_name).sorted()
     http.json_of(200, TeamView { team: new.team, students })

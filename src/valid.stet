@@ -13,10 +13,14 @@ pub spec fn State.offered_file(self, round: Int, team: Text) -> Text? {
   @file_of((round, team, dataset.latest_version))
 }
 
-// No team that this student is on, in any round, has handed in this file.
+// This student isn't an author of this file in any round, on their present team or one they've
+// left.
 pub spec fn State.is_not_own(self, student: Text, file: Text) -> Bool {
   every key: VersionKey {
-    if @file_of(key) == file { @seats.row((key.0, student))?.team != key.1 }
+    if @file_of(key) == file {
+      @seats.row((key.0, student))?.team != key.1
+        and @departures.row((key.0, key.1, student)) is none
+    }
   }
 }
 
@@ -36,6 +40,43 @@ pub spec fn State.is_safe_to_open(self, key: AssignmentKey) -> Bool {
 
 pub spec fn State.is_waiting(self, key: AssignmentKey) -> Bool {
   @assignments.row(key) is some(assignment) and assignment.receipt is none
+}
+
+pub spec fn State.is_opened(self, key: AssignmentKey) -> Bool {
+  @assignments.row(key)?.receipt is not none
+}
+
+// As the teams are now, each of these readers is on the team that the other reads. That's true of
+// an assignment and itself if it's of its reader's own team.
+pub spec fn State.is_swap(self, one: AssignmentKey, other: AssignmentKey) -> Bool {
+  one.0 == other.0
+    and @assignments.row(one) is not none
+    and @assignments.row(other) is not none
+    and @seats.row((one.0, one.1))?.team == other.2
+    and @seats.row((other.0, other.1))?.team == one.2
+}
+
+// Someone who is on the team `reading` now has opened this team's dataset.
+pub spec fn State.has_opened(self, round: Int, reading: Text, team: Text) -> Bool {
+  any key: AssignmentKey {
+    key.0 == round
+      and key.2 == team
+      and @is_opened(key)
+      and @seats.row((round, key.1))?.team == reading
+  }
+}
+
+// Something that this student has opened is in a swap that no rearranging could end.
+pub spec fn State.has_opened_swap(self, round: Int, student: Text) -> Bool {
+  any one: AssignmentKey {
+    any other: AssignmentKey {
+      one.0 == round
+        and one.1 == student
+        and @is_opened(one)
+        and @is_opened(other)
+        and @is_swap(one, other)
+    }
+  }
 }
 
 // The student is on this team, and it has handed in.
@@ -60,17 +101,17 @@ pub spec fn State.has_distinct_files(self) -> Bool {
   }
 }
 
-// Every reader is on the team that their assignment says, and only waits in a round that's running.
+// Every reader has a seat, and only waits in a round that's running.
 pub spec fn State.has_seated_readers(self) -> Bool {
   every key: AssignmentKey {
     if @assignments.row(key) is some(assignment) {
-      @is_author(key.0, key.1, assignment.reader_team)
+      @seats.row((key.0, key.1)) is not none
         and (assignment.receipt is not none or @rounds.row(key.0)?.phase == :exchanging)
     }
   }
 }
 
-// No two teams read each other in a round.
+// No two teams read each other in a round, going by the teams that the assignments record.
 pub spec fn State.has_no_swap(self) -> Bool {
   every one: AssignmentKey {
     every other: AssignmentKey {
@@ -86,23 +127,44 @@ pub spec fn State.is_consistent(self) -> Bool {
   @has_rounds_in_order() and @has_distinct_files() and @has_seated_readers() and @has_no_swap()
 }
 
-// All that's missing is to rebalance this round.
-pub spec fn State.is_valid_outside(self, round: Int) -> Bool {
+// This assignment records its reader's present team, and could be opened right now.
+pub spec fn State.is_ready(self, key: AssignmentKey) -> Bool {
+  @assignments.row(key) is some(assignment)
+    and @is_author(key.0, key.1, assignment.reader_team)
+    and @is_safe_to_open(key)
+}
+
+// This holds even halfway through moving a round's students.
+pub spec fn State.is_ready_outside(self, round: Int) -> Bool {
   @is_consistent() and every key: AssignmentKey {
-    if key.0 != round and @is_waiting(key) { @is_safe_to_open(key) }
+    if key.0 != round and @is_waiting(key) { @is_ready(key) }
   }
 }
 
-// Every unopened assignment could be opened right now.
-pub spec fn State.is_valid(self) -> Bool {
-  @is_consistent() and every key: AssignmentKey {
-    if @is_waiting(key) { @is_safe_to_open(key) }
+// All that's missing is to rebalance this round.
+pub spec fn State.is_valid_outside(self, round: Int) -> Bool {
+  @is_ready_outside(round) and every one: AssignmentKey {
+    every other: AssignmentKey {
+      if @is_swap(one, other) { one.0 == round and (@is_waiting(one) or @is_waiting(other)) }
+    }
   }
+}
+
+// Every unopened assignment could be opened right now, and no move has made a swap.
+pub spec fn State.is_valid(self) -> Bool {
+  @is_consistent()
+    and (every key: AssignmentKey {
+      if @is_waiting(key) { @is_ready(key) }
+    })
+    and every one: AssignmentKey {
+      every other: AssignmentKey { not @is_swap(one, other) }
+    }
 }
 
 // Since `before`, the open round's unopened assignments may have been rearranged, and that's all.
 pub spec fn State.is_rearranged(self, before: State) -> Bool {
   identical(@seats, before.seats)
+    and identical(@departures, before.departures)
     and identical(@datasets, before.datasets)
     and identical(@versions, before.versions)
     and identical(@checks, before.checks)

@@ -30,15 +30,20 @@ spec fn Exchange.numbers_each_team(self) -> Bool {
   every number, team in @teams { @team_numbers.get(team) == number }
 }
 
-// The team whose dataset was opened may not be given its reader's.
+// The team whose dataset was opened may not be given that of its reader's team, then or now.
 spec fn Exchange.avoids_opened_swaps(self, state: State) -> Bool {
   every key: AssignmentKey {
     if key.0 == @round
         and state.assignments.row(key) is some(opened)
         and opened.receipt is not none
-        and @team_numbers.get(opened.reader_team) is some(reading)
         and @team_numbers.get(key.2) is some(read_team) {
-      @keeps_from(read_team, reading)
+      (if @team_numbers.get(opened.reader_team) is some(reading) {
+        @keeps_from(read_team, reading)
+      })
+        and if state.seats.row((key.0, key.1)) is some(seat)
+            and @team_numbers.get(seat.team) is some(reading) {
+              @keeps_from(read_team, reading)
+            }
     }
   }
 }

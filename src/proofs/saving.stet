@@ -36,7 +36,7 @@ spec fn is_saved(
   assignment = now else return true
   assignment.receipt is none
     and exchange.is_planned(hands, key.1, key.2)
-    and (identical(now, was) or before.is_author(key.0, key.1, assignment.reader_team))
+    and before.is_author(key.0, key.1, assignment.reader_team)
 }
 
 // `after` is what `rebalance` has made of `before`, once it has saved these hands.
@@ -55,6 +55,7 @@ spec fn is_rebalanced(
     and exchange.accepts(hands)
     and identical(after.rounds, before.rounds)
     and identical(after.seats, before.seats)
+    and identical(after.departures, before.departures)
     and identical(after.datasets, before.datasets)
     and identical(after.versions, before.versions)
     and every key: AssignmentKey { is_saved(before, after, exchange, hands, key) }
@@ -68,7 +69,7 @@ proof fn stays_safe(
   key: AssignmentKey,
 ) {
   require is_rebalanced(before, after, exchange, hands)
-  claim if after.is_waiting(key) { after.is_safe_to_open(key) }
+  claim if after.is_waiting(key) { after.is_ready(key) }
 
   prove if after.is_waiting(key) { before.is_safe_to_open(key) }
 }
@@ -88,6 +89,31 @@ proof fn makes_no_swap(
 
   if one.0 == exchange.round and after.is_waiting(one) {
     is_numbered(before, after, exchange, hands, one)
+  }
+}
+
+proof fn makes_no_present_swap(
+  before: State,
+  after: State,
+  exchange: Exchange,
+  hands: [List<Size>],
+  one: AssignmentKey,
+  other: AssignmentKey,
+) {
+  require is_rebalanced(before, after, exchange, hands)
+  claim not after.is_swap(one, other)
+
+  if one.0 == exchange.round and after.is_waiting(one) {
+    is_numbered(before, after, exchange, hands, one)
+  }
+
+  if other.0 == exchange.round and after.is_waiting(other) {
+    is_numbered(before, after, exchange, hands, other)
+  }
+
+  prove if not (one.0 == exchange.round and (after.is_waiting(one) or after.is_waiting(other)))
+      and after.is_swap(one, other) {
+    before.is_swap(one, other)
   }
 }
 
@@ -118,7 +144,7 @@ proof fn saving_makes_valid(before: State, after: State, exchange: Exchange, han
   claim after.is_valid()
 
   prove every key: AssignmentKey {
-    if after.is_waiting(key) { after.is_safe_to_open(key) }
+    if after.is_waiting(key) { after.is_ready(key) }
   } by {
     stays_safe(before, after, exchange, hands, key)
   }
@@ -131,5 +157,11 @@ proof fn saving_makes_valid(before: State, after: State, exchange: Exchange, han
     }
   } by {
     makes_no_swap(before, after, exchange, hands, one, other)
+  }
+
+  prove every one: AssignmentKey {
+    every other: AssignmentKey { not after.is_swap(one, other) }
+  } by {
+    makes_no_present_swap(before, after, exchange, hands, one, other)
   }
 }
