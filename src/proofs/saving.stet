@@ -106,15 +106,6 @@ proof fn makes_no_present_swap(
   if one.0 == exchange.round and after.is_waiting(one) {
     is_numbered(before, after, exchange, hands, one)
   }
-
-  if other.0 == exchange.round and after.is_waiting(other) {
-    is_numbered(before, after, exchange, hands, other)
-  }
-
-  prove if not (one.0 == exchange.round and (after.is_waiting(one) or after.is_waiting(other)))
-      and after.is_swap(one, other) {
-    before.is_swap(one, other)
-  }
 }
 
 // An unopened assignment is one that the planner made, between two different teams.
