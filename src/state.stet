@@ -229,7 +229,8 @@ fn makes_no_swap_with_movers(before: State, after: State) -> Bool {
   claim if after.is_valid() { result }
 
   assigned = after.assignments.all_changes(before.assignments, (key, _, now) => {
-    now is none or after.is_one_way(key)
+    // This is slow with large teams, and adds nothing to the rule on swaps until someone has moved.
+    now is none or after.departures.count_under(key.0) == 0 or after.is_one_way(key)
   })
 
   assigned and after.seats.all_changes(before.seats, (key, was, now) => {

@@ -134,6 +134,7 @@ fn put_on_team(edit state: State, class: Members, team: TeamKey, names: [Text], 
   for index, student in seated {
     invariant every done in 0..index { not state.has_opened_swap(team.0, seated[done]) }
 
+    if seated[..index].has(student) { continue }  // A request may repeat a name thousands of times.
     match clash(state, team, student) {
       some(:own_team) => fail error.conflict(
         "students[{index}] has opened this team's dataset, and nobody may read their own team's",
