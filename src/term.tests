@@ -86,6 +86,19 @@ fn pairs_in(seen: Seen) -> List<Pair> {
 
 fn Term.seat(edit self, student: Str) {
   team = if @rng.below(2) == 0 { @team_of(student) else @pick(teams) } else { @pick(teams) }
+  @put_on(team, student)
+}
+
+// Moves someone who has opened a dataset, where possible to a team that its authors are to read.
+fn Term.move_reader(edit self, pair: Pair) {
+  @open(pair)
+  onward = pairs_in(@seen()).first_where(other => @team_of(other.student) == pair.team)
+    else return @seat(pair.student)
+  if @rng.below(2) == 0 { @open(onward) }
+  @put_on(onward.team, pair.student)
+}
+
+fn Term.put_on(edit self, team: Str, student: Str) {
   reply = form_team(@class.teacher, @round, team, [student])
   if @refusal_to_seat(student, team) is some(code) {
     expect reply.status() == 409 and reply.text_at("error") == code
@@ -260,7 +273,7 @@ fn Term.step(edit self) {
   (student, pair) = (@pick(students), @rng.choice(pairs_in(@seen())))
   teacher = @class.teacher
   match @rng.below(22) {
-    0 | 1 | 20 | 21 => @seat(student)
+    0 | 1 => @seat(student)
     2..=4 => @hand_in(student)
     5..=7 => if pair is some(chosen) { @open(chosen) }
     8 => if pair is some(chosen) { @send_check(chosen.assignment) }
@@ -283,6 +296,7 @@ fn Term.step(edit self) {
       @hour += 1
     }
     16..=18 => @volunteer(student)
+    19 | 20 => if pair is some(chosen) { @move_reader(chosen) }
     else => {
       @reads = 1 + @rng.below(2)
       @readers_wanted = 1 + @rng.below(4)
