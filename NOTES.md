@@ -9,8 +9,9 @@ overrule.
   `mutual_swap` (rule 5). So late in a round, some students can't go to some teams.
 - **Is a moved student still an author of the old team's dataset?** Yes, of every version, even those
   handed in after they left. They're never given it, and reading it is a pairing with them.
-- **Once a student who opened blue's dataset has left red, may blue read red?** No, since red did read
-  blue in this round. Nor may blue read the student's present team. That can leave a dataset short.
+- **Once a student who opened blue's dataset has left red, may blue be given red's?** No, since red
+  did read blue in this round. Nor is blue given that of the student's present team. That can leave a
+  dataset short. A move itself is judged only by the teams as they would then be.
 
 ## Rules that must always hold
 1. I never receive my own team's file, even once I've been moved off that team.

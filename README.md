@@ -67,7 +67,7 @@ Bodies are JSON, and uploads are multipart forms. An error has a code in `error`
 | | `POST /students/:name/invitation` | Invites again, as for a forgotten password |
 | | `DELETE /students/:name` | Shuts the account, and withdraws them from the open round |
 | | `POST /rounds`, `PATCH /rounds/:round` | Creates a round, or changes its settings |
-| | `POST /rounds/:round/teams` | Puts `students` on a `team`, whose name has a-z, 0-9 and - |
+| | `POST /rounds/:round/teams` | Puts or moves `students` onto a `team`, whose name has a-z, 0-9 and - |
 | | `POST /rounds/:round/start` | Hands out what has come in, and from then on what comes late |
 | | `POST /rounds/:round/close` | Ends submissions, and drops unopened assignments |
 | | `GET /rounds/:round/report` | Shows who reads what, and what's short |
@@ -100,6 +100,14 @@ For each short dataset, the report's `why_not` counts the other students who tak
 The search for assignments has a limit, which a round can reach when almost every pair of teams is
 needed. The report's `is_best_possible` is then false, and the constraints still hold.
 
+**Moves.** Until the round closes, the teacher can move a student, even off a team that has handed in.
+The old team keeps its dataset and checks, and the student keeps what they've opened. They're never
+given the dataset that they left, and are an `own_team` in its `why_not`. A request moves everyone
+that it names or nobody. It gets 409 `team_handed_in` if it would empty a team that has handed in,
+`own_team` if a student has opened the new team's dataset, and `mutual_swap` if what's been opened
+would have two teams reading each other. For the last two, the message gives the student's position
+in `students`, from 0.
+
 **The deadline.** An assignment's first check makes it `on_time`, or `late` if it was sent after the
 deadline as that now stands. Without a check it's `pending`, or `overdue` once the deadline has
 passed. From then on a reader counts only if they've sent a check, or opened the dataset less than
@@ -126,14 +134,16 @@ Limits: 500 students in a round, 32 MiB in a file, 20,000 bytes of notes, 100 ve
 
 **Proved** of every route, including the one for extras, taking the store and sign-in libraries on trust:
 - Nobody is assigned their own team, and nobody opens a file that a team of theirs has handed in,
-  or that they've opened before, in any round.
-- In one round, no two teams read each other, and nobody is assigned a team's dataset twice, even
-  in another version.
+  or that they've opened before, in any round. That includes a team that they left after it had
+  handed in.
+- In one round, no two teams read each other. That holds for the teams as they are now, and for those
+  that the readers were on when they opened. So no move puts a reader on the team that they've read.
+- In one round, nobody is assigned a team's dataset twice, even in another version.
 - An opened assignment, a stored version and a check are never changed or removed.
 - Opening records a stored version of the assigned team's dataset, and a check is saved with the
   version that its reader's assignment records.
-- Nobody is moved off a team that has handed in. Only the latest round is open, and a closed one
-  stays closed.
+- No move empties a team that has handed in. Only the latest round is open, and a closed one stays
+  closed.
 
 These are also checked on every change, but it's proved that no route tries to break one. So the
 planner never proposes such an assignment, and no hand-in, opening or extra is refused because of one.
@@ -152,6 +162,11 @@ those whom it should and sends the right bytes is only tested, and so is who cou
 **Proved of the functions that save uploads:** once a hand-in is accepted, its file and notes are
 the team's latest version. Once a check is accepted, its file is stored under the assignment that
 its sender named.
+
+**Proved of the functions that move students:** a move changes no dataset, version, check or opened
+assignment. The test behind `own_team` and `mutual_swap` objects exactly when something that the
+student has opened would break one of those two rules. Which code is sent, that a refusal saves
+nothing, and that other moves are accepted is only tested.
 
 **Proved of the functions behind the report and extras,** for the time that they're given:
 - A dataset's readers are exactly those who count by the rule above, each once.
@@ -185,5 +200,6 @@ others, and that all of its answer is saved, is only tested.
 avoiding recent pairings, balance, statuses, an extra's refusals, the marks, the rest of the report,
 and surviving crashes and disk faults. The planner is compared with trying every plan on small
 classes. Random terms are compared with a plain record of the rules, including each shortage and its
-reasons, each status, each extra and the marks. A scene tries every value of `recent_rounds`.
-test/largest.py runs 500 students, 40 volunteers at once and the largest file through the built server.
+reasons, each status, each extra, each move and the marks. A scene tries every value of
+`recent_rounds`. test/largest.py runs 500 students, 40 volunteers at once, a move of 400 students and
+the largest file through the built server.

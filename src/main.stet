@@ -4,6 +4,8 @@
 // - Someone gets their own team's file or the same file twice, or two teams swap. exchange.stet
 //   keeps those from the planner, and `State.rules` refuses any change that has one. It's proved
 //   that no route tries, since each leaves the rows as valid.stet describes them.
+// - Moving a student does one of those, or loses work. teams.stet records whom a team has lost, and
+//   refuses a move that clashes with what's been opened. It has claims about both.
 // - An opened assignment changes, or a check comes loose from its version. `State.rules` refuses
 //   those too, and it's proved that no route tries.
 // - A short dataset goes unreported, or an extra goes to one that isn't short. report.stet and
