@@ -164,9 +164,9 @@ the team's latest version. Once a check is accepted, its file is stored under th
 its sender named.
 
 **Proved of the functions that move students:** a move changes no dataset, version, check or opened
-assignment. The test behind `own_team` and `mutual_swap` objects exactly when something that the
-student has opened would break one of those two rules. Which code is sent, that a refusal saves
-nothing, and that other moves are accepted is only tested.
+assignment. They find a clash exactly when the student has opened the new team's dataset, or that of a
+team which has opened it. Which code is then sent, that a refusal saves nothing, and that other moves
+are accepted is only tested.
 
 **Proved of the functions behind the report and extras,** for the time that they're given:
 - A dataset's readers are exactly those who count by the rule above, each once.
