@@ -133,23 +133,26 @@ Limits: 500 students in a round, 32 MiB in a file, 20,000 bytes of notes, 100 ve
 ## What's proved, checked and tested
 
 **Proved** of every route, including the one for extras, taking the store and sign-in libraries on trust:
-- Nobody is assigned their own team, and nobody opens a file that a team of theirs has handed in,
-  or that they've opened before, in any round. That includes a team that they left after it had
-  handed in.
-- In one round, no two teams read each other. That holds for the teams as they are now, and for those
-  that the readers were on when they opened. So no move puts a reader on the team that they've read.
+- Nobody is assigned their own team's dataset, or is moved to a team whose dataset they've opened in
+  that round.
+- Nobody opens a file that their team in any round has handed in, or one that they've opened before.
+  A team that they were moved off still counts as theirs, but only if it had handed in by then.
+- In one round, no two teams read each other. That holds if every reader is counted on their present
+  team, and also if every reader is counted on the team that they were on when they opened.
 - In one round, nobody is assigned a team's dataset twice, even in another version.
 - An opened assignment, a stored version and a check are never changed or removed.
-- Opening records a stored version of the assigned team's dataset, and a check is saved with the
-  version that its reader's assignment records.
+- Opening fixes an assignment to one version of its dataset, and each check is saved with that
+  version. That it's the latest version at the time is only tested.
 - No move empties a team that has handed in. Only the latest round is open, and a closed one stays
   closed.
 
-These are also checked on every change, but it's proved that no route tries to break one. So the
-planner never proposes such an assignment, and no hand-in, opening or extra is refused because of one.
-The proofs stop here:
-- They know a file by its stored SHA-256. That this is the hash of the bytes that are sent is only
-  tested.
+These are also checked on every change, but it's proved that no route tries to break one. So no
+hand-in, opening or extra is refused by that check. The proofs stop here:
+- They're about teams, and not people. After a move, a student can be given the dataset that their new
+  teammate handed in for another team, and two students can check each other's work. Nothing prevents
+  either (see REVIEWS.md).
+- They know a file by its stored SHA-256, so a copy with one byte changed is another file. That this
+  is the hash of the bytes that are sent is only tested.
 - They're about data that this server has saved, starting from an empty folder.
 - They don't say that anyone is given anything, or that a request can't fail for another reason.
   That valid requests are accepted is only tested.
@@ -164,9 +167,13 @@ the team's latest version. Once a check is accepted, its file is stored under th
 its sender named.
 
 **Proved of the functions that move students:** a move changes no dataset, version, check or opened
-assignment. They find a clash exactly when the student has opened the new team's dataset, or that of a
-team which has opened it. Which code is then sent, that a refusal saves nothing, and that other moves
-are accepted is only tested.
+assignment. They find a reason to refuse with `own_team` or `mutual_swap` in exactly these cases:
+- The student has opened the new team's dataset.
+- The student has opened another team's dataset, and someone who is on that team now has opened the
+  new team's.
+
+Which code is sent, that a refusal saves nothing, and that any other valid request moves everyone whom
+it names is only tested.
 
 **Proved of the functions behind the report and extras,** for the time that they're given:
 - A dataset's readers are exactly those who count by the rule above, each once.
@@ -186,15 +193,16 @@ volunteers can't both fill one gap, is only tested.
 - A reader's view of their check doesn't depend on which team or which version had the file, and
   a team's view of a check doesn't depend on which reader it's recorded under.
 
-It's also proved that the planner gets the teams in the order of their lots. That lots and names
-are random, and that the routes send these views and no more, is only tested. So anonymity as a
-whole is only tested: one student's replies are compared byte for byte in two classes, which differ
-in who sent each file and check, and in when and how often they handed in. How long a reply takes
-isn't compared, and nor is when a check was sent, which its team is told.
+Each team draws a number when it first hands in, and it's proved that the teams are lined up for the
+hand-out by those numbers. That the numbers and the neutral names are random, and that the routes send
+these replies and no more, is only tested. So anonymity as a whole is only tested: one student's
+replies are compared byte for byte in two classes, which differ in who sent each file and check, and
+in when and how often they handed in. How long a reply takes isn't compared, and nor is when a check
+was sent, which its team is told.
 
-**Proved of the planner:** however soon its search stops, a student who lacks a dataset couldn't be
-given any other without a swap or one of the obstacles that it was told of. That it's told of no
-others, and that all of its answer is saved, is only tested.
+**Proved of the planner,** which decides who reads what: however soon its search stops, it leaves a
+student short of their share only if every other dataset is barred to them or would make a swap.
+That it's told the right shares and bars, and that all of its answer is saved, is only tested.
 
 **Only tested:** that a withdrawn dataset isn't handed out and a withdrawn student is given nothing,
 avoiding recent pairings, balance, statuses, an extra's refusals, the marks, the rest of the report,
