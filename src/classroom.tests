@@ -208,3 +208,28 @@ pub fn Class.marks_of(self, student: Str, round: Int = 1) -> Text {
   sheet = @teacher.get("/rounds/{round}/marks").body
   sheet.lines().first_where(row => row.starts_with("{student},")) else panic("they have no row")
 }
+
+// Ann and Al are on red, Bo is on blue and Cy is on green. Each team has handed in "TEAM's data".
+pub fn three_teams(settings: Str = `{"title":"Heights"}`) -> Class {
+  class = Class(settings, [("red", ["ann", "al"]), ("blue", ["bo"]), ("green", ["cy"])])
+  for (name, team) in [("ann", "red"), ("bo", "blue"), ("cy", "green")] {
+    class.hand_in_for(team, name)
+  }
+
+  class
+}
+
+pub fn Class.hand_in_for(self, team: Str, student: Str, round: Int = 1) {
+  expect hand_in(@student(student), round, team, "{team}'s data").status() == 200
+}
+
+pub fn Class.put_on(self, team: Str, students: [Str], round: Int = 1) {
+  expect form_team(@teacher, round, team, students).status() == 200
+}
+
+// The reasons that the report gives for a short dataset, in the order of their names.
+pub fn Class.why_not(self, team: Str, round: Int = 1) -> List<(Text, Int)> {
+  short = @report(round).short_datasets.first_where(dataset => dataset.team == team)
+    else panic("the dataset isn't short")
+  short.why_not.map((reason, count) => (reason, count)).sorted()
+}

@@ -1,27 +1,9 @@
 // Moving a student off a team that has handed in.
 import tasks
 import server/scenarios { Reply, kill, start, stored_rows }
-import ./classroom { Class, form_team, hand_in, with_server }
+import ./classroom { Class, form_team, hand_in, three_teams, with_server }
 
 with scenarios
-
-// Ann and Al are on red, Bo is on blue and Cy is on green. Each team has handed in "TEAM's data".
-fn three_teams(settings: Str = `{"title":"Heights"}`) -> Class {
-  class = Class(settings, [("red", ["ann", "al"]), ("blue", ["bo"]), ("green", ["cy"])])
-  for (name, team) in [("ann", "red"), ("bo", "blue"), ("cy", "green")] {
-    class.hand_in_for(team, name)
-  }
-
-  class
-}
-
-fn Class.hand_in_for(self, team: Str, student: Str, round: Int = 1) {
-  expect hand_in(@student(student), round, team, "{team}'s data").status() == 200
-}
-
-fn Class.put_on(self, team: Str, students: [Str], round: Int = 1) {
-  expect form_team(@teacher, round, team, students).status() == 200
-}
 
 // The reply to a move that's refused, which has to leave the store as it was.
 fn Class.refused_move(self, team: Str, students: [Str]) -> Reply {
@@ -34,13 +16,6 @@ fn Class.refused_move(self, team: Str, students: [Str]) -> Reply {
 // What the first round's report says of each team's dataset and students.
 fn Class.teams(self) -> List<Text> {
   @report().teams.map(team => "{team.team} {team.dataset.name}: {team.students.join(" ")}")
-}
-
-// The reasons that the report gives for a short dataset, in the order of their names.
-fn Class.why_not(self, team: Str, round: Int = 1) -> List<(Text, Int)> {
-  short = @report(round).short_datasets.first_where(dataset => dataset.team == team)
-    else panic("the dataset isn't short")
-  short.why_not.map((reason, count) => (reason, count)).sorted()
 }
 
 const red = "/rounds/1/teams/red"

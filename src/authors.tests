@@ -1,0 +1,103 @@
+// Who is kept from a dataset because of its authors, who needn't all be on its team now.
+import server/scenarios
+import ./classroom { Class, enroll, hand_in, three_teams, with_server }
+
+with scenarios
+
+// The three teams read in a ring. This returns the student who is given red's dataset and their
+// team, and then the same for the dataset that red is given.
+fn Class.ring(self) -> (Text, Text, Text, Text) {
+  if @team_read_by("bo") == "red" {
+    ("bo", "blue", "cy", "green")
+  } else {
+    ("cy", "green", "bo", "blue")
+  }
+}
+
+// Opens and checks all of a student's assignments, takes and checks extras until there are none,
+// and returns all the files that they have.
+fn Class.read_everything(self, student: Str) -> List<Text> {
+  client = @student(student)
+  loop {
+    name = @assignments(student).first_where(each => @reported(each).checks.is_empty()) else {
+      extra = @volunteer(student)
+      if extra.status() == 201 { continue }
+      expect extra.text_at("error") == "nothing_needed"
+      return @assignments(student).map(each => client.get("/assignments/{each}/data").body)
+    }
+
+    expect client.post("/assignments/{name}/open", "").status() == 200
+    expect @send_check_of(student, name, "looks right").status() == 201
+  }
+}
+
+test "a student isn't given the work of a new teammate, even one who withdraws" {
+  with_server(() => {
+    class = three_teams()
+    class.start()
+    (reader, team, other, other_team) = class.ring()
+    expect class.download("al") == "{other_team}'s data"
+    class.put_on(team, ["ann"])
+    expect class.assignments("ann").is_empty() and class.assignments(reader).is_empty()
+    expect class.team_read_by(other) == team
+    expect class.report().short_datasets.any(short => short.team == "red" and short.readers == 0)
+    expect class.why_not("red") == [("mutual_swap", 1), ("own_team", 3)]
+
+    expect class.student("ann").delete("/rounds/1/students/ann").status() == 204
+    expect not class.read_everything(reader).has("red's data")
+  })
+}
+
+test "an extra isn't a teammate's work, and what was opened before they joined stays" {
+  with_server(() => {
+    var class = Class(`{"title":"Heights","readers_wanted":9}`, [
+      ("red", ["ann", "al"]),
+      ("green", ["cy"]),
+      ("pink", ["di"]),
+    ])
+
+    senders = [("red", "ann"), ("green", "cy"), ("pink", "di")]
+    for (team, name) in senders { class.hand_in_for(team, name) }
+    class.start()
+    for name in ["ann", "al", "cy", "di"] { _ = class.download(name) }
+
+    // Which dataset Bo gets first would go by chance, so the others are withdrawn until he has it.
+    first = each("red", "green", "pink")
+    for (team, _) in senders.filter(sender => sender.0 != first) {
+      expect class.teacher.delete("/rounds/1/teams/{team}/dataset").status() == 204
+    }
+
+    class.students["bo"] = enroll(class.teacher, "bo")
+    class.put_on("blue", ["bo"])
+    class.hand_in_for("blue", "bo")
+    expect class.download("bo") == "{first}'s data"
+    id = class.send_check("bo", "looks right").text_at("id")
+    for (team, name) in senders { class.hand_in_for(team, name) }
+
+    class.put_on("blue", ["ann"])
+    files = class.read_everything("bo")
+    expect files.has("green's data") and files.has("pink's data")
+    expect files.has("red's data") == (first == "red")
+    expect class.student("al").get("/rounds/1/teams/red/checks").contains(id) == (first == "red")
+  })
+}
+
+test "a file that comes back in a later round isn't given to its author's teammate" {
+  with_server(() => {
+    var class = three_teams()
+    class.start()
+    for name in ["di", "ed"] { class.students[name] = enroll(class.teacher, name) }
+    settings = `{"title":"Again","reads_per_student":5,"readers_wanted":9}`
+    class.next_round(2, settings, ["cy", "di", "ed"])
+    class.put_on("red", ["al"], 2)
+    class.put_on("blue", ["ann", "bo"], 2)
+    class.hand_in_for("red", "al", 2)
+    expect hand_in(class.student("bo"), 2, "blue", "blue's new data").status() == 200
+    class.hand_in_new(["cy", "di", "ed"], 2)
+    class.start(2)
+
+    red = class.report(2).teams.first_where(team => team.team == "red") else panic("red is gone")
+    expect not red.readers.any(row => ["ann", "bo"].has(row.student))
+    expect class.why_not("red", 2).has(("own_team", 3))
+  })
+}
