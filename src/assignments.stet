@@ -21,11 +21,11 @@ pub fn add_routes(edit router: http.Router<Text>) {
 fn mark_opened(edit state: State, viewer: Viewer, name: Str, now: Moment) {
   claim if succeeds and (old state).is_valid() { state.is_valid() }
 
-  // The file isn't one that the reader's team handed in, and this is their only receipt for it.
+  // The reader has no tie to the file, and this is their only receipt for it.
   claim if succeeds and (old state).is_valid() {
     every key: AssignmentKey {
       if (old state).is_waiting(key) and state.assignments.row(key)?.receipt is some(receipt) {
-        state.is_not_own(key.1, receipt.sha256)
+        state.is_impartial(key, receipt.sha256)
           and state.assignments.count_by(it => it.received, (receipt.sha256, key.1)) == 1
       }
     }

@@ -78,7 +78,7 @@ fn add(edit state: State, key: AssignmentKey, name: Str, now: Moment) {
   claim if (old state).is_valid() { state.is_valid_outside(key.0) }
   claim state.assignments.differs_only_at((old state).assignments, key)
   claim state.assignments.row(key)?.receipt is some(receipt)
-    and state.is_not_own(key.1, receipt.sha256)
+    and state.is_impartial(key, receipt.sha256)
     and state.assignments.rows_with(it => it.received, (receipt.sha256, key.1)).size() <= 1
 
   (round, reader, team) = key
@@ -100,8 +100,8 @@ fn add(edit state: State, key: AssignmentKey, name: Str, now: Moment) {
 fn give(edit state: State, viewer: Viewer, round: Int, now: Moment) -> Text {
   claim if succeeds and (old state).is_valid() { state.is_valid() }
 
-  // The file isn't one that the reader's team handed in, and this is their only receipt for it.
-  claim if succeeds { state.has_opened_no_own_file(old state) }
+  // The reader has no tie to the file, and this is their only receipt for it.
+  claim if succeeds { state.has_opened_impartially(old state) }
   claim if succeeds {
     every key: AssignmentKey {
       if (old state).assignments.row(key)?.receipt is none
@@ -130,7 +130,7 @@ fn give(edit state: State, viewer: Viewer, round: Int, now: Moment) -> Text {
   exchange.rebalance(edit state, round, now)
   proof same_receipts(added, state, file, key.1)
   prove state.assignments.row(key)?.receipt is some(receipt)
-    and state.is_not_own(key.1, receipt.sha256)
+    and state.is_impartial(key, receipt.sha256)
     and state.assignments.rows_with(it => it.received, (receipt.sha256, key.1)).size() <= 1
 
   name

@@ -162,6 +162,14 @@ pub fn State.seats_of(self, team: TeamKey) -> List<(SeatKey, Seat)> {
   @seats.all_with_key(it => it.team, team).to_list()
 }
 
+// The ids of a dataset's authors, who are its team and anyone who left that after it had handed in.
+pub fn State.authors(self, team: TeamKey) -> List<Text> {
+  claim every id: Text { result.has(id) == @worked_on(team.0, id, team.1) }
+
+  members = @seats.all_with_key(it => it.team, team).keys().map(key => key.1)
+  members + @departures.all().under(team).keys().map(key => key.2)
+}
+
 // The assignments of one team's dataset whose readers are on the team `reading` now.
 pub fn State.readings(self, round: Int, reading: Str, team: Str) -> List<Assignment> {
   claim every id: Text {
@@ -206,13 +214,25 @@ pub fn State.checks_of(self, key: AssignmentKey) -> List<(Text, Check)> {
 }
 
 fn gives_no_own_file(before: State, after: State) -> Bool {
-  claim if after.has_opened_no_own_file(before) { result }
+  claim if after.has_opened_impartially(before) { result }
 
   after.assignments.all_changes(before.assignments, ((_, reader, _), _, now) => {
     receipt = now?.receipt else return true
     after.versions_with(receipt.sha256).all(((round, team, _)) => {
       after.seats.get((round, reader))?.team != team
         and not after.departures.has((round, team, reader))
+    })
+  })
+}
+
+fn gives_no_teammates_file(before: State, after: State) -> Bool {
+  claim if after.has_opened_impartially(before) { result }
+
+  after.assignments.all_changes(before.assignments, ((round, reader, _), _, now) => {
+    receipt = now?.receipt else return true
+    seat = after.seats.get((round, reader)) else return true
+    after.versions_with(receipt.sha256).all(key => {
+      after.authors((key.0, key.1)).all(id => after.seats.get((round, id))?.team != seat.team)
     })
   })
 }
@@ -328,9 +348,12 @@ pub State is saved_state.Stored {
       tx.keeps_rule("a receipt names a stored version of that team's dataset", true_receipts)
     proved require kept_true_receipts
 
-    // These two go by the bytes, since a file can come back in a later round.
+    // These three go by the bytes, since a file can come back in a later round.
     never_own_file = gives_no_own_file(before, after)
     tx.guard_rule("nobody receives a file that a team of theirs handed in", never_own_file)
+
+    never_teammates_file = gives_no_teammates_file(before, after)
+    tx.guard_rule("nobody receives the work of someone on their team", never_teammates_file)
 
     never_twice = assignments.all_changes(before.assignments, ((_, reader, _), _, now) => {
       receipt = now?.receipt else return true
@@ -361,6 +384,7 @@ pub State is saved_state.Stored {
       proved require if before.is_valid() { no_swaps }
       proved require if before.is_valid() { no_moved_swaps }
       proved require if before.is_valid() { never_own_file }
+      proved require if before.is_valid() { never_teammates_file }
       proved require if before.is_valid() { never_twice }
     }
   }

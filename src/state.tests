@@ -195,3 +195,15 @@ test "a file that comes back in a later round doesn't go to its author or its re
   expect refusal(before, state => open(edit state, key, 2, "owl data"))
     == "nobody receives a file that a team of theirs handed in"
 }
+
+test "nobody receives the work of someone on their team" {
+  var before = class()
+  seat(edit before, 1, "al", "wrens")
+  assign(edit before, 1, "ann", "owls", "wrens")
+  move_off(edit before, "al", "wrens", "larks")
+  expect refusal(before, state => open(edit state, ann_reads_wrens, 1, "wren data")) is none
+
+  seat(edit before, 1, "al", "owls")
+  expect refusal(before, state => open(edit state, ann_reads_wrens, 1, "wren data"))
+    == "nobody receives the work of someone on their team"
+}

@@ -159,8 +159,13 @@ fn Term.is_author(self, student: Str, contents: Str) -> Bool {
   )
 }
 
+// The student wrote this file, or someone who is on their team did.
+fn Term.is_teams_work(self, student: Str, contents: Str) -> Bool {
+  students.any(mate => @team_of(mate) == @team_of(student) and @is_author(mate, contents))
+}
+
 fn Term.knows_file(self, student: Str, contents: Str) -> Bool {
-  @is_author(student, contents)
+  @is_teams_work(student, contents)
     or @downloads.any((_, got) => got.student == student and got.upload.contents == contents)
 }
 
@@ -433,7 +438,7 @@ fn Term.why_not(self, pairs: [Pair], student: Str, team: Str) -> Text {
   swaps = pairs.filter(pair => @reads_for(pair, team) and @team_of(student) == pair.team)
   opened = @share(pairs, student).count(pair => @downloads.has(pair.assignment))
   if pairs.any(pair => pair.student == student and pair.team == team) { return "no_check" }
-  if @is_author(student, contents) { return "own_team" }
+  if @is_teams_work(student, contents) { return "own_team" }
   if @knows_file(student, contents) { return "already_received" }
   if swaps.any(pair => @downloads.has(pair.assignment)) { return "mutual_swap" }
   if @read_recently(student, team) { return "recent_pairing" }

@@ -13,13 +13,24 @@ pub spec fn State.offered_file(self, round: Int, team: Text) -> Text? {
   @file_of((round, team, dataset.latest_version))
 }
 
+// The student is an author of this team's dataset: they're on it, or left after it had handed in.
+pub spec fn State.worked_on(self, round: Int, student: Text, team: Text) -> Bool {
+  @seats.row((round, student))?.team == team or @departures.row((round, team, student)) is not none
+}
+
 // This student isn't an author of this file in any round, on their present team or one they've
 // left.
 pub spec fn State.is_not_own(self, student: Text, file: Text) -> Bool {
   every key: VersionKey {
-    if @file_of(key) == file {
-      @seats.row((key.0, student))?.team != key.1
-        and @departures.row((key.0, key.1, student)) is none
+    if @file_of(key) == file { not @worked_on(key.0, student, key.1) }
+  }
+}
+
+// Nobody who is now on this student's team is an author of this file, even if they've withdrawn.
+pub spec fn State.is_not_teammates(self, round: Int, student: Text, file: Text) -> Bool {
+  every mate: Text {
+    if @seats.row((round, mate)) is some(seat) and @seats.row((round, student))?.team == seat.team {
+      @is_not_own(mate, file)
     }
   }
 }
@@ -31,10 +42,15 @@ pub spec fn State.is_not_received(self, student: Text, file: Text) -> Bool {
   }
 }
 
-// Opening this assignment now would keep both of SPEC.md's promises about files.
+// This assignment's reader has no tie to the people behind this file.
+pub spec fn State.is_impartial(self, key: AssignmentKey, file: Text) -> Bool {
+  @is_not_own(key.1, file) and @is_not_teammates(key.0, key.1, file)
+}
+
+// Opening this assignment now would give its reader a new file, which they have no tie to.
 pub spec fn State.is_safe_to_open(self, key: AssignmentKey) -> Bool {
   @offered_file(key.0, key.2) is some(file)
-    and @is_not_own(key.1, file)
+    and @is_impartial(key, file)
     and @is_not_received(key.1, file)
 }
 
@@ -182,11 +198,11 @@ pub spec fn State.is_rearranged(self, before: State) -> Bool {
     }
 }
 
-// Since `before`, nobody has opened a file that a team of theirs handed in.
-pub spec fn State.has_opened_no_own_file(self, before: State) -> Bool {
+// Since `before`, nobody has opened a file that they have a tie to.
+pub spec fn State.has_opened_impartially(self, before: State) -> Bool {
   every key: AssignmentKey {
     if @assignments.row(key) is some(row) and row.receipt is some(receipt) {
-      identical(before.assignments.row(key), some(row)) or @is_not_own(key.1, receipt.sha256)
+      identical(before.assignments.row(key), some(row)) or @is_impartial(key, receipt.sha256)
     }
   }
 }
