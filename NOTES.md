@@ -28,6 +28,8 @@ overrule.
    loses my check.
 10. A move loses no work: every version and check is still there afterwards.
 11. A refused request moves nobody.
+12. I'm never given the work of someone who is on my team, even if they've withdrawn. That's any
+    file that rule 1 keeps from them.
 
 ## Other rules
 - One server is one class, and one round is open at a time.
@@ -40,7 +42,7 @@ overrule.
 - Two teams can't hand in the same file in one round, even if the first has replaced it. So a file
   that the teacher hands in for the wrong team can't go to the right one.
 - A teammate is whoever is on your team in this round. You may read last round's teammates, or a team
-  that you were moved off before it handed in, unless a team of yours has handed in that file.
+  that you were moved off before it handed in, unless that file is your work or a teammate's.
 - Timing may hint at who is at the other end. A team is told when each check was sent, and the last
   student to open, or a volunteer, is likely to get a late team's dataset.
 - A person's 1 GiB is for all rounds, and nothing frees it. Each version counts in full, even if only
@@ -70,8 +72,8 @@ overrule.
   and check what they opened. They count as a reader only once they've sent a check. Putting them
   on any team undoes the withdrawal.
 - A student can join a team or be moved until the round closes, any number of times. What was opened
-  before they joined stays, even if it would now be a recent pairing, or they opened the same bytes in
-  an earlier round.
+  before they joined stays, even if it would now be a recent pairing or a teammate's work, or they
+  opened the same bytes in an earlier round.
 - A moved student has the new team's dataset and checks, and loses the old team's, which keeps them
   all. What they opened stays theirs, and counts as it did.
 - A team that has handed in keeps at least one student, withdrawn or not.

@@ -208,10 +208,11 @@ fn Exchange.bar(edit self, id: Str, dataset: Size, obstacle: Obstacle) {
 
 // A file may be handed in again in a later round, when the teams are different.
 fn Exchange.bar_known_file(edit self, state: State, dataset: Size) {
+  proved require @has_seats_of(state)
   claim @narrows(old self) and @is_safe(state, dataset)
 
   sha256 = state.latest_version((@round, @teams[dataset])).1.upload.file.sha256
-  @bar_all(authors_of(state, sha256), dataset, :own_team)
+  @bar_all(teammates_of(state, @round, authors_of(state, sha256)), dataset, :own_team)
   @bar_all(readers_of(state, sha256), dataset, :already_received)
 }
 
@@ -229,22 +230,22 @@ fn authors_of(state: State, sha256: Str) -> List<Text> {
     if state.file_of(key) == sha256 { teams.has((key.0, key.1)) }
   }
 
-  var authors = List<Text>()
-  for team in teams {
-    invariant every done in teams {
-      _rest.has(done) or every id: Text {
-        if state.seats.row((done.0, id))?.team == done.1
-            or state.departures.row((done.0, done.1, id)) is not none {
-          authors.has(id)
-        }
+  teams.keys().flat_map(team => state.authors(team))
+}
+
+// Everyone who is on a team with one of these students in this round, including themselves.
+fn teammates_of(state: State, round: Int, ids: [Text]) -> List<Text> {
+  claim every id in ids {
+    every mate: Text {
+      if state.seats.row((round, id)) is some(seat)
+          and state.seats.row((round, mate))?.team == seat.team {
+        result.has(mate)
       }
     }
-
-    authors.append(members_of(state, team))
-    authors.append(leavers_of(state, team))
   }
 
-  authors
+  teams = Set.of(ids.filter_map(id => state.seats.get((round, id))?.team))
+  teams.keys().flat_map(team => members_of(state, (round, team)))
 }
 
 fn members_of(state: State, team: TeamKey) -> List<Text> {
@@ -253,14 +254,6 @@ fn members_of(state: State, team: TeamKey) -> List<Text> {
   }
 
   state.seats_of(team).map(((key, _)) => key.1)
-}
-
-fn leavers_of(state: State, team: TeamKey) -> List<Text> {
-  claim every id: Text {
-    if state.departures.row((team.0, team.1, id)) is not none { result.has(id) }
-  }
-
-  state.departures.all().under(team).keys().map(key => key.2)
 }
 
 fn readers_of(state: State, sha256: Str) -> List<Text> {
