@@ -1,4 +1,6 @@
 // Who is kept from a dataset because of its authors, who needn't all be on its team now.
+import random
+import tasks
 import server/scenarios
 import ./classroom { Class, enroll, hand_in, three_teams, with_server }
 
@@ -99,5 +101,97 @@ test "a file that comes back in a later round isn't given to its author's teamma
     red = class.report(2).teams.first_where(team => team.team == "red") else panic("red is gone")
     expect not red.readers.any(row => ["ann", "bo"].has(row.student))
     expect class.why_not("red", 2).has(("own_team", 3))
+  })
+}
+
+test "a moved student isn't given the work of someone who has opened theirs" {
+  with_server(() => {
+    class = three_teams()
+    class.start()
+    (reader, team, _, _) = class.ring()
+    expect class.download(reader) == "red's data"
+    class.put_on("pink", ["ann"])
+    class.hand_in_for("pink", "ann")
+    if each(false, true) {
+      expect class.teacher.delete("/rounds/1/teams/red/dataset").status() == 204
+    }
+
+    expect class.teacher.patch("/rounds/1", `{"reads_per_student":5}`).status() == 200
+    if each(false, true) {
+      expect class.teacher.patch("/rounds/1", `{"readers_wanted":9}`).status() == 200
+    }
+
+    expect not class.read_everything("ann").has("{team}'s data")
+  })
+}
+
+// Ann has left red for pink. Each dataset needs one reader, so she is given green's and Cy red's.
+fn class_with_a_waiting_swap() -> Class {
+  class =
+    Class(`{"title":"Heights","readers_wanted":1}`, [("red", ["ann", "al"]), ("green", ["cy"])])
+  class.hand_in_for("red", "ann")
+  class.hand_in_for("green", "cy")
+  class.put_on("pink", ["ann"])
+  class.hand_in_for("pink", "ann")
+  class.start()
+  expect class.team_read_by("ann") == "green" and class.team_read_by("cy") == "red"
+  class
+}
+
+test "two students may wait for each other's work, until one of them opens it" {
+  with_server(() => {
+    class = class_with_a_waiting_swap()
+    (first, second) = each(("ann", "cy"), ("cy", "ann"))
+    name = class.assignments(second)[0]
+    _ = class.download(first)
+    expect class.student(second).post("/assignments/{name}/open", "").status() == 404
+    expect class.assignments(second).is_empty()
+    if first == "ann" {
+      expect class.why_not("red") == [("mutual_swap", 1), ("own_team", 2)]
+    } else {
+      expect class.why_not("green") == [("mutual_swap", 2), ("own_team", 1)]
+    }
+  })
+}
+
+test "when two students open each other's work at once, only one of them gets it" {
+  with_server(() => {
+    class = class_with_a_waiting_swap()
+    (anns, cys) = (class.assignments("ann")[0], class.assignments("cy")[0])
+    (one, other) = simulate(
+      only: [],
+      () => tasks.all(
+        () => class.student("ann").post("/assignments/{anns}/open", ""),
+        () => class.student("cy").post("/assignments/{cys}/open", ""),
+      ),
+    )
+
+    expect (one.status(), other.status()) is (200, 404) | (404, 200)
+  })
+}
+
+test "in whatever order everyone opens, no two students get each other's work" (seed: u32) {
+  with_server(() => {
+    class = three_teams(`{"title":"Heights","reads_per_student":5}`)
+    class.put_on("pink", ["ann"])
+    class.hand_in_for("pink", "ann")
+    class.start()
+
+    var rng = random.new(seed), got = Set<(Text, Text)>()
+    loop {
+      waiting = class.report().teams
+        .flat_map(team => { team.readers.filter(row => row.opened_version is none) })
+
+      row = rng.choice(waiting) else break
+      (client, path) = (class.student(row.student), "/assignments/{row.assignment}")
+      expect client.post("{path}/open", "").status() == 200
+      _ = got.add((row.student, client.get("{path}/data").body))
+    }
+
+    for (student, team) in [("cy", "green"), ("bo", "blue")] {
+      if got.has(("ann", "{team}'s data")) {
+        expect not got.has((student, "red's data")) and not got.has((student, "pink's data"))
+      }
+    }
   })
 }
