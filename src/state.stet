@@ -170,6 +170,19 @@ pub fn State.authors(self, team: TeamKey) -> List<Text> {
   members + @departures.all().under(team).keys().map(key => key.2)
 }
 
+// The assignments in which an author of this one's dataset reads the work of this one's reader.
+pub fn State.reciprocals(self, key: AssignmentKey) -> List<AssignmentKey> {
+  claim every other: AssignmentKey {
+    result.has(other) == (@assignments.row(other) is not none and @are_reciprocal(key, other))
+  }
+
+  (round, reader, team) = key
+  theirs = @authors((round, team)).flat_map(id => @assignments.all().under((round, id)).keys())
+  theirs.filter(other => {
+    @seats.get((round, reader))?.team == other.2 or @departures.has((round, other.2, reader))
+  })
+}
+
 // The assignments of one team's dataset whose readers are on the team `reading` now.
 pub fn State.readings(self, round: Int, reading: Str, team: Str) -> List<Assignment> {
   claim every id: Text {
@@ -234,6 +247,15 @@ fn gives_no_teammates_file(before: State, after: State) -> Bool {
     after.versions_with(receipt.sha256).all(key => {
       after.authors((key.0, key.1)).all(id => after.seats.get((round, id))?.team != seat.team)
     })
+  })
+}
+
+fn opens_no_reciprocal(before: State, after: State) -> Bool {
+  claim if after.has_opened_impartially(before) { result }
+
+  after.assignments.all_changes(before.assignments, (key, _, now) => {
+    now?.receipt is none
+      or after.reciprocals(key).all(other => after.assignments.get(other)?.receipt is none)
   })
 }
 
@@ -334,6 +356,10 @@ pub State is saved_state.Stored {
     no_moved_swaps = makes_no_swap_with_movers(before, after)
     tx.guard_rule("as the teams are now, none reads itself or its reader", no_moved_swaps)
 
+    // Those two are about teams, and a moved student is an author for more than one.
+    no_student_swaps = opens_no_reciprocal(before, after)
+    tx.guard_rule("nobody opens the work of someone who has opened theirs", no_student_swaps)
+
     opened_stay =
       assignments.all_old_rows(before.assignments, assignment => assignment.receipt is none)
     kept_opened_stay = tx.keeps_rule("an opened assignment never changes", opened_stay)
@@ -383,6 +409,7 @@ pub State is saved_state.Stored {
       proof reverse_links_are_empty(after)
       proved require if before.is_valid() { no_swaps }
       proved require if before.is_valid() { no_moved_swaps }
+      proved require if before.is_valid() { no_student_swaps }
       proved require if before.is_valid() { never_own_file }
       proved require if before.is_valid() { never_teammates_file }
       proved require if before.is_valid() { never_twice }

@@ -207,3 +207,17 @@ test "nobody receives the work of someone on their team" {
   expect refusal(before, state => open(edit state, ann_reads_wrens, 1, "wren data"))
     == "nobody receives the work of someone on their team"
 }
+
+test "nobody opens the work of someone who has opened theirs" {
+  var before = class()
+  seat(edit before, 1, "al", "owls")
+  hand_in(edit before, 1, "larks", 1, "lark data")
+  move_off(edit before, "ann", "owls", "larks")
+  assign(edit before, 1, "ann", "larks", "wrens")
+  assign(edit before, 1, "bo", "wrens", "owls")
+  expect refusal(before, state => open(edit state, ann_reads_wrens, 1, "wren data")) is none
+
+  open(edit before, (1, "bo", "owls"), 1, "owl data")
+  expect refusal(before, state => open(edit state, ann_reads_wrens, 1, "wren data"))
+    == "nobody opens the work of someone who has opened theirs"
+}

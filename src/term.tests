@@ -326,6 +326,15 @@ fn Term.reads_for(self, pair: Pair, team: Str) -> Bool {
   @team_of(pair.student) == team or @downloads.get(pair.assignment)?.opened_on == team
 }
 
+// One of this team's authors has opened a dataset of this round that the student is an author of.
+fn Term.has_opened_work_of(self, team: Str, student: Str) -> Bool {
+  @downloads.any((_, got) => {
+    got.upload.round == @round
+      and @worked_on(@round, got.student, team)
+      and @worked_on(@round, student, got.upload.team)
+  })
+}
+
 fn Term.may_read(self, pairs: [Pair], student: Str, team: Str) -> Bool {
   own = @team_of(student) else return false
   contents = @offered.get(team) else return false
@@ -335,6 +344,7 @@ fn Term.may_read(self, pairs: [Pair], student: Str, team: Str) -> Bool {
     and not @withdrawn.has(student)
     and not @knows_file(student, contents)
     and not @read_recently(student, team)
+    and not @has_opened_work_of(team, student)
     and not pairs.any(pair => @reads_for(pair, team) and pair.team == own)
 }
 
@@ -441,6 +451,7 @@ fn Term.why_not(self, pairs: [Pair], student: Str, team: Str) -> Text {
   if @is_teams_work(student, contents) { return "own_team" }
   if @knows_file(student, contents) { return "already_received" }
   if swaps.any(pair => @downloads.has(pair.assignment)) { return "mutual_swap" }
+  if @has_opened_work_of(team, student) { return "mutual_swap" }
   if @read_recently(student, team) { return "recent_pairing" }
   if not swaps.is_empty() { return "mutual_swap" }
   if opened >= @reads { "opened_their_share" } else { "needed_elsewhere" }

@@ -42,9 +42,21 @@ pub spec fn State.is_not_received(self, student: Text, file: Text) -> Bool {
   }
 }
 
+// Each of these readers is an author of the dataset that the other reads.
+pub spec fn State.are_reciprocal(self, one: AssignmentKey, other: AssignmentKey) -> Bool {
+  one.0 == other.0 and @worked_on(one.0, one.1, other.2) and @worked_on(one.0, other.1, one.2)
+}
+
+// No author of this assignment's dataset has opened one that its reader is an author of.
+pub spec fn State.is_unreciprocated(self, key: AssignmentKey) -> Bool {
+  every other: AssignmentKey {
+    if @is_opened(other) { not @are_reciprocal(key, other) }
+  }
+}
+
 // This assignment's reader has no tie to the people behind this file.
 pub spec fn State.is_impartial(self, key: AssignmentKey, file: Text) -> Bool {
-  @is_not_own(key.1, file) and @is_not_teammates(key.0, key.1, file)
+  @is_not_own(key.1, file) and @is_not_teammates(key.0, key.1, file) and @is_unreciprocated(key)
 }
 
 // Opening this assignment now would give its reader a new file, which they have no tie to.
