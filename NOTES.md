@@ -30,6 +30,8 @@ overrule.
 11. A refused request moves nobody.
 12. I'm never given the work of someone who is on my team, even if they've withdrawn. That's any
     file that rule 1 keeps from them.
+13. I'm never given a dataset, and can't open one, once any of its authors has opened a dataset of
+    that round that I'm an author of.
 
 ## Other rules
 - One server is one class, and one round is open at a time.
@@ -54,6 +56,8 @@ overrule.
 - Readers are spread over datasets as evenly as the constraints allow. Short datasets come first,
   then students who lack a dataset. An arrangement is left alone unless a better one is found.
   Unopened assignments are spread as if they'll be opened, leaving out readers who opened and lapsed.
+- Two students may both have each other's work unopened, if it isn't a swap between teams. When one
+  opens theirs, or takes it as an extra, the other's is moved or taken back at once.
 - An unopened assignment keeps its name when it's moved, and gets the latest version when it's opened.
 - An opened assignment counts toward its reader's share, even if the dataset is withdrawn or replaced,
   or they've lapsed. An extra doesn't.

@@ -43,6 +43,9 @@ fn mark_opened(edit state: State, viewer: Viewer, name: Str, now: Moment) {
   }
 
   state.assignments.put(key, Assignment { ..assignment, receipt })
+
+  // One of this dataset's authors may have been waiting for the reader's work, which is now barred.
+  if not state.reciprocals(key).is_empty() { exchange.rebalance(edit state, round, now) }
 }
 
 pub fn receipt_of(assignment: Assignment) -> Receipt {

@@ -54,6 +54,7 @@ pub fn Exchange.new(state: State, round: Int, settings: Settings, now: Moment) -
   }
 
   exchange.add_assignments(state, now)
+  exchange.bar_swaps(state)
   for earlier in recent_rounds(state, round, settings.recent_rounds) {
     exchange.bar_pairings(state, earlier)
   }
@@ -137,29 +138,12 @@ fn Exchange.add_team(edit self, state: State, number: Size, team: Str) {
 }
 
 fn Exchange.add_assignments(edit self, state: State, now: Moment) {
-  claim @narrows(old self) and @avoids_opened_swaps(state) and @knows_assignments(state)
+  claim @narrows(old self) and @knows_assignments(state)
 
-  var fixed_links = Set<(Size, Size)>()
   rows = state.assignments.all().under(@round).to_list()
   for at, ((_, reader, team), assignment) in rows {
     invariant @narrows(old self)
     invariant every done in 0..at { @knows_of(rows[done].0, rows[done].1) }
-    invariant every done in 0..at {
-      if rows[done].1.receipt is not none
-          and @team_numbers.get(rows[done].1.reader_team) is some(reading)
-          and @team_numbers.get(rows[done].0.2) is some(read_team) {
-        fixed_links.has((reading, read_team))
-      }
-    }
-
-    invariant every done in 0..at {
-      if rows[done].1.receipt is not none
-          and state.seats.row((@round, rows[done].0.1)) is some(seat)
-          and @team_numbers.get(seat.team) is some(reading)
-          and @team_numbers.get(rows[done].0.2) is some(read_team) {
-        fixed_links.has((reading, read_team))
-      }
-    }
 
     // Either may have stopped taking part.
     (student, dataset) = (@student_numbers.get(reader), @team_numbers.get(team))
@@ -175,29 +159,37 @@ fn Exchange.add_assignments(edit self, state: State, now: Moment) {
         @students[s].opened.push(d)
         @students[s].bar(d, :already_received)
       }
-
-      // A reader who has been moved links both the team that they were on and their present one.
-      seat = state.seats.get((@round, reader)) else panic("a reader has no seat")
-      if @team_numbers.get(assignment.reader_team) is some(t) { fixed_links.add((t, d)) }
-      if @team_numbers.get(seat.team) is some(t) { fixed_links.add((t, d)) }
     }
-  }
-
-  prove @knows_assignments(state)
-  for (reading, read_team) in fixed_links {
-    invariant @narrows(old self) and @knows_assignments(state)
-    invariant every link in fixed_links { _rest.has(link) or @keeps_from(link.1, link.0) }
-
-    @bar_team(read_team, reading, :mutual_swap)
   }
 }
 
-fn Exchange.bar_team(edit self, team: Size, dataset: Size, obstacle: Obstacle) {
-  claim @narrows(old self) and @keeps_from(team, dataset)
+// Keeps the authors of an opened dataset from each one that its reader is an author of. That covers
+// a swap between teams, since a reader is an author for both their present team and any they left.
+fn Exchange.bar_swaps(edit self, state: State) {
+  claim @narrows(old self) and @avoids_opened_swaps(state)
 
-  for edit student in @students {
-    if student.team == team { student.bar(dataset, obstacle) }
+  datasets_by = @datasets_by_author(state)
+  var readers_work = Map<Text, Set<Size>>()  // for each team whose dataset has been opened
+  for ((_, reader, team), assignment) in state.assignments.all().under(@round).to_list() {
+    if assignment.receipt is not none and datasets_by.get(reader) is some(datasets) {
+      readers_work.get_or_insert(team, Set()).extend(datasets)
+    }
   }
+
+  for team, datasets in readers_work {
+    authors = state.authors((@round, team))
+    for dataset in datasets { @bar_all(authors, dataset, :mutual_swap) }
+  }
+}
+
+// The datasets in the exchange that each student is an author of.
+fn Exchange.datasets_by_author(self, state: State) -> Map<Text, List<Size>> {
+  var datasets_by = Map<Text, List<Size>>()
+  for dataset, team in @teams {
+    for id in state.authors((@round, team)) { datasets_by.get_or_insert(id, []).push(dataset) }
+  }
+
+  datasets_by
 }
 
 fn Exchange.bar(edit self, id: Str, dataset: Size, obstacle: Obstacle) {
@@ -279,11 +271,7 @@ fn authors_in(state: State, round: Int) -> List<(Text, Text)> {
 fn Exchange.bar_pairings(edit self, state: State, earlier: Int) {
   claim @narrows(old self)
 
-  var datasets_by = Map<Text, List<Size>>()  // this round's, for each author
-  for (team, id) in authors_in(state, @round) {
-    if @team_numbers.get(team) is some(dataset) { datasets_by.get_or_insert(id, []).push(dataset) }
-  }
-
+  datasets_by = @datasets_by_author(state)
   var teams_now = Map<Text, Set<Size>>()  // where each of that round's teams has gone
   for (team, id) in authors_in(state, earlier) {
     if datasets_by.get(id) is some(datasets) {

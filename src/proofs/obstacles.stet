@@ -30,27 +30,12 @@ spec fn Exchange.numbers_each_team(self) -> Bool {
   every number, team in @teams { @team_numbers.get(team) == number }
 }
 
-// The team whose dataset was opened may not be given that of its reader's team, then or now.
+// Nobody may be given the work of a student who has opened theirs.
 spec fn Exchange.avoids_opened_swaps(self, state: State) -> Bool {
-  every key: AssignmentKey {
-    if key.0 == @round
-        and state.assignments.row(key) is some(opened)
-        and opened.receipt is not none
-        and @team_numbers.get(key.2) is some(read_team) {
-      (if @team_numbers.get(opened.reader_team) is some(reading) {
-        @keeps_from(read_team, reading)
-      })
-        and if state.seats.row((key.0, key.1)) is some(seat)
-            and @team_numbers.get(seat.team) is some(reading) {
-              @keeps_from(read_team, reading)
-            }
+  every dataset, team in @teams {
+    every id: Text {
+      if @allows(id, dataset) { state.is_unreciprocated((@round, id, team)) }
     }
-  }
-}
-
-spec fn Exchange.keeps_from(self, team: Int, dataset: Int) -> Bool {
-  every student in @students {
-    student.team != team or student.obstacles.get(dataset) != some(none)
   }
 }
 
