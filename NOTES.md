@@ -58,6 +58,8 @@ overrule.
   Unopened assignments are spread as if they'll be opened, leaving out readers who opened and lapsed.
 - Two students may both have each other's work unopened, if it isn't a swap between teams. When one
   opens theirs, or takes it as an extra, the other's is moved or taken back at once.
+- If an earlier release saved an unopened assignment that's now barred, the round is rebalanced as the
+  server starts.
 - An unopened assignment keeps its name when it's moved, and gets the latest version when it's opened.
 - An opened assignment counts toward its reader's share, even if the dataset is withdrawn or replaced,
   or they've lapsed. An extra doesn't.

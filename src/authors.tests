@@ -1,8 +1,12 @@
 // Who is kept from a dataset because of its authors, who needn't all be on its team now.
 import random
 import tasks
-import server/scenarios
+import server/rules
+import server/saved_state
+import server/scenarios { kill, run_command, start, stored_rows }
 import ./classroom { Class, enroll, hand_in, three_teams, with_server }
+import ./main
+import ./state { database, Assignment }
 
 with scenarios
 
@@ -193,5 +197,56 @@ test "in whatever order everyone opens, no two students get each other's work" (
         expect not got.has((student, "red's data")) and not got.has((student, "pink's data"))
       }
     }
+  })
+}
+
+// Saves what an earlier release did when Ann was moved to the team that reads red: she has nothing
+// to read, and her new teammate keeps red's dataset.
+fn move_ann_as_before() {
+  with saved_state.Store = database.open() {
+    database.change(rules.no_caller(), (state, tx) => {
+      ann = tx.members.by_name("ann")?.id else panic("Ann has no account")
+      team = state.assignments.all_with_key(it => it.team, (1, "red")).values()[0].reader_team
+      for key in state.assignments.all().under((1, ann)).keys() { state.assignments.remove(key) }
+      state.departures.put((1, "red", ann), ())
+      _ = state.seats.update((1, ann), seat => seat.team = team)
+    })
+  }
+}
+
+fn earlier_release(_name: Str) -> u8 {
+  move_ann_as_before() catch _ { return 1 }
+  0
+}
+
+test "an unopened assignment that an earlier release saved obeys today's rules" {
+  scenarios.run(
+    main.main,
+    settings: classroom.teacher_settings,
+    other_programs: earlier_release,
+    () => {
+      class = three_teams()
+      class.start()
+      (reader, _, _, other_team) = class.ring()
+      (name, als) = (class.assignments(reader)[0], class.assignments("al")[0])
+      _ = class.download("al")
+      kill()
+      expect run_command("", program: "earlier").exit_code == 0
+
+      start([])
+      expect class.student(reader).post("/assignments/{name}/open", "").status() == 404
+      expect class.assignments(reader).is_empty()
+      expect class.student("al").get("/assignments/{als}/data").body == "{other_team}'s data"
+    },
+  )
+}
+
+test "a restart leaves assignments that obey the rules alone" {
+  with_server(() => {
+    _ = class_with_a_waiting_swap()
+    kill()  // A gentler stop would save when each session was last used.
+    before = stored_rows()
+    start([])
+    expect stored_rows() == before
   })
 }

@@ -1,5 +1,6 @@
 // Turns a round's rows into a problem for the planner, and saves its answer.
 import codec
+import server/rules
 import server/saved_state
 import ./deadline
 import ./plan { Problem, Reader }
@@ -352,6 +353,23 @@ pub fn save_catch_up(caller: any saved_state.Author) -> Moment {
     catch_up(edit state, tx.now)
     tx.now
   })
+}
+
+// The open round, if it has an unopened assignment that's barred to its reader.
+fn round_with_barred_assignment(state: State, now: Moment) -> Int? {
+  number = try state.current_round()
+  has_barred = Exchange(state, number, state.settings(number), now).students.any(student => {
+    student.unopened.any(dataset => student.obstacles[dataset] is not none)
+  })
+
+  if has_barred { number } else { none }
+}
+
+// An earlier release may have saved unopened assignments that this one bars, so call this before
+// serving. It saves nothing unless there are some.
+pub fn rebalance_old_data() {
+  number = round_with_barred_assignment(database.state(), Clock.now()) else return
+  database.change(rules.no_caller(), (state, tx) => rebalance(edit state, number, tx.now))
 }
 
 // A new assignment takes the name of one that its reader lost. So their links keep working, and

@@ -26,6 +26,7 @@ import ./accounts
 import ./assignments
 import ./checks
 import ./datasets
+import ./exchange
 import ./extras
 import ./marks
 import ./report
@@ -67,6 +68,7 @@ fn main() {
   http_config.validate(host)
   with saved_state.Store = database.open(store_options) {
     members.add_admin_from_env("TEACHER_NAME", "TEACHER_PASSWORD", database, accounts.teacher_role)
+    exchange.rebalance_old_data()
     cores.each(config.core_count(port), _ => {
       http.serve(
         host,
