@@ -1,7 +1,8 @@
 // The teacher's account follows the settings that the server is started with.
 import json
-import server/scenarios { Reply, anonymous, as_user, kill, run_command, start }
-import ./classroom { three_teams, with_server }
+import random
+import server/scenarios { Reply, TestClient, anonymous, as_user, kill, run_command, start }
+import ./classroom { enroll, three_teams, with_server }
 
 with scenarios
 
@@ -52,5 +53,52 @@ test "with a password that isn't acceptable, the server says why and doesn't sta
 
     start([])
     expect teacher.get("/students").status() == 200
+  })
+}
+
+const passwords: List<Text> = ["teacher password", "ann password", "a third password"]
+
+// `latest` is a plain record of each account's password, and `sessions` of who should be signed in.
+test "after any series of starts, only each account's latest password and its sessions work" (
+  seed: u32,
+) {
+  with_server(() => {
+    teacher = classroom.log_in("teacher")
+    var rng = random.new(seed), latest = Map<Text, Text>()
+    var sessions: List<(Text, TestClient, Bool)> = [
+      ("teacher", teacher, true),
+      ("ann", enroll(teacher, "ann"), true),
+    ]
+    latest["teacher"] = "teacher password"
+    latest["ann"] = "ann password"
+
+    for _ in 0..5 {
+      names: List<Text> = ["teacher", "Teacher", "second@example.com", "ann", ""]
+      (name, password) = (names[rng.below(names.size)], passwords[rng.below(passwords.size)])
+      if rng.below(2) == 0 { scenarios.power_loss() }
+      restart_as(name, if name == "" { "" } else { password })
+
+      account = name.lower_ascii()
+      if not ["ann", ""].has(account) and latest.get(account) != password {
+        latest[account] = password
+        for edit session in sessions {
+          if session.0 == account { session.2 = false }
+        }
+      }
+
+      for (_, client, works) in sessions {
+        expect client.get("/rounds").status() == if works { 200 } else { 401 }
+      }
+
+      for who, right in latest {
+        for wrong in passwords.filter(each => each != right) {
+          expect log_in(who, wrong).status() == 401
+        }
+
+        client = as_user(who).with_login(log_in(who, right))
+        expect client.get("/students").status() == if who == "ann" { 403 } else { 200 }
+        sessions.push((who, client, true))
+      }
+    }
   })
 }
