@@ -1,17 +1,9 @@
 # Notes
 
 ## Open questions
-The ticket on moving students left these open, so they were decided here. Each is the owner's to
-overrule.
-- **May a student be moved to a team whose dataset they've opened?** No, that gets 409 `own_team`.
-  They'd be reading their own team's file, and would see whose it was (rules 1 and 6).
-- **May a move make two teams read each other?** Not if both have opened, which gets 409
-  `mutual_swap` (rule 5). So late in a round, some students can't go to some teams.
-- **Is a moved student still an author of the old team's dataset?** Yes, of every version, even those
-  handed in after they left. They're never given it, and reading it is a pairing with them.
-- **Once a student who opened blue's dataset has left red, may blue be given red's?** No, since red
-  did read blue in this round. Nor is blue given that of the student's present team. That can leave a
-  dataset short. A move itself is judged only by the teams as they would then be.
+- **What if `TEACHER_NAME` is set, and `TEACHER_PASSWORD` isn't?** The server says so, and doesn't
+  start. It can't tell a missing password from an empty one, which isn't acceptable, and starting
+  would leave a leaked password working. Leave out both to start with the account as it is.
 
 ## Rules that must always hold
 1. I never receive my own team's file, even once I've been moved off that team.
@@ -32,6 +24,7 @@ overrule.
     file that rule 1 keeps from them.
 13. I'm never given a dataset, and can't open one, once any of its authors has opened a dataset of
     that round that I'm an author of.
+14. Of the teacher's passwords, only the latest one works.
 
 ## Other rules
 - One server is one class, and one round is open at a time.
@@ -82,6 +75,13 @@ overrule.
   opened the same bytes in an earlier round.
 - A moved student has the new team's dataset and checks, and loses the old team's, which keeps them
   all. What they opened stays theirs, and counts as it did.
+- A student can't be moved to a team whose dataset they've opened, as they'd see whose it was. Nor can
+  a move make two teams read each other if both have opened. A move is judged only by the teams as they
+  would then be, so late in a round some students can't go to some teams. Rules 12 and 13 refuse none.
+- A moved student is still an author of every version of the old team's dataset, even those handed in
+  after they left. They're never given it, and reading it is a pairing with them.
+- Once a student who opened blue's dataset has left red, blue is given neither red's nor that of the
+  student's present team. That can leave a dataset short.
 - A team that has handed in keeps at least one student, withdrawn or not.
 - Sending the latest version or check again adds nothing. A new check keeps the earlier ones.
 - An `Idempotency-Key` header is ignored, so a retry runs again. One that comes after a teammate's
@@ -98,5 +98,7 @@ overrule.
 - A file's own name is dropped, apart from a well-known ending. What's inside files and notes is
   passed on untouched, so students have to keep their names out of those. In a very small class,
   they can still guess.
+- A new `TEACHER_NAME` adds a second teacher, and leaves the first one's password working. So to end a
+  leaked password, start with that teacher's name.
 - The teacher sees everything, and can hand in for a team. An invitation works once, for a week, for
   whoever holds it, so the teacher could also use one to sign in as a student.

@@ -12,10 +12,15 @@ counting, and students who have finished can volunteer in their place. NOTES.md 
     TEACHER_NAME=teacher TEACHER_PASSWORD='a long password' tmp/main
 
 It listens on `HOST` and `PORT` (127.0.0.1:8080), and keeps its data in the folder `DATA` (data).
-The two settings add the teacher's account the first time that they name it. To serve other
-machines, put it behind a proxy with TLS that sends `X-Forwarded-For`. Set `HOSTS` to its public
-name, and `STET_BEHIND_PROXY` to `https`. Without that, everyone counts as one address, and anyone's
-wrong passwords can shut the teacher out.
+The two settings add the teacher's account the first time that they name it. Starting with a
+different password replaces that teacher's, and ends their sessions. If it isn't acceptable (under 8
+characters, say, or a very common one), the server says why and doesn't start. Starting with the same
+one, or with neither setting, changes nothing, except that the first start on an earlier release's
+data signs the teacher out. The settings never change a student's account.
+
+To serve other machines, put it behind a proxy with TLS that sends `X-Forwarded-For`. Set `HOSTS` to
+its public name, and `STET_BEHIND_PROXY` to `https`. Without that, everyone counts as one address,
+and anyone's wrong passwords can shut the teacher out.
 
 ## A round, with curl
 

@@ -32,6 +32,7 @@ import ./marks
 import ./report
 import ./rounds
 import ./state { database }
+import ./teacher
 import ./teams
 
 fn add_routes(edit router: http.Router<Text>) {
@@ -67,7 +68,7 @@ fn main() {
   // Check the settings first, since opening the data may upgrade it, and that can't be undone.
   http_config.validate(host)
   with saved_state.Store = database.open(store_options) {
-    members.add_admin_from_env("TEACHER_NAME", "TEACHER_PASSWORD", database, accounts.teacher_role)
+    teacher.apply_settings()
     exchange.rebalance_old_data()
     cores.each(config.core_count(port), _ => {
       http.serve(

@@ -131,6 +131,10 @@ pub type State {
   pub assignments: store.Table<AssignmentKey, Assignment, store.InMemory, AssignmentIndexes> =
     store.Table(),
   pub checks: store.Table<Text, Check, store.InMemory, CheckIndexes> = store.Table(),
+
+  // For each teacher's id, a hash of the password that the settings last gave them. The library
+  // doesn't show its own hash, so this is how a start knows whether the password has changed.
+  pub teacher_passwords: store.Table<Text, Text> = store.Table(),
 }
 
 pub State is store.Tables
@@ -289,7 +293,16 @@ pub State is saved_state.Stored {
   // no route can break those that use `keeps_rule`, or those that are listed at the end.
   fn rules(before: State, after: State, edit tx: Tx) {
     // A new table won't compile until it's listed here.
-    State { rounds, seats, departures, datasets, versions, assignments, checks } = after
+    State {
+      rounds,
+      seats,
+      departures,
+      datasets,
+      versions,
+      assignments,
+      checks,
+      teacher_passwords: _,
+    } = after
 
     // Earlier rounds are then fixed history, which a hand-out can rely on.
     one_at_a_time = rounds.all_changes(before.rounds, (number, was, _) => match was {
