@@ -1,6 +1,6 @@
 import json
 import server/scenarios
-import ./classroom { Class, form_team, four_alone, with_server }
+import ./classroom { Class, form_team, four_alone, hand_in, three_teams, with_server }
 
 with scenarios
 
@@ -131,5 +131,36 @@ test "last round's reader is kept from a new file as a recent pairing, and from 
     expect why_not(class, 2, author) == [("already_received", 1), ("own_team", 1)]
     expect class.teacher.patch("/rounds/2", `{"recent_rounds":0}`).status() == 200
     expect why_not(class, 2, author) == [("already_received", 1), ("own_team", 1)]
+  })
+}
+
+// Red's latest version and the unread datasets, in a report that has no short ones.
+fn version_and_unread(class: Class) -> (Int, Text) {
+  seen = class.teacher.get(path)
+  expect seen.text_at("teams.2.team") == "red" and seen.json_at("short_datasets") == "[]"
+  (seen.int_at("teams.2.latest_version"), seen.json_at("unread_datasets"))
+}
+
+test "the report shows when a team's present file has no reader" {
+  with_server(() => {
+    class = three_teams(`{"title":"Heights","readers_wanted":1}`)
+    expect version_and_unread(class) == (1, "[]")
+    class.start()
+    expect version_and_unread(class) == (1, "[]")
+    for name in ["ann", "al", "bo", "cy"] {
+      if class.download(name) == "red's data" { class.send_checks([name]) }
+    }
+
+    ann = class.student("ann")
+    expect version_and_unread(class) == (1, "[]")
+    expect hand_in(ann, 1, "red", "red's data", "new notes").status() == 200
+    expect version_and_unread(class) == (2, "[]")
+    expect hand_in(ann, 1, "red", "the right file").status() == 200
+    expect version_and_unread(class) == (3, `["red"]`)
+    expect hand_in(ann, 1, "red", "red's data").status() == 200
+    expect version_and_unread(class) == (4, "[]")
+    expect hand_in(ann, 1, "red", "the right file").status() == 200
+    expect class.teacher.post("/rounds/1/close", "").status() == 200
+    expect version_and_unread(class) == (5, `["red"]`)
   })
 }
