@@ -17,6 +17,7 @@ pub data Report is Json {
   is_best_possible: Bool,
   short_datasets: List<ShortDataset>,
   short_students: List<ShortStudent>,
+  unread_datasets: List<Text>,  // the teams whose present file has no reader
   teams: List<TeamReport>,
 }
 
@@ -28,6 +29,7 @@ pub type DatasetStatus = missing | handed_in | withdrawn
 pub data TeamReport {
   team: Text,
   dataset: DatasetStatus = :missing,
+  latest_version: Int? = none,
   students: List<Text> = [],
   withdrawn_students: List<Text> = [],
   readers: List<ReaderReport> = [],
@@ -64,6 +66,19 @@ pub fn report(state: State, number: Int, now: Moment) -> Report {
     every short in result.short_datasets { deadline.is_short(state, (number, short.team), now) }
   }
 
+  // Nor does a reader of a file that has been replaced hide that the present one has none.
+  claim if succeeds and result.phase is not :collecting {
+    every team in result.teams {
+      if team.dataset is :handed_in and deadline.is_unread(state, (number, team.team), now) {
+        result.unread_datasets.has(team.team)
+      }
+    }
+  }
+
+  claim if succeeds {
+    every team in result.unread_datasets { deadline.is_unread(state, (number, team), now) }
+  }
+
   round = error.found(state.rounds.get(number))
   exchange = Exchange(state, number, round.settings, now)
   teams = team_reports(state, number, exchange, now)
@@ -76,6 +91,7 @@ pub fn report(state: State, number: Int, now: Moment) -> Report {
     } else {
       []
     },
+    unread_datasets: [],
     teams,
   }
 }

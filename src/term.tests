@@ -11,7 +11,7 @@ const students: List<Text> = ["ann", "bo", "cy", "di", "ed", "flo", "gus"]
 const teams: List<Text> = ["owls", "wrens", "jays", "larks", "terns"]
 
 data Row { student: Text, assignment: Text, status: Text, is_extra: Bool, is_counted: Bool }
-data TeamRows { team: Text, readers: List<Row> }
+data TeamRows { team: Text, latest_version: Int?, readers: List<Row> }
 data Short { team: Text, readers: Int, wanted: Int, why_not: Map<Text, Int> }
 data Waiting { student: Text, datasets: Int, wanted: Int }
 
@@ -19,6 +19,7 @@ data Seen is Json {
   teams: List<TeamRows>,
   short_datasets: List<Short>,
   short_students: List<Waiting>,
+  unread_datasets: List<Text>,
 }
 
 data Upload { round: Int, team: Text, contents: Text }
@@ -261,6 +262,7 @@ fn Term.next_round(edit self) {
   pairs = pairs_in(@seen())
   expect @class.teacher.post("/rounds/{@round}/close", "").status() == 200
   @check_marks(pairs, is_closed: true)
+  @check_unread(@seen())
 
   @round += 1
   @due_hour = none
@@ -418,6 +420,7 @@ fn Term.check_round(self) {
   }
 
   @check_shortages(seen, pairs)
+  @check_unread(seen)
   @check_marks(pairs, is_closed: false)
 }
 
@@ -478,6 +481,23 @@ fn Term.check_shortages(self, seen: Seen, pairs: [Pair]) {
 
   expect seen.short_datasets == datasets.filter(dataset => dataset.readers < dataset.wanted)
   expect seen.short_students == shares.filter(share => share.datasets < share.wanted)
+}
+
+fn Term.check_unread(self, seen: Seen) {
+  pairs = pairs_in(seen)
+  expect seen.unread_datasets == teams.sorted().filter(team => {
+    @is_in(team) and not pairs.any(pair => {
+      got = @downloads.get(pair.assignment)?.upload.contents
+      pair.team == team and @is_counted(pair) and (got is none or got == @offered.get(team))
+    })
+  })
+
+  // Sending the latest file again adds no version.
+  for rows in seen.teams {
+    var sent = @uploads.filter(upload => upload.round == @round and upload.team == rows.team)
+    sent.dedup()
+    expect rows.latest_version == if sent.is_empty() { none } else { some(sent.size) }
+  }
 }
 
 fn Term.check_downloads(self) {
