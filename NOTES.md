@@ -25,6 +25,7 @@
 13. I'm never given a dataset, and can't open one, once any of its authors has opened a dataset of
     that round that I'm an author of.
 14. Of the teacher's passwords, only the latest one works.
+15. If a team's present file has no reader, the teacher sees it.
 
 ## Other rules
 - One server is one class, and one round is open at a time.

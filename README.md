@@ -75,7 +75,7 @@ Bodies are JSON, and uploads are multipart forms. An error has a code in `error`
 | | `POST /rounds/:round/teams` | Puts or moves `students` onto a `team`, whose name has a-z, 0-9 and - |
 | | `POST /rounds/:round/start` | Hands out what has come in, and from then on what comes late |
 | | `POST /rounds/:round/close` | Ends submissions, and drops unopened assignments |
-| | `GET /rounds/:round/report` | Shows who reads what, and what's short |
+| | `GET /rounds/:round/report` | Shows who reads what, and what's short or unread |
 | | `GET /rounds/:round/marks` | Downloads a CSV file that has a row for each student |
 | Team or teacher | `PUT /rounds/:round/teams/:team/dataset` | Hands in a version: the file `data` and the text `notes` |
 | | `GET`, `DELETE` on the same path | Lists the versions, or withdraws the dataset |
@@ -104,6 +104,11 @@ For each short dataset, the report's `why_not` counts the other students who tak
 `needed_elsewhere`. Raising `reads_per_student` or lowering `recent_rounds` often closes the gap.
 The search for assignments has a limit, which a round can reach when almost every pair of teams is
 needed. The report's `is_best_possible` is then false, and the constraints still hold.
+
+The report gives each team that has handed in its `latest_version`. `unread_datasets` has the sorted
+names of the `handed_in` teams whose present file has no counted reader. A reader has that file if they
+opened the same bytes, whatever the notes, or if their assignment is unopened. The list is empty before
+the start, and is still given after closing. It doesn't affect what's short, or who is given what.
 
 **Moves.** Until the round closes, the teacher can move a student, even off a team that has handed in.
 The old team keeps its dataset and checks, and the student keeps what they've opened. They're never

@@ -80,7 +80,9 @@ pub spec fn is_short(state: State, team: TeamKey, now: Moment) -> Bool {
 // Everyone who counts as this team's reader has opened a file other than its present one.
 pub spec fn is_unread(state: State, team: TeamKey, now: Moment) -> Bool {
   every key: AssignmentKey {
-    if (key.0, key.2) == team and state.assignments.row(key) is some(row) and is_reader(state, key, now) {
+    if (key.0, key.2) == team
+        and state.assignments.row(key) is some(row)
+        and is_reader(state, key, now) {
       row.receipt is some(receipt) and state.offered_file(team.0, team.1) != receipt.sha256
     }
   }

@@ -6,7 +6,7 @@ import server/http { Request, Staff }
 import server/verbs { Verbs }
 import ./deadline { Status }
 import ./exchange { Exchange, Obstacle }
-import ./state { database, Phase, Round, Settings, State }
+import ./state { database, Phase, Round, Settings, State, TeamKey }
 
 pub fn add_routes(edit router: http.Router<Text>) {
   router.write("GET /rounds/:round/report", show)
@@ -91,7 +91,11 @@ pub fn report(state: State, number: Int, now: Moment) -> Report {
     } else {
       []
     },
-    unread_datasets: [],
+    unread_datasets: if round.phase is :collecting {
+      []
+    } else {
+      unread_datasets(state, number, teams, now)
+    },
     teams,
   }
 }
@@ -104,9 +108,10 @@ fn team_reports(state: State, round: Int, exchange: Exchange, now: Moment) -> Li
     names.push(seat.student_name)
   }
 
-  for (_, name) in state.datasets.all().under(round).keys() {
+  for ((_, name), dataset) in state.datasets.all().under(round).to_list() {
     edit team = teams.get(name) else panic("a dataset has no team")
     team.dataset = if exchange.number_of(name) is none { :withdrawn } else { :handed_in }
+    team.latest_version = dataset.latest_version
   }
 
   for (key, assignment) in state.assignments.all().under(round).to_list() {
@@ -150,6 +155,24 @@ fn short_datasets(
     }
 
     ShortDataset { team: team.team, readers, wanted: settings.readers_wanted, why_not }
+  })
+}
+
+fn unread_datasets(state: State, round: Int, teams: [TeamReport], now: Moment) -> List<Text> {
+  teams.filter_map(team => {
+    if team.dataset is not :handed_in { return none }
+    if has_reader_of_present_file(state, (round, team.team), now) { none } else { team.team }
+  })
+}
+
+// An unopened assignment will get the present file.
+fn has_reader_of_present_file(state: State, team: TeamKey, now: Moment) -> Bool {
+  claim if state.rounds.row(team.0) is not none { result != deadline.is_unread(state, team, now) }
+
+  sha256 = state.latest_version(team).1.upload.file.sha256
+  deadline.readers(state, team, now).any(key => {
+    receipt = state.assignments.get(key)?.receipt else return true
+    receipt.sha256 == sha256
   })
 }
 
