@@ -1,5 +1,5 @@
 import server/scenarios { kill, start, wait }
-import ./classroom { Class, enroll, form_team, four_alone, with_server }
+import ./classroom { Class, enroll, form_team, four_alone, three_teams, with_server }
 
 with scenarios
 
@@ -53,5 +53,85 @@ test "the marks are sorted by name, and quoted where needed" {
       `"lee, bo",-a,no,0,0,0,0,0,0`,
       `zoë,-a,no,0,0,0,0,0,0`,
     ]
+  })
+}
+
+fn Class.withdraw_dataset(self, team: Str, student: Str) {
+  expect @student(student).delete("/rounds/1/teams/{team}/dataset").status() == 204
+}
+
+test "withdrawing a dataset doesn't erase an overdue assignment, nor count it twice" {
+  with_server(() => {
+    class = three_teams()
+    class.start()
+    is_due = each(true, false)
+    if is_due { class.set_deadline(-1h) }
+    (waiting, withdrawn) = if is_due {
+      ("bo,blue,no,0,0,1,0,0,0", "bo,blue,no,0,0,0,0,1,0")
+    } else {
+      ("bo,blue,no,0,0,0,1,0,0", "bo,blue,no,0,0,0,0,0,0")
+    }
+
+    expect class.marks_of("bo") == waiting
+    class.withdraw_dataset("blue", "bo")
+    expect class.marks_of("bo") == withdrawn and class.marks_of("cy") == "cy,green,no,0,0,0,0,0,0"
+    class.hand_in_for("blue", "bo")
+    expect class.marks_of("bo") == waiting
+
+    for _ in 0..2 { class.withdraw_dataset("blue", "bo") }
+    kill()
+    start([])
+    expect class.teacher.post("/rounds/1/close", "").status() == 200
+    expect class.marks_of("bo") == withdrawn
+  })
+}
+
+test "an assignment that was dropped by a withdrawal counts until its student takes part again" {
+  with_server(() => {
+    class = three_teams()
+    class.start()
+    class.set_deadline(-1h)
+    class.withdraw_dataset("red", "ann")
+    class.set_deadline(1h)
+    class.put_on("red", ["al"])
+    expect class.marks_of("al") == "al,red,no,0,0,0,0,1,0"
+    class.put_on("pink", ["ann"])
+    expect class.marks_of("ann") == "ann,pink,no,0,0,0,0,1,0"
+
+    expect class.student("ann").delete("/rounds/1/students/ann").status() == 204
+    expect classroom.hand_in(class.teacher, 1, "pink", "pink's data").status() == 200
+    expect class.marks_of("ann") == "ann,pink,yes,0,0,0,0,1,0"
+    class.put_on("pink", ["ann"])
+    expect class.marks_of("ann") == "ann,pink,no,0,0,0,1,0,0"
+    expect class.student("ann").delete("/rounds/1/students/ann").status() == 204
+    expect class.marks_of("ann") == "ann,pink,yes,0,0,0,0,0,0"
+    expect class.marks_of("al") == "al,red,no,0,0,0,0,1,0"
+  })
+}
+
+// Al reads one team. Ann joins the other, and only one of those two may read the other. Until Al
+// lapses, Ann's new team needs a reader more than his does, and after that it's the other way
+// round.
+test "a withdrawal drops the assignments as they stand after a lapse that nothing has noticed" {
+  with_server(() => {
+    class = three_teams()
+    class.start()
+    (mate, team, other, other_team) = if class.download("al") == "green's data" {
+      ("bo", "blue", "cy", "green")
+    } else {
+      ("cy", "green", "bo", "blue")
+    }
+
+    class.put_on(team, ["ann"])
+    class.set_deadline(-1h, grace_seconds: 60)
+    expect class.assignments(mate).is_empty() and class.team_read_by(other) == team
+    wait(2m)
+    if each(false, true) {
+      class.withdraw_dataset(team, mate)
+      expect class.marks_of(mate) == "{mate},{team},no,0,0,0,0,1,0"
+    } else {
+      class.withdraw_dataset(other_team, other)
+      expect class.marks_of(other) == "{other},{other_team},no,0,0,0,0,0,0"
+    }
   })
 }
