@@ -51,8 +51,9 @@ type Term {
   grace_hours: Int = 24,
   seats: Map<(Int, Text), Text> = Map(),
   left: Set<(Int, Text, Text)> = Set(),  // a round, a student, and a team that had handed in
-  withdrawn: Set<Text> = Set(),          // students, in this round
-  offered: Map<Text, Text> = Map(),      // each team's present file
+  withdrawn: Set<Text> = Set(),  // students, in this round
+  offered: Map<Text, Text> = Map(),  // each team's present file
+  dropped: List<Text> = [],  // a student for each overdue assignment that a withdrawal took back
   uploads: List<Upload> = [],
   downloads: Map<Text, Download> = Map(),  // by the assignment's name
 }
@@ -113,6 +114,7 @@ fn Term.put_on(edit self, team: Str, student: Str) {
 
   @seats[(@round, student)] = team
   _ = @withdrawn.swap_remove(student)
+  @dropped = @dropped.filter(each => not @takes_part(each))
 }
 
 fn Term.has_handed_in(self, team: Str) -> Bool {
@@ -151,7 +153,22 @@ fn Term.hand_in(edit self, student: Str) {
   if status == 200 {
     @offered[team] = upload.contents
     @uploads.push(upload)
+    @dropped = @dropped.filter(each => not @takes_part(each))
   }
+}
+
+fn Term.withdraw_dataset(edit self, student: Str) {
+  team = @team_of(student) else return
+  if not @has_handed_in(team) { return }
+  for pair in pairs_in(@seen()) {
+    is_taken_back = @team_of(pair.student) == team and not @downloads.has(pair.assignment)
+    if is_taken_back and @status(pair) == "overdue" { @dropped.push(pair.student) }
+  }
+
+  by_teacher = @withdrawn.has(student) or @rng.below(2) == 0
+  client = if by_teacher { @class.teacher } else { @class.student(student) }
+  expect client.delete("/rounds/{@round}/teams/{team}/dataset").status() == 204
+  _ = @offered.swap_remove(team)
 }
 
 fn Term.is_author(self, student: Str, contents: Str) -> Bool {
@@ -270,6 +287,7 @@ fn Term.next_round(edit self) {
   @readers_wanted = 2
   @withdrawn = Set()
   @offered = Map()
+  @dropped = []
   @recent_rounds = @rng.below(4)
   settings = json.object().put("title", "Next").put("recent_rounds", @recent_rounds)
   expect @class.teacher.post("/rounds", settings.finish()).int_at("round") == @round
@@ -288,10 +306,7 @@ fn Term.step(edit self) {
       expect teacher.delete("/rounds/{@round}/students/{student}").status() == 204
       _ = @withdrawn.add(student)
     }
-    10 => if @team_of(student) is some(team) and @offered.has(team) {
-      expect teacher.delete("/rounds/{@round}/teams/{team}/dataset").status() == 204
-      _ = @offered.swap_remove(team)
-    }
+    10 => @withdraw_dataset(student)
     11 => {
       @recent_rounds = @rng.below(4)
       patch = "\{\"recent_rounds\":{@recent_rounds}}"
@@ -427,10 +442,11 @@ fn Term.check_round(self) {
 // For a closed round, `pairs` is from just before it closed.
 fn Term.check_marks(self, pairs: [Pair], is_closed: Bool) {
   rows = students.map(student => {
-    statuses = @share(pairs, student).map(pair => {
+    var statuses = @share(pairs, student).map(pair => {
       if is_closed and not @downloads.has(pair.assignment) { "dropped" } else { @status(pair) }
     })
 
+    statuses.grow_by(@dropped.count(each => each == student), "dropped")
     counts = ["on_time", "late", "overdue", "pending", "dropped"].map(
       column => "{statuses.count(status => status == column)}"
     )
