@@ -59,9 +59,12 @@
   or they've lapsed. An extra doesn't.
 - A check that's sent at the very moment of the deadline is on time. A reader lapses at the very
   moment that their grace ends.
-- Every list of assignments, opening, extra, report, marking sheet and closing reflects the present
-  time, even if nothing else has happened or the server was down. So a lapse, like a late team, can
-  now and then take an unopened assignment from one student, and give one to another.
+- Every list of assignments, opening, extra, report, marking sheet, closing and withdrawal of a
+  dataset reflects the present time, even if nothing else has happened or the server was down. So a
+  lapse, like a late team, can now and then take an unopened assignment from one student, and give
+  one to another.
+- A student who withdraws from the round, or is moved to a team that has no dataset, loses their
+  unopened assignments with nothing `dropped`, even if those were overdue.
 - An assignment that's given after the deadline is overdue at once. An extra is `pending` until it has
   a check, and then `on_time`.
 - Teams aren't told their readers' statuses.

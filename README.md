@@ -135,7 +135,9 @@ check) and `nothing_needed`.
 
 **The marks** have the columns `student,team,withdrawn,on_time,late,overdue,pending,dropped,extras`.
 The statuses count ordinary assignments, `dropped` those that were unopened at closing, and `extras`
-the extras that have a check. `dropped` is 0 for a round that closed before there were marks.
+the extras that have a check. `dropped` is 0 for a round that closed before there were marks. When a
+dataset is withdrawn, each overdue assignment that this takes back from the team's own students is
+`dropped` too, even if the deadline then changes. It stops counting if that student takes part again.
 
 Limits: 500 students in a round, 32 MiB in a file, 20,000 bytes of notes, 100 versions of a dataset,
 20 checks of an assignment, and 1 GiB of files from each person.

@@ -5,6 +5,7 @@ import multipart
 import server/http { Request, Response, SignedIn }
 import server/verbs { Verbs }
 import ./access
+import ./deadline
 import ./exchange
 import ./state { database, Dataset, Notes, State, TeamKey, Version }
 import ./uploads { Format }
@@ -69,6 +70,15 @@ pub fn withdraw(edit state: State, team: TeamKey, now: Moment) {
     fail error.not_found()
   }
 
+  // Rebalancing takes back the team's unopened assignments, which mustn't clear a bad mark.
+  for (student, _) in state.seats_of(team) {
+    overdue = state.assignments.all().under(student).to_list().count(((key, assignment)) => {
+      assignment.receipt is none and deadline.status(state, key, now) is :overdue
+    })
+
+    if overdue > 0 { state.forfeits.put(student, overdue) }
+  }
+
   exchange.rebalance(edit state, team.0, now)
 }
 
@@ -108,6 +118,7 @@ fn upload(caller: SignedIn<Text>, round: Int, team: Str, form: multipart.Form) -
 fn delete(caller: SignedIn<Text>, request: Request, round: Int, team: Str) -> Response {
   database.write(request, caller, (state, tx) => {
     key = access.viewer_for(caller).team(state, round, team)
+    exchange.catch_up(edit state, tx.now)
     withdraw(edit state, key, tx.now)
     http.empty(204)
   })

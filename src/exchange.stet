@@ -315,6 +315,10 @@ pub fn rebalance(edit state: State, number: Int, now: Moment) {
     saving_makes_valid(before, state, exchange, arranged.hands)
   }
 
+  for student in state.forfeits.all().under(number).keys() {
+    if exchange.student_numbers.has(student.1) { state.forfeits.remove(student) }
+  }
+
   round.is_best_possible = arranged.is_best_possible
   round.balanced_at = now
   state.rounds.put(number, round)

@@ -26,7 +26,7 @@ fn marks_of(state: State, student: SeatKey, seat: Seat, now: Moment) -> Marks {
     student: seat.student_name,
     team: seat.team,
     withdrawn: if seat.is_withdrawn { "yes" } else { "no" },
-    dropped: seat.dropped,
+    dropped: seat.dropped + (state.forfeits.get(student) else 0),
   }
 
   for (key, assignment) in state.assignments.all().under(student).to_list() {

@@ -132,6 +132,10 @@ pub type State {
     store.Table(),
   pub checks: store.Table<Text, Check, store.InMemory, CheckIndexes> = store.Table(),
 
+  // How many overdue assignments a student lost when their team's dataset was withdrawn. The row is
+  // removed if they take part again, since they're then given a new share.
+  pub forfeits: store.Table<SeatKey, Int> = store.Table(),
+
   // For each teacher's id, a hash of the password that the settings last gave them. The library
   // doesn't show its own hash, so this is how a start knows whether the password has changed.
   pub teacher_passwords: store.Table<Text, Text> = store.Table(),
@@ -301,6 +305,7 @@ pub State is saved_state.Stored {
       versions,
       assignments,
       checks,
+      forfeits: _,
       teacher_passwords: _,
     } = after
 
