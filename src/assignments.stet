@@ -9,7 +9,7 @@ import server/verbs { Verbs }
 import ./access { Viewer }
 import ./deadline { Status }
 import ./exchange
-import ./state { database, Assignment, AssignmentKey, Receipt, State, Version }
+import ./state { database, Assignment, AssignmentKey, Receipt, State, Version, stays_fair }
 
 pub fn add_routes(edit router: http.Router<Text>) {
   router.write("GET /assignments", list)
@@ -17,15 +17,43 @@ pub fn add_routes(edit router: http.Router<Text>) {
   router.stream("GET /assignments/:name/data", download)
 }
 
-// Fixes the assignment to its team's latest version. Opening it again changes nothing.
+// Fixes an unopened assignment to its team's latest version.
+fn add_receipt(edit state: State, key: AssignmentKey, assignment: Assignment, now: Moment) {
+  proved require identical(state.assignments.row(key), some(assignment)) and state.is_waiting(key)
+  claim state.assignments.differs_only_at((old state).assignments, key) and state.is_opened(key)
+  claim if (old state).is_valid() { state.is_valid_outside(key.0) and state.is_fair_opening(key) }
+
+  // The other assignments are still safe, unless they're the reverse of this one.
+  claim if (old state).is_valid() {
+    state.is_valid() or any other: AssignmentKey {
+      state.assignments.row(other) is not none and state.are_reciprocal(key, other)
+    }
+  }
+
+  (round, reader, team) = key
+  (number, version) = state.latest_version((round, team))
+  receipt = Receipt { version: number, sha256: version.upload.file.sha256, at: now }
+  prove if state.is_valid() {
+    state.is_not_received(reader, receipt.sha256)
+      and state.assignments.rows_with(it => it.received, (receipt.sha256, reader)).size() == 0
+  }
+
+  state.assignments.put(key, Assignment { ..assignment, receipt })
+}
+
+// Opening an assignment again changes nothing.
 fn mark_opened(edit state: State, viewer: Viewer, name: Str, now: Moment) {
   claim if succeeds and (old state).is_valid() { state.is_valid() }
+  claim every key: AssignmentKey {
+    if (old state).is_opened(key) {
+      identical(state.assignments.row(key), (old state).assignments.row(key))
+    }
+  }
 
-  // The reader has no tie to the file, and this is their only receipt for it.
   claim if succeeds and (old state).is_valid() {
     every key: AssignmentKey {
-      if (old state).is_waiting(key) and state.assignments.row(key)?.receipt is some(receipt) {
-        state.is_impartial(key, receipt.sha256)
+      if not (old state).is_opened(key) and state.assignments.row(key)?.receipt is some(receipt) {
+        state.is_fair_opening(key)
           and state.assignments.count_by(it => it.received, (receipt.sha256, key.1)) == 1
       }
     }
@@ -33,19 +61,13 @@ fn mark_opened(edit state: State, viewer: Viewer, name: Str, now: Moment) {
 
   (key, assignment) = viewer.assignment(state, name)
   if assignment.receipt is not none { return }
-
-  (round, _, team) = key
-  (number, version) = state.latest_version((round, team))
-  receipt = Receipt { version: number, sha256: version.upload.file.sha256, at: now }
-  prove if state.is_valid() {
-    state.is_not_received(key.1, receipt.sha256)
-      and state.assignments.rows_with(it => it.received, (receipt.sha256, key.1)).size() == 0
-  }
-
-  state.assignments.put(key, Assignment { ..assignment, receipt })
+  add_receipt(edit state, key, assignment, now)
 
   // One of this dataset's authors may have been waiting for the reader's work, which is now barred.
-  if not state.reciprocals(key).is_empty() { exchange.rebalance(edit state, round, now) }
+  if state.reciprocals(key).is_empty() { return }
+  spec opened = state
+  exchange.rebalance(edit state, key.0, now)
+  proof stays_fair(opened, state, key)
 }
 
 pub fn receipt_of(assignment: Assignment) -> Receipt {

@@ -169,25 +169,70 @@ fn Exchange.add_assignments(edit self, state: State, now: Moment) {
 fn Exchange.bar_swaps(edit self, state: State) {
   claim @narrows(old self) and @avoids_opened_swaps(state)
 
+  work = @readers_work(state)
+  for team, datasets in work {
+    invariant @narrows(old self)
+    invariant every done, barred in work {
+      _rest.has(done) or @keeps_authors_from(state, done, barred)
+    }
+
+    @bar_authors(state, team, datasets)
+  }
+}
+
+fn Exchange.bar_authors(edit self, state: State, team: Str, datasets: Set<Size>) {
+  claim @narrows(old self) and @keeps_authors_from(state, team, datasets)
+
+  authors = state.authors((@round, team))
+  for dataset in datasets {
+    invariant @narrows(old self)
+    invariant every done in datasets {
+      _rest.has(done) or every id in authors { not @allows(id, done) }
+    }
+
+    @bar_all(authors, dataset, :mutual_swap)
+  }
+}
+
+// For each team, the datasets in the exchange that have an author who has opened theirs.
+fn Exchange.readers_work(self, state: State) -> Map<Text, Set<Size>> {
+  claim every key: AssignmentKey {
+    if key.0 == @round and state.is_opened(key) { @has_readers_work(state, result, key) }
+  }
+
   datasets_by = @datasets_by_author(state)
-  var readers_work = Map<Text, Set<Size>>()  // for each team whose dataset has been opened
-  for ((_, reader, team), assignment) in state.assignments.all().under(@round).to_list() {
+  var work = Map<Text, Set<Size>>()
+  rows = state.assignments.all().under(@round).to_list()
+  for at, ((_, reader, team), assignment) in rows {
+    invariant every done in 0..at {
+      rows[done].1.receipt is none or @has_readers_work(state, work, rows[done].0)
+    }
+
     if assignment.receipt is not none and datasets_by.get(reader) is some(datasets) {
-      readers_work.get_or_insert(team, Set()).extend(datasets)
+      work.get_or_insert(team, Set()).extend(datasets)
     }
   }
 
-  for team, datasets in readers_work {
-    authors = state.authors((@round, team))
-    for dataset in datasets { @bar_all(authors, dataset, :mutual_swap) }
-  }
+  work
 }
 
 // The datasets in the exchange that each student is an author of.
 fn Exchange.datasets_by_author(self, state: State) -> Map<Text, List<Size>> {
+  claim every dataset in 0..@teams.size { @lists_authors(state, result, dataset) }
+
   var datasets_by = Map<Text, List<Size>>()
   for dataset, team in @teams {
-    for id in state.authors((@round, team)) { datasets_by.get_or_insert(id, []).push(dataset) }
+    invariant every done in 0..dataset { @lists_authors(state, datasets_by, done) }
+
+    authors = state.authors((@round, team))
+    for at, id in authors {
+      invariant every done in 0..dataset { @lists_authors(state, datasets_by, done) }
+      invariant every done in 0..at {
+        datasets_by.get(authors[done]) is some(theirs) and theirs.has(dataset)
+      }
+
+      datasets_by.get_or_insert(id, []).push(dataset)
+    }
   }
 
   datasets_by
@@ -223,7 +268,18 @@ fn authors_of(state: State, sha256: Str) -> List<Text> {
     if state.file_of(key) == sha256 { teams.has((key.0, key.1)) }
   }
 
-  teams.keys().flat_map(team => state.authors(team))
+  var authors = List<Text>()
+  for team in teams {
+    invariant every done in teams {
+      _rest.has(done) or every id: Text {
+        if state.worked_on(done.0, id, done.1) { authors.has(id) }
+      }
+    }
+
+    authors.append(state.authors(team))
+  }
+
+  authors
 }
 
 // Everyone who is on a team with one of these students in this round, including themselves.
@@ -238,7 +294,22 @@ fn teammates_of(state: State, round: Int, ids: [Text]) -> List<Text> {
   }
 
   teams = Set.of(ids.filter_map(id => state.seats.get((round, id))?.team))
-  teams.keys().flat_map(team => members_of(state, (round, team)))
+  prove every id in ids {
+    if state.seats.row((round, id)) is some(seat) { teams.has(seat.team) }
+  }
+
+  var mates = List<Text>()
+  for team in teams {
+    invariant every done in teams {
+      _rest.has(done) or every id: Text {
+        if state.seats.row((round, id))?.team == done { mates.has(id) }
+      }
+    }
+
+    mates.append(members_of(state, (round, team)))
+  }
+
+  mates
 }
 
 fn members_of(state: State, team: TeamKey) -> List<Text> {

@@ -185,10 +185,31 @@ pub fn State.reciprocals(self, key: AssignmentKey) -> List<AssignmentKey> {
   }
 
   (round, reader, team) = key
-  theirs = @authors((round, team)).flat_map(id => @assignments.all().under((round, id)).keys())
-  theirs.filter(other => {
-    @seats.get((round, reader))?.team == other.2 or @departures.has((round, other.2, reader))
-  })
+  var found = List<AssignmentKey>()
+  authors = @authors((round, team))
+  for at, author in authors {
+    invariant every other in found {
+      @assignments.row(other) is not none and @are_reciprocal(key, other)
+    }
+
+    invariant every other: AssignmentKey {
+      if @assignments.row(other) is not none and @are_reciprocal(key, other) {
+        found.has(other) or any later in at..authors.size { authors[later] == other.1 }
+      }
+    }
+
+    theirs = @assignments.all().under((round, author)).keys()
+    prove every other: AssignmentKey {
+      theirs.has(other)
+        == (other.0 == round and other.1 == author and @assignments.row(other) is not none)
+    }
+
+    found.append(theirs.filter(other => {
+      @seats.get((round, reader))?.team == other.2 or @departures.has((round, other.2, reader))
+    }))
+  }
+
+  found
 }
 
 // The assignments of one team's dataset whose readers are on the team `reading` now.

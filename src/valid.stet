@@ -129,11 +129,14 @@ pub spec fn State.has_distinct_files(self) -> Bool {
   }
 }
 
-// Every reader has a seat, and only waits in a round that's running.
+// Every reader has a seat, is an author for the team that their assignment records, and only waits
+// in a round that's running.
 pub spec fn State.has_seated_readers(self) -> Bool {
   every key: AssignmentKey {
     if @assignments.row(key) is some(assignment) {
       @seats.row((key.0, key.1)) is not none
+        and @worked_on(key.0, key.1, assignment.reader_team)
+        and @datasets.row((key.0, assignment.reader_team)) is not none
         and (assignment.receipt is not none or @rounds.row(key.0)?.phase == :exchanging)
     }
   }
@@ -216,6 +219,26 @@ pub spec fn State.has_opened_impartially(self, before: State) -> Bool {
     if @assignments.row(key) is some(row) and row.receipt is some(receipt) {
       identical(before.assignments.row(key), some(row)) or @is_impartial(key, receipt.sha256)
     }
+  }
+}
+
+// This assignment was opened from another team, by a reader who has no tie to its file, and it's
+// their only receipt for that.
+pub spec fn State.is_fair_opening(self, key: AssignmentKey) -> Bool {
+  @assignments.row(key) is some(assignment)
+    and assignment.receipt is some(receipt)
+    and @is_author(key.0, key.1, assignment.reader_team)
+    and assignment.reader_team != key.2
+    and @is_impartial(key, receipt.sha256)
+    and @assignments.rows_with(it => it.received, (receipt.sha256, key.1)).size() <= 1
+}
+
+pub proof fn stays_fair(before: State, after: State, key: AssignmentKey) {
+  require after.is_rearranged(before)
+  claim if before.is_fair_opening(key) { after.is_fair_opening(key) }
+
+  if before.assignments.row(key)?.receipt is some(receipt) {
+    same_receipts(before, after, receipt.sha256, key.1)
   }
 }
 

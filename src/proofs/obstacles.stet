@@ -19,10 +19,15 @@ spec fn Exchange.has_seats_of(self, state: State) -> Bool {
     }
 }
 
-// Everyone who may be given this dataset could safely open it.
+// This dataset's file is new to everyone who may be given it, and isn't their team's work.
 spec fn Exchange.is_safe(self, state: State, dataset: Int) -> Bool {
   @teams.get(dataset) is some(team) and every id: Text {
-    if @allows(id, dataset) { state.is_safe_to_open((@round, id, team)) }
+    if @allows(id, dataset) {
+      state.offered_file(@round, team) is some(file)
+        and state.is_not_own(id, file)
+        and state.is_not_teammates(@round, id, file)
+        and state.is_not_received(id, file)
+    }
   }
 }
 
@@ -35,6 +40,44 @@ spec fn Exchange.avoids_opened_swaps(self, state: State) -> Bool {
   every dataset, team in @teams {
     every id: Text {
       if @allows(id, dataset) { state.is_unreciprocated((@round, id, team)) }
+    }
+  }
+}
+
+spec fn Exchange.keeps_authors_from(self, state: State, team: Text, datasets: Set<Size>) -> Bool {
+  every dataset in datasets {
+    every id: Text {
+      if state.worked_on(@round, id, team) { not @allows(id, dataset) }
+    }
+  }
+}
+
+// The dataset is listed under each of its authors.
+spec fn Exchange.lists_authors(
+  self,
+  state: State,
+  datasets_by: Map<Text, List<Size>>,
+  dataset: Int,
+) -> Bool {
+  team = @teams.get(dataset) else return true
+  every id: Text {
+    if state.worked_on(@round, id, team) {
+      datasets_by.get(id) is some(theirs) and theirs.has(dataset)
+    }
+  }
+}
+
+// Each dataset that this assignment's reader is an author of is listed under the team that they
+// read.
+spec fn Exchange.has_readers_work(
+  self,
+  state: State,
+  work: Map<Text, Set<Size>>,
+  key: AssignmentKey,
+) -> Bool {
+  every dataset, team in @teams {
+    if state.worked_on(@round, key.1, team) {
+      work.get(key.2) is some(datasets) and datasets.has(dataset)
     }
   }
 }
