@@ -171,7 +171,6 @@ fn Exchange.bar_swaps(edit self, state: State) {
 
   work = @readers_work(state)
   for team, datasets in work {
-    invariant @narrows(old self)
     invariant every done, barred in work {
       _rest.has(done) or @keeps_authors_from(state, done, barred)
     }
@@ -185,7 +184,6 @@ fn Exchange.bar_authors(edit self, state: State, team: Str, datasets: Set<Size>)
 
   authors = state.authors((@round, team))
   for dataset in datasets {
-    invariant @narrows(old self)
     invariant every done in datasets {
       _rest.has(done) or every id in authors { not @allows(id, done) }
     }
@@ -222,8 +220,6 @@ fn Exchange.datasets_by_author(self, state: State) -> Map<Text, List<Size>> {
 
   var datasets_by = Map<Text, List<Size>>()
   for dataset, team in @teams {
-    invariant every done in 0..dataset { @lists_authors(state, datasets_by, done) }
-
     authors = state.authors((@round, team))
     for at, id in authors {
       invariant every done in 0..dataset { @lists_authors(state, datasets_by, done) }
