@@ -49,6 +49,8 @@ pub fn add(edit state: State, viewer: Viewer, name: Str, sent: Upload, new_id: S
     replaces: earlier.last()?.0,
   })
 
+  // Without this step, the claim about `is_valid` takes a long search.
+  prove if (old state).is_valid() { state.is_valid() and state.is_valid_outside(key.0) }
   if not was_counted { exchange.rebalance(edit state, key.0, sent.at) }
   new_id
 }
