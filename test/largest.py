@@ -139,6 +139,19 @@ def volunteers_cover_a_missed_deadline():
     covered = [team["team"] for team in teams for each in team["readers"] if each["is_extra"]]
     assert len(covered) == len(keen) and short.issuperset(covered)
 
+    # With every file replaced, no reader has the present one.
+    for team in range(500):
+        hand_in(number, team, f"{number},{team},again".encode())
+    report = call(teacher, "GET", f"{path}/report")
+    assert report["unread_datasets"] == sorted(f"t{team}" for team in range(500))
+    assert all(team["latest_version"] == 2 for team in report["teams"])
+
+    # These students' five overdue assignments are dropped now, and not again at closing.
+    idle = set(STUDENTS[READER_COUNT:][:20])
+    for team in report["teams"]:
+        if idle.issuperset(team["students"]):
+            call(teacher, "DELETE", f"{path}/teams/{team['team']}/dataset")
+
     call(teacher, "POST", f"{path}/close")
     rows = list(csv.DictReader(call(teacher, "GET", f"{path}/marks").decode().splitlines()))
     assert [row["student"] for row in rows] == sorted(STUDENTS)
@@ -187,6 +200,18 @@ def most_of_the_class_is_moved():
     assert not any((read, reading) in links for reading, read in links), "a swap, or a team's own"
     assert all(first_team[each["student"]] != team for each, team in readings(after))
     assert opened(before) == opened(after) != []
+
+    # Nobody waits for a teammate's work, or for that of someone who has opened theirs.
+    wrote = {name: {team} for name, team in first_team.items()}
+    for team, students in [("t100", movers), ("t101", movers[1:])]:
+        for name in students:
+            wrote[name].add(team)
+    teams_work = {(team_of[name], team) for name in STUDENTS for team in wrote[name]}
+    checked = {(own, team) for each, team in opened(after) for own in wrote[each["student"]]}
+    for each, team in readings(after):
+        if "opened_version" not in each:
+            assert (team_of[each["student"]], team) not in teams_work
+            assert not any((team, own) in checked for own in wrote[each["student"]])
     call(teacher, "POST", f"{path}/close")
 
 
