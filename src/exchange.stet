@@ -69,7 +69,7 @@ pub fn Exchange.number_of(self, team: Str) -> Size? { @team_numbers.get(team) }
 pub fn teams_allowed(state: State, round: Int, id: Str, now: Moment) -> List<Text>? {
   claim if result is some(teams) {
     state.seats.row((round, id)) is some(seat)
-      and state.is_author(round, id, seat.team)
+      and state.is_seated_author(round, id, seat.team)
       and every team in teams {
         state.is_safe_to_open((round, id, team)) and not state.has_opened(round, team, seat.team)
       }

@@ -62,7 +62,7 @@ fn choose(state: State, viewer: Viewer, round: Int, now: Moment) -> Text {
 spec fn may_add(state: State, key: AssignmentKey) -> Bool {
   seat = state.seats.row((key.0, key.1)) else return false
   state.rounds.row(key.0)?.phase == :exchanging
-    and state.is_author(key.0, key.1, seat.team)
+    and state.is_seated_author(key.0, key.1, seat.team)
     and state.is_safe_to_open(key)
     and not state.has_opened(key.0, key.2, seat.team)
     and every other: AssignmentKey {

@@ -108,7 +108,7 @@ pub spec fn State.has_opened_swap(self, round: Int, student: Text) -> Bool {
 }
 
 // The student is on this team, and it has handed in.
-pub spec fn State.is_author(self, round: Int, student: Text, team: Text) -> Bool {
+pub spec fn State.is_seated_author(self, round: Int, student: Text, team: Text) -> Bool {
   @seats.row((round, student))?.team == team and @datasets.row((round, team)) is not none
 }
 
@@ -161,7 +161,7 @@ pub spec fn State.is_consistent(self) -> Bool {
 // This assignment records its reader's present team, and could be opened right now.
 pub spec fn State.is_ready(self, key: AssignmentKey) -> Bool {
   @assignments.row(key) is some(assignment)
-    and @is_author(key.0, key.1, assignment.reader_team)
+    and @is_seated_author(key.0, key.1, assignment.reader_team)
     and @is_safe_to_open(key)
 }
 
@@ -227,7 +227,7 @@ pub spec fn State.has_opened_impartially(self, before: State) -> Bool {
 pub spec fn State.is_fair_opening(self, key: AssignmentKey) -> Bool {
   @assignments.row(key) is some(assignment)
     and assignment.receipt is some(receipt)
-    and @is_author(key.0, key.1, assignment.reader_team)
+    and @is_seated_author(key.0, key.1, assignment.reader_team)
     and assignment.reader_team != key.2
     and @is_impartial(key, receipt.sha256)
     and @assignments.rows_with(it => it.received, (receipt.sha256, key.1)).size() <= 1

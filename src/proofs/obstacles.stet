@@ -15,7 +15,7 @@ spec fn Exchange.has_seats_of(self, state: State) -> Bool {
       @students.get(number) is some(student)
         and student.obstacles.size == @teams.size
         and @teams.get(student.team) is some(team)
-        and state.is_author(@round, id, team)
+        and state.is_seated_author(@round, id, team)
     }
 }
 

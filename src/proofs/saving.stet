@@ -36,7 +36,7 @@ spec fn is_saved(
   assignment = now else return true
   assignment.receipt is none
     and exchange.is_planned(hands, key.1, key.2)
-    and before.is_author(key.0, key.1, assignment.reader_team)
+    and before.is_seated_author(key.0, key.1, assignment.reader_team)
 }
 
 // `after` is what `rebalance` has made of `before`, once it has saved these hands.
