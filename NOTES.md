@@ -4,6 +4,9 @@
 - **What if `TEACHER_NAME` is set, and `TEACHER_PASSWORD` isn't?** The server says so, and doesn't
   start. It can't tell a missing password from an empty one, which isn't acceptable, and starting
   would leave a leaked password working. Leave out both to start with the account as it is.
+- **Does rule 13 follow a file into a later round?** No. It goes by a dataset's authors in this round,
+  as the ticket words it. So if Al hands in Ann's old file, and she opens Cy's, Cy may be given Al's.
+  Only rules 1, 2 and 12 go by the bytes.
 
 ## Rules that must always hold
 1. I never receive my own team's file, even once I've been moved off that team.

@@ -118,6 +118,13 @@ that it names or nobody. It gets 409 `team_handed_in` if it would empty a team t
 would have two teams reading each other. For the last two, the message gives the student's position
 in `students`, from 0.
 
+**Authors.** A dataset's authors are its team, and anyone who left that after it had handed in. A file
+that's barred to a student as their own work, from this round or an earlier one, is barred to everyone
+who is now on their team, even if that student has withdrawn. They're all `own_team`. Once a student
+has opened a dataset, none of its authors is given one of that round that this student is an author of,
+and they're `mutual_swap`. Both rules cover extras, and can leave a dataset short. What's already opened
+stays, and neither makes a move be refused.
+
 **The deadline.** An assignment's first check makes it `on_time`, or `late` if it was sent after the
 deadline as that now stands. Without a check it's `pending`, or `overdue` once the deadline has
 passed. From then on a reader counts only if they've sent a check, or opened the dataset less than
@@ -149,6 +156,9 @@ Limits: 500 students in a round, 32 MiB in a file, 20,000 bytes of notes, 100 ve
   that round.
 - Nobody opens a file that their team in any round has handed in, or one that they've opened before.
   A team that they were moved off still counts as theirs, but only if it had handed in by then.
+- Nobody opens a file that someone who is on their team at that moment is an author of, in any round.
+- Nobody opens a dataset once one of its authors has opened, in that round, one that they're an author
+  of. No assignment is left waiting whose opening would break this rule or the two above.
 - In one round, no two teams read each other. That holds if every reader is counted on their present
   team, and also if every reader is counted on the team that they were on when they opened.
 - In one round, nobody is assigned a team's dataset twice, even in another version.
@@ -160,12 +170,12 @@ Limits: 500 students in a round, 32 MiB in a file, 20,000 bytes of notes, 100 ve
 
 These are also checked on every change, but it's proved that no route tries to break one. So no
 hand-in, opening or extra is refused by that check. The proofs stop here:
-- They're about teams, and not people. After a move, a student can be given the dataset that their new
-  teammate handed in for another team, and two students can check each other's work. Nothing prevents
-  either (see REVIEWS.md).
+- The rules about authors go by the teams at the moment of opening. A later move can put a student on
+  a team with someone whose work they've opened, or leave two students having opened each other's.
 - They know a file by its stored SHA-256, so a copy with one byte changed is another file. That this
   is the hash of the bytes that are sent is only tested.
-- They're about data that this server has saved, starting from an empty folder.
+- They're about data that this server has saved, starting from an empty folder. That an earlier
+  release's unopened assignments are brought under these rules at the start is only tested.
 - They don't say that anyone is given anything, or that a request can't fail for another reason.
   That valid requests are accepted is only tested.
 
@@ -191,6 +201,9 @@ it names is only tested.
 - A dataset's readers are exactly those who count by the rule above, each once.
 - Once a round has started, a dataset that the report lists as handed in is reported short if it has
   too few of those, and no dataset that has enough is. Which ones it lists as handed in is only tested.
+- Once a round has started, a dataset that the report lists as handed in is reported unread if none of
+  those readers has its present file, and no dataset is if one of them has. The order of that list, and
+  `latest_version`, are only tested.
 - An extra is of a dataset that was short just before, and is saved as opened at its latest version.
   Of the datasets that were found to be allowed, none has fewer readers. That all of the allowed ones
   are found, and that ties go by chance, is only tested.
@@ -218,8 +231,9 @@ That it's told the right shares and bars, and that all of its answer is saved, i
 
 **Only tested:** that a withdrawn dataset isn't handed out and a withdrawn student is given nothing,
 avoiding recent pairings, balance, statuses, an extra's refusals, the marks, the rest of the report,
-and surviving crashes and disk faults. The planner is compared with trying every plan on small
-classes. Random terms are compared with a plain record of the rules, including each shortage and its
-reasons, each status, each extra, each move and the marks. A scene tries every value of
+replacing the teacher's password, and surviving crashes and disk faults. The planner is compared with
+trying every plan on small classes. Random terms are compared with a plain record of the rules,
+including each shortage and its reasons, each unread file, each status, each extra, each move and the
+marks. So are random series of starts with different teachers' settings. A scene tries every value of
 `recent_rounds`. test/largest.py runs 500 students, 40 volunteers at once, a move of 400 students and
 the largest file through the built server.

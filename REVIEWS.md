@@ -111,3 +111,8 @@ every promise of an ordinary assignment (NOTES.md, rule 9).
   missing. It either served the same data or refused to start.
 - Names that differ by case, spaces or how an accent is encoded, names in paths, huge numbers, and
   deadlines with offsets or a leap second. A download resumes with `If-Range`, but not by `curl -C -`.
+
+## Since these reviews
+The bug is fixed, through extras too. So are five of the points for the owner: a teammate's earlier
+work, two students checking each other's, a cleared mark, the unread replacement and the teacher's
+password. README.md and NOTES.md have the rules, and the other points stand.

@@ -1,15 +1,18 @@
 // A classroom drop box that passes each team's dataset to classmates for checking.
 //
 // What must never happen, and what stops it. NOTES.md has the rules in full.
-// - Someone gets their own team's file or the same file twice, or two teams swap. exchange.stet
-//   keeps those from the planner, and `State.rules` refuses any change that has one. It's proved
-//   that no route tries, since each leaves the rows as valid.stet describes them.
+// - Someone gets their own or a teammate's work, or the same file twice, or two teams or students
+//   swap. exchange.stet keeps those from the planner, and `State.rules` refuses any change that has
+//   one. It's proved that no route tries, since each leaves the rows as valid.stet describes them.
 // - Moving a student does one of those, or loses work. teams.stet records whom a team has lost, and
 //   refuses a move that clashes with what's been opened. It has claims about both.
 // - An opened assignment changes, or a check comes loose from its version. `State.rules` refuses
 //   those too, and it's proved that no route tries.
 // - A short dataset goes unreported, or an extra goes to one that isn't short. report.stet and
 //   extras.stet both count by `deadline.readers`, and have claims about that.
+// - A file that nobody reads goes unreported. report.stet has claims about that too.
+// - An old password of the teacher's still works. teacher.stet replaces it before anything is
+//   served.
 // - A student sees what isn't theirs. Handlers find rows through access.stet, which has claims.
 // - A student learns who is at the other end. Replies have their own types, and only the one in
 //   report.stet names both ends.
