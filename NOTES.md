@@ -1,13 +1,5 @@
 # Notes
 
-## Open questions
-- **What if `TEACHER_NAME` is set, and `TEACHER_PASSWORD` isn't?** The server says so, and doesn't
-  start. It can't tell a missing password from an empty one, which isn't acceptable, and starting
-  would leave a leaked password working. Leave out both to start with the account as it is.
-- **Does rule 13 follow a file into a later round?** No. It goes by a dataset's authors in this round,
-  as the ticket words it. So if Al hands in Ann's old file, and she opens Cy's, Cy may be given Al's.
-  Only rules 1, 2 and 12 go by the bytes.
-
 ## Rules that must always hold
 1. I never receive my own team's file, even once I've been moved off that team.
 2. I never receive the same file twice.
@@ -109,3 +101,10 @@
   leaked password, start with that teacher's name.
 - The teacher sees everything, and can hand in for a team. An invitation works once, for a week, for
   whoever holds it, so the teacher could also use one to sign in as a student.
+- The server doesn't start if `TEACHER_NAME` is set and `TEACHER_PASSWORD` isn't. It can't tell a
+  missing password from an empty one, and starting would leave a leaked password working.
+- Rule 13 goes by a dataset's authors in this round, and doesn't follow a file into a later one. So
+  if Al hands in Ann's old file, and she opens Cy's, Cy may be given Al's.
+- A check is timed by its last byte, so an upload that's still going at the deadline is late.
+- A student's name is never freed, even once they've left the class. Inviting that name again gives
+  whoever holds the invitation the old account, with its teams' datasets.
