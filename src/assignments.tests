@@ -73,26 +73,28 @@ test "opening an assignment again doesn't store another copy of its notes" {
 test "an opened assignment outlasts a new version, a withdrawal and a power loss" {
   with_server(() => {
     class = four_alone()
-    (author, third) = class.start_ring_of_three()
-    for name in [author, third] {
+    ring = class.start_ring_of_three()
+    for name in [ring.author, ring.reader] {
       expect classroom.hand_in(class.student(name), 1, name, "{name}'s second try").status() == 200
     }
 
-    expect class.download(author) == "{third}'s second try"  // That one hadn't been opened.
-    expect class.student(author).delete("/rounds/1/teams/{author}/dataset").status() == 204
+    // That one hadn't been opened.
+    expect class.download(ring.author) == "{ring.reader}'s second try"
+    expect class.student(ring.author).delete("/rounds/1/teams/{ring.author}/dataset").status()
+      == 204
     power_loss()
     start([])
-    expect class.download("ann") == "{author}'s data" and class.assignments("ann").size == 1
+    expect class.download("ann") == "{ring.author}'s data" and class.assignments("ann").size == 1
   })
 }
 
 test "a late team goes to the one reader who hasn't opened theirs" {
   with_server(() => {
     class = four_alone()
-    (author, third) = class.start_ring_of_three()
-    expect class.download(author) == "{third}'s data"
+    ring = class.start_ring_of_three()
+    expect class.download(ring.author) == "{ring.reader}'s data"
     class.hand_in(["di"])
-    expect class.download(third) == "di's data" and class.download("di") == "ann's data"
+    expect class.download(ring.reader) == "di's data" and class.download("di") == "ann's data"
   })
 }
 

@@ -10,16 +10,6 @@ import ./state { database, Assignment }
 
 with scenarios
 
-// The three teams read in a ring. This returns the student who is given red's dataset and their
-// team, and then the same for the dataset that red is given.
-fn Class.ring(self) -> (Text, Text, Text, Text) {
-  if @team_read_by("bo") == "red" {
-    ("bo", "blue", "cy", "green")
-  } else {
-    ("cy", "green", "bo", "blue")
-  }
-}
-
 // Opens and checks all of a student's assignments, takes and checks extras until there are none,
 // and returns all the files that they have.
 fn Class.read_everything(self, student: Str) -> List<Text> {
@@ -40,17 +30,16 @@ fn Class.read_everything(self, student: Str) -> List<Text> {
 test "a student isn't given the work of a new teammate, even one who withdraws" {
   with_server(() => {
     class = three_teams()
-    class.start()
-    (reader, team, other, other_team) = class.ring()
-    expect class.download("al") == "{other_team}'s data"
-    class.put_on(team, ["ann"])
-    expect class.assignments("ann").is_empty() and class.assignments(reader).is_empty()
-    expect class.team_read_by(other) == team
+    ring = class.start_ring()
+    expect class.download("al") == "{ring.author_team}'s data"
+    class.put_on(ring.reader_team, ["ann"])
+    expect class.assignments("ann").is_empty() and class.assignments(ring.reader).is_empty()
+    expect class.team_read_by(ring.author) == ring.reader_team
     expect class.report().short_datasets.any(short => short.team == "red" and short.readers == 0)
     expect class.why_not("red") == [("mutual_swap", 1), ("own_team", 3)]
 
     expect class.student("ann").delete("/rounds/1/students/ann").status() == 204
-    expect not class.read_everything(reader).has("red's data")
+    expect not class.read_everything(ring.reader).has("red's data")
   })
 }
 
@@ -111,9 +100,8 @@ test "a file that comes back in a later round isn't given to its author's teamma
 test "a moved student isn't given the work of someone who has opened theirs" {
   with_server(() => {
     class = three_teams()
-    class.start()
-    (reader, team, _, _) = class.ring()
-    expect class.download(reader) == "red's data"
+    ring = class.start_ring()
+    expect class.download(ring.reader) == "red's data"
     class.put_on("pink", ["ann"])
     class.hand_in_for("pink", "ann")
     if each(false, true) {
@@ -125,7 +113,7 @@ test "a moved student isn't given the work of someone who has opened theirs" {
       expect class.teacher.patch("/rounds/1", `{"readers_wanted":9}`).status() == 200
     }
 
-    expect not class.read_everything("ann").has("{team}'s data")
+    expect not class.read_everything("ann").has("{ring.reader_team}'s data")
   })
 }
 
@@ -226,17 +214,16 @@ test "an unopened assignment that an earlier release saved obeys today's rules" 
     other_programs: earlier_release,
     () => {
       class = three_teams()
-      class.start()
-      (reader, _, _, other_team) = class.ring()
-      (name, als) = (class.assignments(reader)[0], class.assignments("al")[0])
+      ring = class.start_ring()
+      (name, als) = (class.assignments(ring.reader)[0], class.assignments("al")[0])
       _ = class.download("al")
       kill()
       expect run_command("", program: "earlier").exit_code == 0
 
       start([])
-      expect class.student(reader).post("/assignments/{name}/open", "").status() == 404
-      expect class.assignments(reader).is_empty()
-      expect class.student("al").get("/assignments/{als}/data").body == "{other_team}'s data"
+      expect class.student(ring.reader).post("/assignments/{name}/open", "").status() == 404
+      expect class.assignments(ring.reader).is_empty()
+      expect class.student("al").get("/assignments/{als}/data").body == "{ring.author_team}'s data"
     },
   )
 }

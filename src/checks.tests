@@ -6,10 +6,11 @@ with scenarios
 test "a check goes back to its team, attached to the version that was received" {
   with_server(() => {
     class = four_alone()
-    (team, third) = class.start_ring_of_three()
+    ring = class.start_ring_of_three()
+    team = ring.author_team
     author = class.student(team)
     expect classroom.hand_in(author, 1, team, "a second try").int_at("version") == 2
-    expect class.send_check(third, "too soon").text_at("error") == "not_opened"
+    expect class.send_check(ring.reader, "too soon").text_at("error") == "not_opened"
 
     id = class.send_check("ann", "row 3 is a typo").text_at("id")
     listed = author.get("/rounds/1/teams/{team}/checks")
@@ -22,7 +23,7 @@ test "a check goes back to its team, attached to the version that was received" 
       expect client.get("/checks/{id}").body == "row 3 is a typo"
     }
 
-    expect class.student(third).get("/checks/{id}").status() == 404
+    expect class.student(ring.reader).get("/checks/{id}").status() == 404
     expect class.student("ann").get("/rounds/1/teams/{team}/checks").status() == 404
     expect author.get("/assignments/{class.assignments("ann")[0]}/checks").status() == 404
   })

@@ -112,12 +112,31 @@ pub fn Class.download(self, student: Str, round: Int = 1) -> Text {
   downloaded.body
 }
 
-// Three teams read in a ring whose order is random. This opens only Ann's assignment, and returns
-// the team that she reads and the one that reads her.
-pub fn Class.start_ring_of_three(self) -> (Text, Text) {
-  @hand_in(["ann", "bo", "cy"])
+// Three teams read in a ring, whose direction is random. Ann's team reads the author's, which reads
+// the reader's, which reads Ann's. The author and the reader are each alone on their team.
+pub data Ring { author: Text, author_team: Text, reader: Text, reader_team: Text }
+
+// Starts a first round in which three teams have handed in, and finds which way they read.
+pub fn Class.start_ring(self) -> Ring {
   @start()
-  if @download("ann") == "bo's data" { ("bo", "cy") } else { ("cy", "bo") }
+  author_team = @team_read_by("ann")
+  author = @only_student_on(author_team)
+  reader_team = @team_read_by(author)
+  Ring { author, author_team, reader: @only_student_on(reader_team), reader_team }
+}
+
+fn Class.only_student_on(self, team: Str) -> Text {
+  students = @report().teams.filter(each => each.team == team).flat_map(each => each.students)
+  expect students.size == 1
+  students[0]
+}
+
+// Ann, Bo and Cy hand in, the round starts, and only Ann opens her assignment.
+pub fn Class.start_ring_of_three(self) -> Ring {
+  @hand_in(["ann", "bo", "cy"])
+  ring = @start_ring()
+  expect @download("ann") == "{ring.author_team}'s data"
+  ring
 }
 
 // Sends a check of the student's first assignment.

@@ -57,18 +57,20 @@ test "a bad deadline or grace is refused, and changes nothing" {
 test "a status goes by the first check, and by the deadline as it now stands" {
   with_server(() => {
     class = four_alone()
-    (author, third) = class.start_ring_of_three()
-    names = ["ann", author, third]
+    ring = class.start_ring_of_three()
+    names = ["ann", ring.author, ring.reader]
     expect class.send_check("ann", "a draft").status() == 201
     class.set_deadline(1m)
     expect class.statuses(names) == ["on_time", "pending", "pending"]
 
     wait(2m)
     expect class.statuses(names) == ["on_time", "overdue", "overdue"]
-    expect class.download(author) == "{third}'s data"
-    for name in ["ann", author] { expect class.send_check(name, "final").status() == 201 }
+    expect class.download(ring.author) == "{ring.reader}'s data"
+    for name in ["ann", ring.author] { expect class.send_check(name, "final").status() == 201 }
     expect class.statuses(names) == ["on_time", "late", "overdue"]
-    expect not class.student(third).get("/rounds/1/teams/{third}/checks").contains("late")
+    expect not class.student(ring.reader)
+      .get("/rounds/1/teams/{ring.reader}/checks")
+      .contains("late")
 
     class.set_deadline(-1h)
     expect class.statuses(names) == ["late", "late", "overdue"]
@@ -108,21 +110,22 @@ test "the deadline passes by itself, even while the server is down" {
 test "past the deadline, an opening counts for its grace, even once the round is closed" {
   with_server(() => {
     class = four_alone()
-    (author, third) = class.start_ring_of_three()
+    ring = class.start_ring_of_three()
     class.set_deadline(-1h, grace_seconds: 600)
-    expect class.short() == ["ann", third]  // Only Ann has opened hers.
+    expect class.short() == ["ann", ring.reader]  // Only Ann has opened hers.
     for short in class.report().short_datasets { expect short.why_not.get("no_check") == 1 }
 
     wait(5m)
-    expect class.download(author) == "{third}'s data"
+    expect class.download(ring.author) == "{ring.reader}'s data"
     expect class.teacher.post("/rounds/1/close", "").status() == 200
     expect class.short() == ["ann"]
     wait(6m)
-    expect class.short() == ["ann", author]
+    expect class.short() == ["ann", ring.author]
     wait(5m)
     expect class.short() == ["ann", "bo", "cy"]
     expect class.report().short_datasets.all(short => short.why_not.is_empty())
-    expect class.send_check("ann", "at last").status() == 201 and class.short() == ["ann", third]
+    expect class.send_check("ann", "at last").status() == 201
+      and class.short() == ["ann", ring.reader]
   })
 }
 

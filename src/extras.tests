@@ -104,7 +104,7 @@ test "an extra is refused with the first code that applies" {
     class = four_alone()
     ed = enroll(class.teacher, "ed")
     expect class.refusal("di") == "not_started"
-    (author, _) = class.start_ring_of_three()
+    author = class.start_ring_of_three().author
     expect class.refusal("di") == "not_taking_part"
     expect class.refusal("ann") == "unfinished" and class.refusal(author) == "unfinished"
     expect class.student("ann").post("/rounds/2/extra", "").status() == 404

@@ -62,7 +62,7 @@ test "no reply tells a student who is at the other end" with scenarios {
 test "whatever fails, a late submission is kept whole or not at all" with scenarios {
   with_server(() => {
     class = four_alone()
-    (author, _) = class.start_ring_of_three()
+    author = class.start_ring_of_three().author
     di = class.student("di")
     reply = simulate(() => hand_in(di, 1, "di", "di's data"))
 
@@ -80,7 +80,7 @@ test "whatever fails, a reader keeps the version that they were shown, and their
     with scenarios {
   with_server(() => {
     class = four_alone()
-    (reader, team) = class.start_ring_of_three()
+    reader = class.start_ring_of_three().reader
     client = class.student(reader)
     path = "/assignments/{class.assignments(reader)[0]}"
     form: List<multipart.Part> = [:file("check", "check.txt", "", "looks right")]
@@ -88,16 +88,16 @@ test "whatever fails, a reader keeps the version that they were shown, and their
       (client.post("{path}/open", ""), classroom.send_form(client, "POST", "{path}/checks", form))
     })
 
-    expect hand_in(class.student(team), 1, team, "a second try").status() == 200
+    expect hand_in(class.student("ann"), 1, "ann", "a second try").status() == 200
     downloaded = class.download(reader)
-    if opened.end is :status(200) { expect downloaded == "{team}'s data" }
+    if opened.end is :status(200) { expect downloaded == "ann's data" }
 
     id = classroom.send_form(client, "POST", "{path}/checks", form).text_at("id")
     if checked.end is :status(201) { expect checked.text_at("id") == id }
-    listed = class.student(team).get("/rounds/1/teams/{team}/checks")
+    listed = class.student("ann").get("/rounds/1/teams/ann/checks")
     version = listed.int_at("checks.0.dataset_version")
     expect listed.int_at("checks.size") == 1 and client.get("/checks/{id}").body == "looks right"
-    expect class.teacher.get("/rounds/1/teams/{team}/dataset/versions/{version}").body == downloaded
+    expect class.teacher.get("/rounds/1/teams/ann/dataset/versions/{version}").body == downloaded
   })
 }
 
@@ -121,18 +121,18 @@ test "whatever fails, a move is made whole or not at all, and loses no work" wit
   with_server(() => {
     class =
       Class(`{"title":"Heights"}`, [("ann", ["ann", "al", "amy"]), ("bo", ["bo"]), ("cy", ["cy"])])
-    (author, reader) = class.start_ring_of_three()
-    _ = class.download(reader)
-    ids = ["ann", reader].map(name => class.send_check(name, "by {name}").text_at("id"))
+    ring = class.start_ring_of_three()
+    _ = class.download(ring.reader)
+    ids = ["ann", ring.reader].map(name => class.send_check(name, "by {name}").text_at("id"))
     reply = simulate(() => form_team(class.teacher, 1, "pink", ["ann", "al"]))
 
     is_saved = class.student("ann").get("/rounds").text_at("rounds.0.my_team") == "pink"
     expect is_saved or reply.end is not :status(200)
     expect class.assignments("al").is_empty() == is_saved
     expect class.student("amy").get("/rounds/1/teams/ann/dataset/versions/1").body == "ann's data"
-    expect class.student("amy").get("/checks/{ids[1]}").body == "by {reader}"
-    expect class.student(author).get("/checks/{ids[0]}").body == "by ann"
-    expect class.download("ann") == "{author}'s data"
+    expect class.student("amy").get("/checks/{ids[1]}").body == "by {ring.reader}"
+    expect class.student(ring.author).get("/checks/{ids[0]}").body == "by ann"
+    expect class.download("ann") == "{ring.author}'s data"
   })
 }
 
@@ -140,17 +140,17 @@ test "when a reader opens as the team replaces its file, the notes and the file 
     with scenarios {
   with_server(() => {
     class = four_alone()
-    (reader, team) = class.start_ring_of_three()
+    reader = class.start_ring_of_three().reader
     path = "/assignments/{class.assignments(reader)[0]}"
     (opened, _) = simulate(
       only: [],
       () => tasks.all(
         () => class.student(reader).post("{path}/open", ""),
-        () => hand_in(class.student(team), 1, team, "a second try", "new notes"),
+        () => hand_in(class.student("ann"), 1, "ann", "a second try", "new notes"),
       ),
     )
 
-    expected = if opened.text_at("notes") == "new notes" { "a second try" } else { "{team}'s data" }
+    expected = if opened.text_at("notes") == "new notes" { "a second try" } else { "ann's data" }
     expect class.download(reader) == expected
   })
 }

@@ -115,23 +115,19 @@ test "an assignment that was dropped by a withdrawal counts until its student ta
 test "a withdrawal drops the assignments as they stand after a lapse that nothing has noticed" {
   with_server(() => {
     class = three_teams()
-    class.start()
-    (mate, team, other, other_team) = if class.download("al") == "green's data" {
-      ("bo", "blue", "cy", "green")
-    } else {
-      ("cy", "green", "bo", "blue")
-    }
-
-    class.put_on(team, ["ann"])
+    ring = class.start_ring()
+    expect class.download("al") == "{ring.author_team}'s data"
+    class.put_on(ring.reader_team, ["ann"])
     class.set_deadline(-1h, grace_seconds: 60)
-    expect class.assignments(mate).is_empty() and class.team_read_by(other) == team
+    expect class.assignments(ring.reader).is_empty()
+    expect class.team_read_by(ring.author) == ring.reader_team
     wait(2m)
     if each(false, true) {
-      class.withdraw_dataset(team, mate)
-      expect class.marks_of(mate) == "{mate},{team},no,0,0,0,0,1,0"
+      class.withdraw_dataset(ring.reader_team, ring.reader)
+      expect class.marks_of(ring.reader) == "{ring.reader},{ring.reader_team},no,0,0,0,0,1,0"
     } else {
-      class.withdraw_dataset(other_team, other)
-      expect class.marks_of(other) == "{other},{other_team},no,0,0,0,0,0,0"
+      class.withdraw_dataset(ring.author_team, ring.author)
+      expect class.marks_of(ring.author) == "{ring.author},{ring.author_team},no,0,0,0,0,0,0"
     }
   })
 }

@@ -138,18 +138,11 @@ test "a moved student is never given a dataset of a team that they left, in any 
   })
 }
 
-// Starts the round, and returns the student who has opened red's dataset.
-fn Class.start_and_open_red(self) -> Text {
-  @start()
-  reader = if @team_read_by("bo") == "red" { "bo" } else { "cy" }
-  expect @download(reader) == "red's data"
-  reader
-}
-
 test "opening a dataset is a pairing with an author who has left its team, then or now" {
   with_server(() => {
     class = three_teams()
-    reader = class.start_and_open_red()
+    reader = class.start_ring().reader
+    expect class.download(reader) == "red's data"
     class.put_on("pink", ["ann"])
 
     class.next_round(2, `{"title":"Sleep"}`, ["ann", reader])
@@ -175,19 +168,18 @@ fn Class.add_pink(edit self) {
 test "a student's reading goes with them" {
   with_server(() => {
     var class = three_teams()
-    class.start()
+    ring = class.start_ring()
     files = everyone.map(name => class.download(name))
-    (ann, author) = (class.student("ann"), class.team_read_by("ann"))
+    (ann, author) = (class.student("ann"), class.student(ring.author))
     id = class.send_check("ann", "looks right").text_at("id")
     class.add_pink()
 
     listed = ann.get("/assignments").body
     class.put_on("pink", ["ann"])
     expect ann.get("/assignments").body == listed and class.download("ann") == files[0]
-    reader = class.student(if author == "blue" { "bo" } else { "cy" })
-    expect reader.get("/rounds/1/teams/{author}/checks").text_at("checks.0.id") == id
-    expect reader.get("/checks/{id}").body == "looks right"
-    expect class.team_read_by("ann") == author
+    expect author.get("/rounds/1/teams/{ring.author_team}/checks").text_at("checks.0.id") == id
+    expect author.get("/checks/{id}").body == "looks right"
+    expect class.team_read_by("ann") == ring.author_team
       and class.reported(class.assignments("ann")[0]).is_counted
     expect class.marks_of("ann") == "ann,pink,no,1,0,0,0,0,0"
     expect class.send_check("ann", "on second thoughts").text_at("replaces") == id
@@ -197,7 +189,8 @@ test "a student's reading goes with them" {
 test "the checks stay with the team" {
   with_server(() => {
     class = three_teams()
-    reader = class.start_and_open_red()
+    reader = class.start_ring().reader
+    expect class.download(reader) == "red's data"
     for name in everyone { _ = class.download(name) }
     first = class.send_check(reader, "check 0").text_at("id")
     class.put_on("pink", ["ann"])
@@ -212,26 +205,20 @@ test "the checks stay with the team" {
   })
 }
 
-// The three teams read in a ring. Ann opens hers, and this returns the team that she reads, its
-// student, and the team that they've been given.
-fn Class.start_and_open_anns(self) -> (Text, Text, Text) {
-  @start()
-  if @download("ann") == "blue's data" { ("blue", "bo", "green") } else { ("green", "cy", "blue") }
-}
-
 test "a student can't be moved to a team whose dataset they've opened, even by way of another" {
   with_server(() => {
     class = three_teams()
-    (author, _, _) = class.start_and_open_anns()
-    expect class.refused_move(author, ["ann", "al"]).text_at("error") == "team_handed_in"
+    ring = class.start_ring()
+    expect class.download("ann") == "{ring.author_team}'s data"
+    expect class.refused_move(ring.author_team, ["ann", "al"]).text_at("error") == "team_handed_in"
 
     if each(false, true) { class.put_on("pink", ["ann"]) }
     if each(false, true) {
-      expect class.teacher.delete("/rounds/1/teams/{author}/dataset").status() == 204
+      expect class.teacher.delete("/rounds/1/teams/{ring.author_team}/dataset").status() == 204
     }
 
     expect classroom.invite(class.teacher, "ed").status() == 201
-    refused = class.refused_move(author, ["ed", "ann"])
+    refused = class.refused_move(ring.author_team, ["ed", "ann"])
     expect refused.text_at("error") == "own_team"
     expect refused.text_at("message").starts_with("students[1] has opened this team's dataset")
   })
@@ -240,18 +227,19 @@ test "a student can't be moved to a team whose dataset they've opened, even by w
 test "a move can't make two teams read each other, and an unopened assignment gives way to it" {
   with_server(() => {
     class = three_teams()
-    (_, author, third) = class.start_and_open_anns()
-    expect class.team_read_by(author) == third
+    ring = class.start_ring()
+    expect class.download("ann") == "{ring.author_team}'s data"
+    expect class.team_read_by(ring.author) == ring.reader_team
     if each(false, true) {
-      class.put_on(third, ["ann"])
-      expect class.assignments(author).is_empty()
+      class.put_on(ring.reader_team, ["ann"])
+      expect class.assignments(ring.author).is_empty()
     } else {
-      _ = class.download(author)
+      _ = class.download(ring.author)
       if each(false, true) {
-        expect class.teacher.delete("/rounds/1/students/{author}").status() == 204
+        expect class.teacher.delete("/rounds/1/students/{ring.author}").status() == 204
       }
 
-      refused = class.refused_move(third, ["ann"])
+      refused = class.refused_move(ring.reader_team, ["ann"])
       expect refused.text_at("error") == "mutual_swap"
       expect refused.text_at("message").ends_with("the two would read each other")
     }
@@ -261,16 +249,17 @@ test "a move can't make two teams read each other, and an unopened assignment gi
 test "the team that a moved student has read is given neither their old team's dataset nor their new one's" {
   with_server(() => {
     class = three_teams()
-    (_, author, _) = class.start_and_open_anns()
-    _ = class.download(author)
-    class.send_checks([author])
+    ring = class.start_ring()
+    expect class.download("ann") == "{ring.author_team}'s data"
+    _ = class.download(ring.author)
+    class.send_checks([ring.author])
     class.put_on("pink", ["ann"])
     class.hand_in_for("pink", "ann")
-    expect class.volunteer(author).text_at("error") == "nothing_needed"
+    expect class.volunteer(ring.author).text_at("error") == "nothing_needed"
 
     expect class.teacher.patch("/rounds/1", `{"reads_per_student":5,"readers_wanted":9}`).status()
       == 200
-    expect class.assignments(author).size == 1
+    expect class.assignments(ring.author).size == 1
     for team in ["red", "pink"] {
       expect class.why_not(team).any(((reason, _)) => reason == "mutual_swap")
     }

@@ -1,4 +1,3 @@
-import json
 import server/scenarios
 import ./classroom { Class, form_team, four_alone, hand_in, three_teams, with_server }
 
@@ -10,7 +9,7 @@ test "the teacher sees who reads what, and nobody else does" {
   with_server(() => {
     class = four_alone()
     expect class.teacher.get(path).int_at("short_datasets.size") == 0
-    (author, _) = class.start_ring_of_three()
+    author = class.start_ring_of_three().author
     id = class.send_check("ann", "looks right").text_at("id")
 
     seen = class.teacher.get(path)
@@ -42,8 +41,8 @@ test "with two teams, one is short because they would swap" {
 test "a team that comes after everyone has opened is short, until the teacher asks for more reading" {
   with_server(() => {
     class = four_alone()
-    (author, third) = class.start_ring_of_three()
-    for name in [author, third] { _ = class.download(name) }
+    ring = class.start_ring_of_three()
+    for name in [ring.author, ring.reader] { _ = class.download(name) }
     class.hand_in(["di"])
 
     seen = class.teacher.get(path)
@@ -95,14 +94,6 @@ test "the report says when the search for assignments was cut short" {
   })
 }
 
-// The reasons that the report gives for a team's dataset, in the order of their names.
-fn why_not(class: Class, round: Int, team: Str) -> List<(Text, Int)> {
-  seen = json.decode<Report>(class.teacher.get("/rounds/{round}/report").body)
-  short = seen.short_datasets.first_where(dataset => dataset.team == team)
-    else panic("the dataset isn't short")
-  short.why_not.map((reason, count) => (reason, count)).sorted()
-}
-
 test "a student who could read a short dataset, but has another, is needed elsewhere" {
   with_server(() => {
     class = four_alone(`{"title":"Heights","readers_wanted":2}`)
@@ -110,27 +101,25 @@ test "a student who could read a short dataset, but has another, is needed elsew
     class.start()
 
     // In a ring of four, one reads Ann, she reads one, and that leaves the one who is opposite her.
-    expect why_not(class, 1, "ann")
-      == [("mutual_swap", 1), ("needed_elsewhere", 1), ("own_team", 1)]
+    expect class.why_not("ann") == [("mutual_swap", 1), ("needed_elsewhere", 1), ("own_team", 1)]
     for name in ["ann", "bo", "cy", "di"] { _ = class.download(name) }
-    expect why_not(class, 1, "ann")
-      == [("mutual_swap", 1), ("opened_their_share", 1), ("own_team", 1)]
+    expect class.why_not("ann") == [("mutual_swap", 1), ("opened_their_share", 1), ("own_team", 1)]
   })
 }
 
 test "last round's reader is kept from a new file as a recent pairing, and from the old one for good" {
   with_server(() => {
     class = four_alone()
-    (author, _) = class.start_ring_of_three()
+    author = class.start_ring_of_three().author
     class.next_round(2, `{"title":"Sleep"}`, ["ann", author])
     class.hand_in_new(["ann", author], 2)
     class.start(2)
-    expect why_not(class, 2, author) == [("own_team", 1), ("recent_pairing", 1)]
+    expect class.why_not(author, 2) == [("own_team", 1), ("recent_pairing", 1)]
 
     class.hand_in([author], 2)
-    expect why_not(class, 2, author) == [("already_received", 1), ("own_team", 1)]
+    expect class.why_not(author, 2) == [("already_received", 1), ("own_team", 1)]
     expect class.teacher.patch("/rounds/2", `{"recent_rounds":0}`).status() == 200
-    expect why_not(class, 2, author) == [("already_received", 1), ("own_team", 1)]
+    expect class.why_not(author, 2) == [("already_received", 1), ("own_team", 1)]
   })
 }
 

@@ -21,7 +21,7 @@ test "the teacher creates a round, which outlasts a crash and has to end before 
 test "closing drops what wasn't opened, and the rest can still be checked" with scenarios {
   with_server(() => {
     class = four_alone()
-    (author, _) = class.start_ring_of_three()
+    author = class.start_ring_of_three().author
     expect class.teacher.post("/rounds/1/close", "").text_at("phase") == "closed"
     expect class.assignments(author).is_empty() and class.download("ann") == "{author}'s data"
     expect class.send_check("ann", "better late").status() == 201
@@ -42,7 +42,7 @@ test "a recent pairing is avoided until the teacher allows it, even past a false
     with scenarios {
   with_server(() => {
     class = four_alone()
-    (author, _) = class.start_ring_of_three()
+    author = class.start_ring_of_three().author
     class.next_round(2, `{"title":"A false start"}`, [])
     class.next_round(3, `{"title":"Sleep"}`, ["ann", author])
     expect form_team(class.teacher, 3, "ann", ["di"]).status() == 200
@@ -62,16 +62,16 @@ test "a recent pairing is avoided until the teacher allows it, even past a false
 test "a file that's handed in again goes to neither its author nor its reader" with scenarios {
   with_server(() => {
     class = four_alone()
-    (author, third) = class.start_ring_of_three()
+    ring = class.start_ring_of_three()
     class.next_round(2, `{"title":"Again","recent_rounds":0}`, ["ann", "di"])
-    expect form_team(class.teacher, 2, "ann", [author, third]).status() == 200
+    expect form_team(class.teacher, 2, "ann", [ring.author, ring.reader]).status() == 200
     class.hand_in(["ann", "di"], 2)
     class.start(2)
-    expect class.download(third, 2) == "di's data"
-    expect class.assignments("ann", 2).size == 1 and class.assignments(author, 2).size == 1
+    expect class.download(ring.reader, 2) == "di's data"
+    expect class.assignments("ann", 2).size == 1 and class.assignments(ring.author, 2).size == 1
 
-    expect hand_in(class.student("di"), 2, "di", "{author}'s data").status() == 200
-    expect class.assignments("ann", 2).is_empty() and class.assignments(author, 2).is_empty()
+    expect hand_in(class.student("di"), 2, "di", "{ring.author}'s data").status() == 200
+    expect class.assignments("ann", 2).is_empty() and class.assignments(ring.author, 2).is_empty()
   })
 }
 
@@ -80,14 +80,14 @@ test "a file that's handed in again goes to neither its author nor its reader" w
 test "a pairing is recent for exactly as many rounds as the teacher says" with scenarios {
   with_server(() => {
     class = four_alone()
-    (author, third) = class.start_ring_of_three()
+    ring = class.start_ring_of_three()
     for age in 1..=11 {
       (trial, filler) = (2 * age, 2 * age + 1)
-      class.next_round(trial, `{"title":"Nothing is opened"}`, ["ann", author])
+      class.next_round(trial, `{"title":"Nothing is opened"}`, ["ann", ring.author])
 
       // With Di, Ann's team has more readers to give, so it's the one that reads if she may.
       expect form_team(class.teacher, trial, "ann", ["di"]).status() == 200
-      class.hand_in_new(["ann", author], trial)
+      class.hand_in_new(["ann", ring.author], trial)
       class.start(trial)
       for recent in 0..=10 {
         expect class.teacher.patch("/rounds/{trial}", "\{\"recent_rounds\":{recent}}").status()
@@ -95,11 +95,11 @@ test "a pairing is recent for exactly as many rounds as the teacher says" with s
         expect class.assignments("ann", trial).size == if age <= recent { 0 } else { 1 }
       }
 
-      class.next_round(filler, `{"title":"One is opened","recent_rounds":0}`, [third, "di"])
-      class.hand_in_new([third, "di"], filler)
+      class.next_round(filler, `{"title":"One is opened","recent_rounds":0}`, [ring.reader, "di"])
+      class.hand_in_new([ring.reader, "di"], filler)
       class.start(filler)
       _ = class.download(
-        if class.assignments("di", filler).is_empty() { third } else { "di" },
+        if class.assignments("di", filler).is_empty() { ring.reader } else { "di" },
         filler,
       )
     }
