@@ -31,9 +31,8 @@ test "a new invitation replaces a forgotten password" {
     expect ann.post("/logout", "").status() == 401
 
     expect classroom.join(code, "a better password").status() == 204
-    expect anonymous().post("/login", `{"name":"ann","password":"ann password"}`).status() == 401
-    expect anonymous().post("/login", `{"name":"ann","password":"a better password"}`).status()
-      == 200
+    expect classroom.send_login("ann", "ann password").status() == 401
+    expect classroom.send_login("ann", "a better password").status() == 200
     expect teacher.post("/students/teacher/invitation", "").status() == 404
   })
 }

@@ -77,7 +77,7 @@ test "whom Ann reads doesn't follow from the teams' names, or from the order in 
     var authors = Set<Text>()
     for round in 2..=41 {
       class.next_round(round, `{"title":"The same again","recent_rounds":0}`, names)
-      class.hand_in_new(names, round)
+      class.hand_in(names, round)
       class.start(round)
       _ = authors.add(class.download("ann", round).cut('\'').0)
       if authors.size == 3 { break }

@@ -51,23 +51,22 @@ test "an extra isn't a teammate's work, and what was opened before they joined s
       ("pink", ["di"]),
     ])
 
-    senders = [("red", "ann"), ("green", "cy"), ("pink", "di")]
-    for (team, name) in senders { class.hand_in_for(team, name) }
+    class.hand_in(["ann", "cy", "di"])
     class.start()
     for name in ["ann", "al", "cy", "di"] { _ = class.download(name) }
 
     // Which dataset Bo gets first would go by chance, so the others are withdrawn until he has it.
     first = each("red", "green", "pink")
-    for (team, _) in senders.filter(sender => sender.0 != first) {
+    for team in ["red", "green", "pink"].filter(other => other != first) {
       expect class.teacher.delete("/rounds/1/teams/{team}/dataset").status() == 204
     }
 
     class.students["bo"] = enroll(class.teacher, "bo")
     class.put_on("blue", ["bo"])
-    class.hand_in_for("blue", "bo")
+    class.hand_in(["bo"])
     expect class.download("bo") == "{first}'s data"
     id = class.send_check("bo", "looks right").text_at("id")
-    for (team, name) in senders { class.hand_in_for(team, name) }
+    class.hand_in(["ann", "cy", "di"])
 
     class.put_on("blue", ["ann"])
     files = class.read_everything("bo")
@@ -86,9 +85,8 @@ test "a file that comes back in a later round isn't given to its author's teamma
     class.next_round(2, settings, ["cy", "di", "ed"])
     class.put_on("red", ["al"], 2)
     class.put_on("blue", ["ann", "bo"], 2)
-    class.hand_in_for("red", "al", 2)
-    expect hand_in(class.student("bo"), 2, "blue", "blue's new data").status() == 200
-    class.hand_in_new(["cy", "di", "ed"], 2)
+    expect hand_in(class.student("al"), 2, "red", "red's data").status() == 200
+    class.hand_in(["bo", "cy", "di", "ed"], 2)
     class.start(2)
 
     red = class.report(2).teams.first_where(team => team.team == "red") else panic("red is gone")
@@ -103,7 +101,7 @@ test "a moved student isn't given the work of someone who has opened theirs" {
     ring = class.start_ring()
     expect class.download(ring.reader) == "red's data"
     class.put_on("pink", ["ann"])
-    class.hand_in_for("pink", "ann")
+    class.hand_in(["ann"])
     if each(false, true) {
       expect class.teacher.delete("/rounds/1/teams/red/dataset").status() == 204
     }
@@ -121,10 +119,9 @@ test "a moved student isn't given the work of someone who has opened theirs" {
 fn class_with_a_waiting_swap() -> Class {
   class =
     Class(`{"title":"Heights","readers_wanted":1}`, [("red", ["ann", "al"]), ("green", ["cy"])])
-  class.hand_in_for("red", "ann")
-  class.hand_in_for("green", "cy")
+  class.hand_in(["ann", "cy"])
   class.put_on("pink", ["ann"])
-  class.hand_in_for("pink", "ann")
+  class.hand_in(["ann"])
   class.start()
   expect class.team_read_by("ann") == "green" and class.team_read_by("cy") == "red"
   class
@@ -166,7 +163,7 @@ test "in whatever order everyone opens, no two students get each other's work" (
   with_server(() => {
     class = three_teams(`{"title":"Heights","reads_per_student":5}`)
     class.put_on("pink", ["ann"])
-    class.hand_in_for("pink", "ann")
+    class.hand_in(["ann"])
     class.start()
 
     var rng = random.new(seed), got = Set<(Text, Text)>()

@@ -12,11 +12,14 @@ pub const teacher_settings: List<Str> = [
 
 pub fn with_server(scene: fn()) { scenarios.run(main.main, settings: teacher_settings, scene) }
 
-pub fn log_in_reply(name: Str) -> Reply {
-  anonymous().post("/login", "name={name}&password={name}+password", :form)
+pub fn send_login(name: Str, password: Str) -> Reply {
+  anonymous().post("/login", json.object().put("name", name).put("password", password).finish())
 }
 
-pub fn log_in(name: Str) -> TestClient { as_user(name).with_login(log_in_reply(name)) }
+// Everyone's password is "NAME password", unless a test has changed it.
+pub fn log_in(name: Str, password: Str? = none) -> TestClient {
+  as_user(name).with_login(send_login(name, password else "{name} password"))
+}
 
 pub fn join(invitation: Str, password: Str) -> Reply {
   form = json.object().put("invitation", invitation).put("password", password)
@@ -78,18 +81,20 @@ pub fn four_alone(settings: Str = `{"title":"Heights","readers_wanted":1}`) -> C
   Class(settings, [("ann", ["ann"]), ("bo", ["bo"]), ("cy", ["cy"]), ("di", ["di"])])
 }
 
-// Each of these students hands in "NAME's data" for the team that has their name.
-pub fn Class.hand_in(self, names: [Str], round: Int = 1) {
-  for name in names {
-    expect hand_in(@student(name), round, name, "{name}'s data").status() == 200
+// Each of these students hands in "TEAM's data" for the team that they're on. After the first
+// round the file ends with the round's number, so that it's a new one.
+pub fn Class.hand_in(self, students: [Str], round: Int = 1) {
+  for student in students {
+    team = @team_of(student)
+    contents = if round == 1 { "{team}'s data" } else { "{team}'s data {round}" }
+    expect hand_in(@student(student), round, team, contents).status() == 200
   }
 }
 
-// The same, with files that no other round has.
-pub fn Class.hand_in_new(self, names: [Str], round: Int) {
-  for name in names {
-    expect hand_in(@student(name), round, name, "{name}'s data {round}").status() == 200
-  }
+// A student's team in their latest round.
+fn Class.team_of(self, student: Str) -> Text {
+  listed = @student(student).get("/rounds")
+  listed.text_at("rounds.{listed.int_at("rounds.size") - 1}.my_team")
 }
 
 pub fn Class.start(self, round: Int = 1) {
@@ -231,15 +236,8 @@ pub fn Class.marks_of(self, student: Str, round: Int = 1) -> Text {
 // Ann and Al are on red, Bo is on blue and Cy is on green. Each team has handed in "TEAM's data".
 pub fn three_teams(settings: Str = `{"title":"Heights"}`) -> Class {
   class = Class(settings, [("red", ["ann", "al"]), ("blue", ["bo"]), ("green", ["cy"])])
-  for (name, team) in [("ann", "red"), ("bo", "blue"), ("cy", "green")] {
-    class.hand_in_for(team, name)
-  }
-
+  class.hand_in(["ann", "bo", "cy"])
   class
-}
-
-pub fn Class.hand_in_for(self, team: Str, student: Str, round: Int = 1) {
-  expect hand_in(@student(student), round, team, "{team}'s data").status() == 200
 }
 
 pub fn Class.put_on(self, team: Str, students: [Str], round: Int = 1) {

@@ -90,7 +90,7 @@ test "an extra is outside the share, and is a pairing" {
     expect class.marks_of(y) == "{y},{y},no,1,0,0,0,0,1"
 
     class.next_round(2, `{"title":"Sleep","readers_wanted":1}`, [y, "di"])
-    class.hand_in_new([y, "di"], 2)
+    class.hand_in([y, "di"], 2)
     class.start(2)
     expect class.short(2) == ["di"] and class.refusal(y, 2) == "nothing_needed"
     expect class.report(2).short_datasets[0].why_not
@@ -169,7 +169,7 @@ test "a tie goes by chance, and not by name or by the order of hand-ins" {
     var outcomes = Set<Bool>()
     for round in 2..=25 {
       class.next_round(round, `{"title":"The same again","recent_rounds":0}`, names)
-      class.hand_in_new(names, round)
+      class.hand_in(names, round)
       class.start(round)
       for name in names { _ = class.download(name, round) }
       class.send_checks(["ann"], round)

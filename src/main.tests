@@ -44,7 +44,7 @@ test "no reply tells a student who is at the other end" with scenarios {
       replies = everything_for(class, name, team)
       expect replies.size == 8 and replies.all(reply => reply.status() == 200)
       for (other, other_team) in people.filter(person => person.0 != name) {
-        id = classroom.log_in_reply(other).text_at("id")
+        id = classroom.send_login(other, "{other} password").text_at("id")
         for secret in [other, other_team, id] {
           expect not replies.any(reply => reply.contains(secret))
         }

@@ -75,7 +75,7 @@ test "withdrawing a dataset doesn't erase an overdue assignment, nor count it tw
     expect class.marks_of("bo") == waiting
     class.withdraw_dataset("blue", "bo")
     expect class.marks_of("bo") == withdrawn and class.marks_of("cy") == "cy,green,no,0,0,0,0,0,0"
-    class.hand_in_for("blue", "bo")
+    class.hand_in(["bo"])
     expect class.marks_of("bo") == waiting
 
     for _ in 0..2 { class.withdraw_dataset("blue", "bo") }

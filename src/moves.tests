@@ -106,7 +106,7 @@ test "an unopened assignment keeps its name when its reader is moved, even to th
   with_server(() => {
     class = three_teams()
     class.put_on("pink", ["al"])
-    class.hand_in_for("pink", "al")
+    class.hand_in(["al"])
     class.put_on("red", [classroom.enroll(class.teacher, "ed").name])
     class.start()
     names = class.assignments("ann")
@@ -122,7 +122,7 @@ test "a moved student is never given a dataset of a team that they left, in any 
     class = three_teams(`{"title":"Heights","reads_per_student":5,"readers_wanted":9}`)
     class.put_on("blue", ["ann"])
     class.put_on("pink", ["ann"])
-    class.hand_in_for("pink", "ann")
+    class.hand_in(["ann"])
     expect hand_in(class.student("al"), 1, "red", "a second try").status() == 200
     expect class.student("cy").delete("/rounds/1/students/cy").status() == 204
     class.start()
@@ -131,7 +131,7 @@ test "a moved student is never given a dataset of a team that they left, in any 
     for team in ["red", "blue"] { expect class.why_not(team).has(("own_team", 2)) }
 
     class.next_round(2, `{"title":"Again"}`, ["ann", "al"])
-    class.hand_in_new(["ann"], 2)
+    class.hand_in(["ann"], 2)
     expect hand_in(class.student("al"), 2, "al", each("red's data", "blue's data")).status() == 200
     class.start(2)
     expect class.assignments("ann", 2).is_empty() and class.why_not("al", 2) == [("own_team", 2)]
@@ -147,7 +147,7 @@ test "opening a dataset is a pairing with an author who has left its team, then 
 
     class.next_round(2, `{"title":"Sleep"}`, ["ann", reader])
     class.put_on("ann", [classroom.enroll(class.teacher, "ed").name], 2)
-    class.hand_in_new(["ann", reader], 2)
+    class.hand_in(["ann", reader], 2)
     class.start(2)
     expect class.why_not("ann", 2) == [("own_team", 2), ("recent_pairing", 1)]
 
@@ -162,7 +162,7 @@ const everyone: List<Str> = ["ann", "al", "bo", "cy"]
 fn Class.add_pink(edit self) {
   @students["ed"] = classroom.enroll(@teacher, "ed")
   @put_on("pink", ["ed"])
-  @hand_in_for("pink", "ed")
+  @hand_in(["ed"])
 }
 
 test "a student's reading goes with them" {
@@ -254,7 +254,7 @@ test "the team that a moved student has read is given neither their old team's d
     _ = class.download(ring.author)
     class.send_checks([ring.author])
     class.put_on("pink", ["ann"])
-    class.hand_in_for("pink", "ann")
+    class.hand_in(["ann"])
     expect class.volunteer(ring.author).text_at("error") == "nothing_needed"
 
     expect class.teacher.patch("/rounds/1", `{"reads_per_student":5,"readers_wanted":9}`).status()

@@ -112,11 +112,11 @@ test "last round's reader is kept from a new file as a recent pairing, and from 
     class = four_alone()
     author = class.start_ring_of_three().author
     class.next_round(2, `{"title":"Sleep"}`, ["ann", author])
-    class.hand_in_new(["ann", author], 2)
+    class.hand_in(["ann", author], 2)
     class.start(2)
     expect class.why_not(author, 2) == [("own_team", 1), ("recent_pairing", 1)]
 
-    class.hand_in([author], 2)
+    expect hand_in(class.student(author), 2, author, "{author}'s data").status() == 200
     expect class.why_not(author, 2) == [("already_received", 1), ("own_team", 1)]
     expect class.teacher.patch("/rounds/2", `{"recent_rounds":0}`).status() == 200
     expect class.why_not(author, 2) == [("already_received", 1), ("own_team", 1)]

@@ -46,16 +46,14 @@ test "a recent pairing is avoided until the teacher allows it, even past a false
     class.next_round(2, `{"title":"A false start"}`, [])
     class.next_round(3, `{"title":"Sleep"}`, ["ann", author])
     expect form_team(class.teacher, 3, "ann", ["di"]).status() == 200
-    for name in ["ann", author] {
-      expect hand_in(class.student(name), 3, name, "{name}'s new data").status() == 200
-    }
+    class.hand_in(["ann", author], 3)
 
     // Only one team can read the other, and it's Ann's if she may, as that gives more readers.
     class.start(3)
     expect class.assignments("ann", 3).is_empty()
     changed = class.teacher.patch("/rounds/3", `{"recent_rounds":0}`)
     expect changed.text_at("settings.title") == "Sleep"
-    expect class.download("ann", 3) == "{author}'s new data"
+    expect class.download("ann", 3) == "{author}'s data 3"
   })
 }
 
@@ -65,9 +63,10 @@ test "a file that's handed in again goes to neither its author nor its reader" w
     ring = class.start_ring_of_three()
     class.next_round(2, `{"title":"Again","recent_rounds":0}`, ["ann", "di"])
     expect form_team(class.teacher, 2, "ann", [ring.author, ring.reader]).status() == 200
-    class.hand_in(["ann", "di"], 2)
+    expect hand_in(class.student("ann"), 2, "ann", "ann's data").status() == 200
+    class.hand_in(["di"], 2)
     class.start(2)
-    expect class.download(ring.reader, 2) == "di's data"
+    expect class.download(ring.reader, 2) == "di's data 2"
     expect class.assignments("ann", 2).size == 1 and class.assignments(ring.author, 2).size == 1
 
     expect hand_in(class.student("di"), 2, "di", "{ring.author}'s data").status() == 200
@@ -87,7 +86,7 @@ test "a pairing is recent for exactly as many rounds as the teacher says" with s
 
       // With Di, Ann's team has more readers to give, so it's the one that reads if she may.
       expect form_team(class.teacher, trial, "ann", ["di"]).status() == 200
-      class.hand_in_new(["ann", ring.author], trial)
+      class.hand_in(["ann", ring.author], trial)
       class.start(trial)
       for recent in 0..=10 {
         expect class.teacher.patch("/rounds/{trial}", "\{\"recent_rounds\":{recent}}").status()
@@ -96,7 +95,7 @@ test "a pairing is recent for exactly as many rounds as the teacher says" with s
       }
 
       class.next_round(filler, `{"title":"One is opened","recent_rounds":0}`, [ring.reader, "di"])
-      class.hand_in_new([ring.reader, "di"], filler)
+      class.hand_in([ring.reader, "di"], filler)
       class.start(filler)
       _ = class.download(
         if class.assignments("di", filler).is_empty() { ring.reader } else { "di" },

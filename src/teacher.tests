@@ -1,14 +1,9 @@
 // The teacher's account follows the settings that the server is started with.
-import json
 import random
-import server/scenarios { Reply, TestClient, anonymous, as_user, kill, run_command, start }
-import ./classroom { enroll, three_teams, with_server }
+import server/scenarios { TestClient, kill, run_command, start }
+import ./classroom { enroll, log_in, send_login, three_teams, with_server }
 
 with scenarios
-
-fn log_in(name: Str, password: Str) -> Reply {
-  anonymous().post("/login", json.object().put("name", name).put("password", password).finish())
-}
 
 fn restart_as(name: Str, password: Str) {
   start(["TEACHER_NAME={name}", "TEACHER_PASSWORD={password}"])
@@ -26,25 +21,25 @@ test "a new password in the settings replaces the teacher's, and ends their sess
 
     restart_as("teacher", "a new password")
     expect class.teacher.get(report).status() == 401
-    expect log_in("teacher", "teacher password").status() == 401
-    teacher = as_user("teacher").with_login(log_in("teacher", "a new password"))
+    expect send_login("teacher", "teacher password").status() == 401
+    teacher = log_in("teacher", "a new password")
     expect teacher.get(report).body == before
     expect class.student("ann").get("/rounds").status() == 200
 
     restart_as("", "")
     expect teacher.get(report).status() == 200
-    expect log_in("teacher", "a new password").status() == 200
+    expect send_login("teacher", "a new password").status() == 200
 
     restart_as("ann", "a new password")
-    expect log_in("ann", "a new password").status() == 401
-    expect classroom.log_in("ann").get(report).status() == 403
+    expect send_login("ann", "a new password").status() == 401
+    expect log_in("ann").get(report).status() == 403
     expect class.student("ann").get("/rounds").status() == 200
   })
 }
 
 test "with a password that isn't acceptable, the server says why and doesn't start" {
   with_server(() => {
-    teacher = classroom.log_in("teacher")
+    teacher = log_in("teacher")
     kill()
     (password, reason) =
       each(("short", "8 to 4096"), ("iloveyou", "common"), ("", "TEACHER_PASSWORD"))
@@ -63,7 +58,7 @@ test "after any series of starts, only each account's latest password and its se
   seed: u32,
 ) {
   with_server(() => {
-    teacher = classroom.log_in("teacher")
+    teacher = log_in("teacher")
     var rng = random.new(seed), latest = Map<Text, Text>()
     var sessions: List<(Text, TestClient, Bool)> = [
       ("teacher", teacher, true),
@@ -92,10 +87,10 @@ test "after any series of starts, only each account's latest password and its se
 
       for who, right in latest {
         for wrong in passwords.filter(each => each != right) {
-          expect log_in(who, wrong).status() == 401
+          expect send_login(who, wrong).status() == 401
         }
 
-        client = as_user(who).with_login(log_in(who, right))
+        client = log_in(who, right)
         expect client.get("/students").status() == if who == "ann" { 403 } else { 200 }
         sessions.push((who, client, true))
       }
