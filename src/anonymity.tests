@@ -3,7 +3,7 @@
 import multipart
 import server/scenarios { Reply, wait }
 import server/two_worlds
-import ./classroom { Class, four_alone, hand_in, with_server }
+import ./classroom { Class, each_alone, four_alone, hand_in, with_server }
 
 with scenarios
 
@@ -42,7 +42,7 @@ test "Ann can't tell who sent which file or check, nor when or how often they ha
   two_worlds.run(with_server, worlds => {
     names = ["ann", "bo", "cy", "di", "ed", "flo"]
     settings = `{"title":"Heights","reads_per_student":2,"readers_wanted":3}`
-    class = Class(settings, names.map(name => (name, [name])))
+    class = each_alone(settings, names)
     ann = class.student("ann")
     class.hand_in(["ann"])
     _ = worlds.secretly_either(

@@ -25,7 +25,7 @@ test "a late team is woven in and a withdrawn one out, while the others' names s
 
     class.hand_in(["di"])
     expect class.assignments("di").size == 1
-    expect class.student("cy").delete("/rounds/1/teams/cy/dataset").status() == 204
+    class.withdraw_dataset("cy", caller: "cy")
     expect class.assignments("cy").is_empty() and class.assignments("di").size == 1
     expect ["ann", "bo"].map(name => class.assignments(name)) == names
   })
@@ -80,8 +80,7 @@ test "an opened assignment outlasts a new version, a withdrawal and a power loss
 
     // That one hadn't been opened.
     expect class.download(ring.author) == "{ring.reader}'s second try"
-    expect class.student(ring.author).delete("/rounds/1/teams/{ring.author}/dataset").status()
-      == 204
+    class.withdraw_dataset(ring.author, caller: ring.author)
     power_loss()
     start([])
     expect class.download("ann") == "{ring.author}'s data" and class.assignments("ann").size == 1

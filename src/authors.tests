@@ -4,7 +4,7 @@ import tasks
 import server/rules
 import server/saved_state
 import server/scenarios { kill, run_command, start, stored_rows }
-import ./classroom { Class, enroll, hand_in, three_teams, with_server }
+import ./classroom { Class, hand_in, three_teams, with_server }
 import ./main
 import ./state { database, Assignment }
 
@@ -38,7 +38,7 @@ test "a student isn't given the work of a new teammate, even one who withdraws" 
     expect class.report().short_datasets.any(short => short.team == "red" and short.readers == 0)
     expect class.why_not("red") == [("mutual_swap", 1), ("own_team", 3)]
 
-    expect class.student("ann").delete("/rounds/1/students/ann").status() == 204
+    class.withdraw_student("ann", caller: "ann")
     expect not class.read_everything(ring.reader).has("red's data")
   })
 }
@@ -58,11 +58,10 @@ test "an extra isn't a teammate's work, and what was opened before they joined s
     // Which dataset Bo gets first would go by chance, so the others are withdrawn until he has it.
     first = each("red", "green", "pink")
     for team in ["red", "green", "pink"].filter(other => other != first) {
-      expect class.teacher.delete("/rounds/1/teams/{team}/dataset").status() == 204
+      class.withdraw_dataset(team)
     }
 
-    class.students["bo"] = enroll(class.teacher, "bo")
-    class.put_on("blue", ["bo"])
+    class.add_student("bo", team: "blue")
     class.hand_in(["bo"])
     expect class.download("bo") == "{first}'s data"
     id = class.send_check("bo", "looks right").text_at("id")
@@ -80,9 +79,9 @@ test "a file that comes back in a later round isn't given to its author's teamma
   with_server(() => {
     var class = three_teams()
     class.start()
-    for name in ["di", "ed"] { class.students[name] = enroll(class.teacher, name) }
     settings = `{"title":"Again","reads_per_student":5,"readers_wanted":9}`
-    class.next_round(2, settings, ["cy", "di", "ed"])
+    class.next_round(2, settings, ["cy"])
+    for name in ["di", "ed"] { class.add_student(name, team: name, round: 2) }
     class.put_on("red", ["al"], 2)
     class.put_on("blue", ["ann", "bo"], 2)
     expect hand_in(class.student("al"), 2, "red", "red's data").status() == 200
@@ -102,14 +101,10 @@ test "a moved student isn't given the work of someone who has opened theirs" {
     expect class.download(ring.reader) == "red's data"
     class.put_on("pink", ["ann"])
     class.hand_in(["ann"])
-    if each(false, true) {
-      expect class.teacher.delete("/rounds/1/teams/red/dataset").status() == 204
-    }
+    if each(false, true) { class.withdraw_dataset("red") }
 
-    expect class.teacher.patch("/rounds/1", `{"reads_per_student":5}`).status() == 200
-    if each(false, true) {
-      expect class.teacher.patch("/rounds/1", `{"readers_wanted":9}`).status() == 200
-    }
+    class.change_settings(`{"reads_per_student":5}`)
+    if each(false, true) { class.change_settings(`{"readers_wanted":9}`) }
 
     expect not class.read_everything("ann").has("{ring.reader_team}'s data")
   })

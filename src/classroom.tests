@@ -1,4 +1,6 @@
-// Helpers for the scenes, which run the real server on a simulated network, disk and clock.
+// Helpers for the scenes, which run the real server on a simulated network, disk and clock. One
+// that returns a Reply leaves it for the scene to test, and the others expect their requests to
+// work.
 import json
 import multipart
 import server/scenarios { Reply, TestClient, anonymous, as_user }
@@ -66,7 +68,7 @@ pub fn Class.new(settings: Str, teams: [(Str, List<Str>)]) -> Class {
   expect class.teacher.post("/rounds", settings).status() == 201
   for (team, names) in teams {
     for name in names { class.students[name] = enroll(class.teacher, name) }
-    expect form_team(class.teacher, 1, team, names).status() == 200
+    class.put_on(team, names)
   }
 
   class
@@ -76,9 +78,20 @@ pub fn Class.student(self, name: Str) -> TestClient {
   @students.get(name) else panic("no such student")
 }
 
-// Ann, Bo, Cy and Di are each a team, which has their name.
+// Each of these students is a team, which has their name.
+pub fn each_alone(settings: Str, names: [Str]) -> Class {
+  Class(settings, names.map(name => (name, [name])))
+}
+
 pub fn four_alone(settings: Str = `{"title":"Heights","readers_wanted":1}`) -> Class {
-  Class(settings, [("ann", ["ann"]), ("bo", ["bo"]), ("cy", ["cy"]), ("di", ["di"])])
+  each_alone(settings, ["ann", "bo", "cy", "di"])
+}
+
+// Ann and Al are on red, Bo is on blue and Cy is on green. Each team has handed in "TEAM's data".
+pub fn three_teams(settings: Str = `{"title":"Heights"}`) -> Class {
+  class = Class(settings, [("red", ["ann", "al"]), ("blue", ["bo"]), ("green", ["cy"])])
+  class.hand_in(["ann", "bo", "cy"])
+  class
 }
 
 // Each of these students hands in "TEAM's data" for the team that they're on. After the first
@@ -97,8 +110,38 @@ fn Class.team_of(self, student: Str) -> Text {
   listed.text_at("rounds.{listed.int_at("rounds.size") - 1}.my_team")
 }
 
+pub fn Class.put_on(self, team: Str, students: [Str], round: Int = 1) {
+  expect form_team(@teacher, round, team, students).status() == 200
+}
+
+// Enrolls a new student, and puts them on this team.
+pub fn Class.add_student(edit self, name: Str, team: Str, round: Int = 1) {
+  @students[name] = enroll(@teacher, name)
+  @put_on(team, [name], round)
+}
+
 pub fn Class.start(self, round: Int = 1) {
   expect @teacher.post("/rounds/{round}/start", "").status() == 200
+}
+
+pub fn Class.change_settings(self, patch: Str, round: Int = 1) {
+  expect @teacher.patch("/rounds/{round}", patch).status() == 200
+}
+
+pub fn Class.close(self, round: Int = 1) {
+  expect @teacher.post("/rounds/{round}/close", "").status() == 200
+}
+
+pub fn Class.withdraw_dataset(self, team: Str, caller: Str = "teacher", round: Int = 1) {
+  expect @client(caller).delete("/rounds/{round}/teams/{team}/dataset").status() == 204
+}
+
+pub fn Class.withdraw_student(self, student: Str, caller: Str = "teacher", round: Int = 1) {
+  expect @client(caller).delete("/rounds/{round}/students/{student}").status() == 204
+}
+
+fn Class.client(self, name: Str) -> TestClient {
+  if name == "teacher" { @teacher } else { @student(name) }
 }
 
 // The names of a student's assignments.
@@ -162,18 +205,16 @@ pub fn Class.send_check_of(self, student: Str, assignment: Str, contents: Str) -
 
 // Closes the round before this one, and seats each of these students alone in the new one.
 pub fn Class.next_round(self, round: Int, settings: Str, names: [Str]) {
-  expect @teacher.post("/rounds/{round - 1}/close", "").status() == 200
+  @close(round - 1)
   expect @teacher.post("/rounds", settings).int_at("round") == round
-  for name in names {
-    expect form_team(@teacher, round, name, [name]).status() == 200
-  }
+  for name in names { @put_on(name, [name], round) }
 }
 
 // Sets a round's deadline to this long from now.
 pub fn Class.set_deadline(self, ahead: Duration, grace_seconds: Int = 86_400, round: Int = 1) {
   patch =
     json.object().put("checks_due", "{Clock.now() + ahead}").put("grace_seconds", grace_seconds)
-  expect @teacher.patch("/rounds/{round}", patch.finish()).status() == 200
+  @change_settings(patch.finish(), round)
 }
 
 pub fn Class.report(self, round: Int = 1) -> Report {
@@ -231,17 +272,6 @@ pub fn Class.volunteer(self, student: Str, round: Int = 1) -> Reply {
 pub fn Class.marks_of(self, student: Str, round: Int = 1) -> Text {
   sheet = @teacher.get("/rounds/{round}/marks").body
   sheet.lines().first_where(row => row.starts_with("{student},")) else panic("they have no row")
-}
-
-// Ann and Al are on red, Bo is on blue and Cy is on green. Each team has handed in "TEAM's data".
-pub fn three_teams(settings: Str = `{"title":"Heights"}`) -> Class {
-  class = Class(settings, [("red", ["ann", "al"]), ("blue", ["bo"]), ("green", ["cy"])])
-  class.hand_in(["ann", "bo", "cy"])
-  class
-}
-
-pub fn Class.put_on(self, team: Str, students: [Str], round: Int = 1) {
-  expect form_team(@teacher, round, team, students).status() == 200
 }
 
 // The reasons that the report gives for a short dataset, in the order of their names.

@@ -1,7 +1,7 @@
 import time
 import server/attachments { fake_file }
 import server/scenarios { kill, start, stored_rows, wait }
-import ./classroom { Class, form_team, four_alone, with_server }
+import ./classroom { Class, four_alone, with_server }
 import ./state { Assignment, Check, Receipt, Round, Seat }
 import ./uploads { Upload }
 
@@ -102,7 +102,7 @@ test "the deadline passes by itself, even while the server is down" {
     expect class.send_check("bo", "sorry").status() == 201
     expect class.statuses(["bo"]) == ["late"] and class.short() == [reads["cy"]]
 
-    expect class.teacher.patch("/rounds/1", `{"checks_due":null}`).status() == 200
+    class.change_settings(`{"checks_due":null}`)
     expect class.statuses(["bo", "cy"]) == ["on_time", "pending"] and class.short().is_empty()
   })
 }
@@ -117,7 +117,7 @@ test "past the deadline, an opening counts for its grace, even once the round is
 
     wait(5m)
     expect class.download(ring.author) == "{ring.reader}'s data"
-    expect class.teacher.post("/rounds/1/close", "").status() == 200
+    class.close()
     expect class.short() == ["ann"]
     wait(6m)
     expect class.short() == ["ann", ring.author]
@@ -134,7 +134,7 @@ test "a reader who has withdrawn gets no grace, and isn't given as a reason" {
     class = four_alone()
     reads = class.open_ring()
     class.set_deadline(-1h)
-    expect class.teacher.delete("/rounds/1/students/ann").status() == 204
+    class.withdraw_student("ann")
     expect class.short() == [reads["ann"]]
     expect not class.report().short_datasets[0].why_not.has("no_check")
   })
@@ -230,13 +230,13 @@ fn about_to_turn() -> Class {
   class.hand_in(["ann", "cy"])
   class.start()
   expect class.download("cy") == "ann's data"
-  expect class.teacher.delete("/rounds/1/teams/ann/dataset").status() == 204
+  class.withdraw_dataset("ann")
   class.hand_in(["bo"])
   for name in ["cat", "cal"] {
     expect class.download(name) == "bo's data" and class.send_check(name, "fine").status() == 201
   }
 
-  expect form_team(class.teacher, 1, "ann", ["al"]).status() == 200
+  class.put_on("ann", ["al"])
   class.hand_in(["ann"])
   class.set_deadline(1m, grace_seconds: 1)
   expect ["ann", "al", "bo"].map(name => class.assignments(name).size) == [1, 1, 0]
@@ -258,7 +258,7 @@ test "the marks show a lapse, whether or not anyone looked before the round clos
     class = about_to_turn()
     wait(2m)
     if each(false, true) { expect class.marks_of("bo") == "bo,bo,no,0,0,1,0,0,0" }
-    expect class.teacher.post("/rounds/1/close", "").status() == 200
+    class.close()
     expect class.marks_of("bo") == "bo,bo,no,0,0,0,0,1,0"
     expect class.marks_of("ann") == "ann,ann,no,0,0,0,0,0,0"
   })

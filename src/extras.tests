@@ -1,6 +1,6 @@
 import tasks
 import server/scenarios { stored_rows, wait }
-import ./classroom { Class, enroll, form_team, four_alone, hand_in, with_server }
+import ./classroom { Class, each_alone, enroll, four_alone, hand_in, with_server }
 
 with scenarios
 
@@ -84,7 +84,7 @@ test "an extra is outside the share, and is a pairing" {
     (x, y, z) = class.open_ring_with_di()
     class.send_checks([x, y, z])
     expect class.send_check_of(y, class.volunteer(y).text_at("name"), "fine").status() == 201
-    expect class.teacher.patch("/rounds/1", `{"reads_per_student":2}`).status() == 200
+    class.change_settings(`{"reads_per_student":2}`)
     expect class.report().short_students
       .any(short => short.student == y and short.datasets == 1 and short.wanted == 2)
     expect class.marks_of(y) == "{y},{y},no,1,0,0,0,0,1"
@@ -109,16 +109,14 @@ test "an extra is refused with the first code that applies" {
     expect class.refusal("ann") == "unfinished" and class.refusal(author) == "unfinished"
     expect class.student("ann").post("/rounds/2/extra", "").status() == 404
 
-    expect form_team(class.teacher, 1, "ann", ["di"]).status() == 200
-    expect class.teacher.delete("/rounds/1/students/ann").status() == 204
+    class.put_on("ann", ["di"])
+    class.withdraw_student("ann")
     expect class.refusal("ann") == "not_taking_part"
-    expect class.teacher.delete("/rounds/1/teams/{author}/dataset").status() == 204
+    class.withdraw_dataset(author)
     expect class.refusal(author) == "not_taking_part"
 
     for is_closed in [false, true] {
-      if is_closed {
-        expect class.teacher.post("/rounds/1/close", "").status() == 200
-      }
+      if is_closed { class.close() }
 
       for stranger in [class.teacher, ed] {
         expect stranger.post("/rounds/1/extra", "").status() == 404
@@ -132,7 +130,7 @@ test "an extra is refused with the first code that applies" {
 test "the short dataset with the fewest counted readers comes first" {
   with_server(() => {
     names = ["ann", "bo", "cy", "di", "ed"]
-    class = Class(`{"title":"Heights"}`, names.map(name => (name, [name])))
+    class = each_alone(`{"title":"Heights"}`, names)
     class.hand_in(names)
     class.start()
     for name in names { _ = class.download(name) }
@@ -165,7 +163,7 @@ test "a swap stops barring an extra once a lapse has moved the straggler" {
 test "a tie goes by chance, and not by name or by the order of hand-ins" {
   with_server(() => {
     names = ["ann", "bo", "cy", "di", "ed"]
-    class = Class(`{"title":"Heights"}`, names.map(name => (name, [name])))
+    class = each_alone(`{"title":"Heights"}`, names)
     var outcomes = Set<Bool>()
     for round in 2..=25 {
       class.next_round(round, `{"title":"The same again","recent_rounds":0}`, names)

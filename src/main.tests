@@ -214,17 +214,14 @@ fn set_up_customer(name: Str) -> Customer {
 
   var class = Class { teacher, students: Map() }
   names: List<Text> = [name, "{name}-second", "{name}-third", "{name}-fourth"]
-  for each in names {
-    class.students[each] = enroll(teacher, each)
-    expect form_team(teacher, round, each, [each]).status() == 200
-  }
+  for each in names { class.add_student(each, team: each, round: round) }
 
   (mate, spare) = (enroll(teacher, "{name}-mate"), enroll(teacher, "{name}-spare"))
   class.hand_in(names, round)
-  expect class.student(name).delete("/rounds/{round}/teams/{name}/dataset").status() == 204
+  class.withdraw_dataset(name, caller: name, round: round)
   class.hand_in([name], round)
-  expect class.student(name).delete("/rounds/{round}/students/{name}").status() == 204
-  expect form_team(teacher, round, name, [name]).status() == 200
+  class.withdraw_student(name, caller: name, round: round)
+  class.put_on(name, [name], round)
   class.start(round)
   for each in names {
     _ = class.download(each, round)
@@ -232,7 +229,7 @@ fn set_up_customer(name: Str) -> Customer {
   }
 
   // These two come late, so their assignments are still unopened.
-  expect form_team(teacher, round, name, ["{name}-spare", "{name}-mate"]).status() == 200
+  class.put_on(name, ["{name}-spare", "{name}-mate"], round)
 
   // The tests copy these, and would otherwise try them on someone whom they still need.
   expect classroom.invite(teacher, "{name}-gone").status() == 201
@@ -271,21 +268,19 @@ fn set_up_waiting_readers(name: Str) -> Customer {
   var customer = set_up_customer(name)
   teacher = customer.staff[0]
   round = teacher.get("/rounds").int_at("rounds.size")
-  for late in ["{name}-fifth", "{name}-sixth", "{name}-keen"] {
-    student = enroll(teacher, late)
-    expect form_team(teacher, round, late, [late]).status() == 200
-    expect hand_in(student, round, late, "{late}'s data").status() == 200
-    customer.people.push(student)
+  var class = Class { teacher, students: Map() }
+  keen = "{name}-keen"
+  for late in ["{name}-fifth", "{name}-sixth", keen] {
+    class.add_student(late, team: late, round: round)
+    class.hand_in([late], round)
+    customer.people.push(class.student(late))
   }
 
-  expect teacher.patch("/rounds/{round}", `{"reads_per_student":2}`).status() == 200
+  class.change_settings(`{"reads_per_student":2}`, round)
   for person in customer.people {
     expect person.get("/assignments").int_at("assignments.size") > 0
   }
 
-  keen = "{name}-keen"
-  var class = Class { teacher, students: Map() }
-  class.students[keen] = customer.people.last() else panic("the volunteer came last")
   for assignment in class.assignments(keen, round) {
     expect class.student(keen).post("/assignments/{assignment}/open", "").status() == 200
     expect class.send_check_of(keen, assignment, "{name}'s check").status() == 201

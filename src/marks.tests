@@ -1,5 +1,5 @@
 import server/scenarios { kill, start, wait }
-import ./classroom { Class, enroll, form_team, four_alone, three_teams, with_server }
+import ./classroom { Class, four_alone, three_teams, with_server }
 
 with scenarios
 
@@ -7,7 +7,7 @@ const header = "student,team,withdrawn,on_time,late,overdue,pending,dropped,extr
 
 test "the marks outlast closing and a restart, and are for the teacher alone" {
   with_server(() => {
-    class = four_alone()
+    var class = four_alone()
     _ = class.open_ring()
     class.send_checks(["ann"])
     class.set_deadline(2s, grace_seconds: 1)
@@ -15,11 +15,10 @@ test "the marks outlast closing and a restart, and are for the teacher alone" {
     wait(3s)
     class.send_checks(["bo"])
     class.hand_in(["di"])
-    ed = enroll(class.teacher, "ed")
-    expect form_team(class.teacher, 1, "ed", ["ed"]).status() == 200
-    expect ed.delete("/rounds/1/students/ed").status() == 204
+    class.add_student("ed", team: "ed")
+    class.withdraw_student("ed", caller: "ed")
     expect class.marks_of("di") == "di,di,no,0,0,1,0,0,0"
-    expect class.teacher.post("/rounds/1/close", "").status() == 200
+    class.close()
     kill()
     start([])
 
@@ -45,7 +44,7 @@ test "the marks are sorted by name, and quoted where needed" {
     expect class.teacher.get("/rounds/1/marks").body == "{header}\n"
     for name in ["zoë", "lee, bo", `al "ace" ng`] {
       expect classroom.invite(class.teacher, name).status() == 201
-      expect form_team(class.teacher, 1, "-a", [name]).status() == 200
+      class.put_on("-a", [name])
     }
 
     expect class.teacher.get("/rounds/1/marks").body.lines()[1..] == [
@@ -54,10 +53,6 @@ test "the marks are sorted by name, and quoted where needed" {
       `zoë,-a,no,0,0,0,0,0,0`,
     ]
   })
-}
-
-fn Class.withdraw_dataset(self, team: Str, student: Str) {
-  expect @student(student).delete("/rounds/1/teams/{team}/dataset").status() == 204
 }
 
 test "withdrawing a dataset doesn't erase an overdue assignment, nor count it twice" {
@@ -73,15 +68,15 @@ test "withdrawing a dataset doesn't erase an overdue assignment, nor count it tw
     }
 
     expect class.marks_of("bo") == waiting
-    class.withdraw_dataset("blue", "bo")
+    class.withdraw_dataset("blue", caller: "bo")
     expect class.marks_of("bo") == withdrawn and class.marks_of("cy") == "cy,green,no,0,0,0,0,0,0"
     class.hand_in(["bo"])
     expect class.marks_of("bo") == waiting
 
-    for _ in 0..2 { class.withdraw_dataset("blue", "bo") }
+    for _ in 0..2 { class.withdraw_dataset("blue", caller: "bo") }
     kill()
     start([])
-    expect class.teacher.post("/rounds/1/close", "").status() == 200
+    class.close()
     expect class.marks_of("bo") == withdrawn
   })
 }
@@ -91,19 +86,19 @@ test "an assignment that was dropped by a withdrawal counts until its student ta
     class = three_teams()
     class.start()
     class.set_deadline(-1h)
-    class.withdraw_dataset("red", "ann")
+    class.withdraw_dataset("red", caller: "ann")
     class.set_deadline(1h)
     class.put_on("red", ["al"])
     expect class.marks_of("al") == "al,red,no,0,0,0,0,1,0"
     class.put_on("pink", ["ann"])
     expect class.marks_of("ann") == "ann,pink,no,0,0,0,0,1,0"
 
-    expect class.student("ann").delete("/rounds/1/students/ann").status() == 204
+    class.withdraw_student("ann", caller: "ann")
     expect classroom.hand_in(class.teacher, 1, "pink", "pink's data").status() == 200
     expect class.marks_of("ann") == "ann,pink,yes,0,0,0,0,1,0"
     class.put_on("pink", ["ann"])
     expect class.marks_of("ann") == "ann,pink,no,0,0,0,1,0,0"
-    expect class.student("ann").delete("/rounds/1/students/ann").status() == 204
+    class.withdraw_student("ann", caller: "ann")
     expect class.marks_of("ann") == "ann,pink,yes,0,0,0,0,0,0"
     expect class.marks_of("al") == "al,red,no,0,0,0,0,1,0"
   })
@@ -123,10 +118,10 @@ test "a withdrawal drops the assignments as they stand after a lapse that nothin
     expect class.team_read_by(ring.author) == ring.reader_team
     wait(2m)
     if each(false, true) {
-      class.withdraw_dataset(ring.reader_team, ring.reader)
+      class.withdraw_dataset(ring.reader_team, caller: ring.reader)
       expect class.marks_of(ring.reader) == "{ring.reader},{ring.reader_team},no,0,0,0,0,1,0"
     } else {
-      class.withdraw_dataset(ring.author_team, ring.author)
+      class.withdraw_dataset(ring.author_team, caller: ring.author)
       expect class.marks_of(ring.author) == "{ring.author},{ring.author_team},no,0,0,0,0,0,0"
     }
   })

@@ -62,7 +62,7 @@ test "a student who is moved to a team that hasn't handed in is given nothing" {
 test "a team may be left with only a student who has withdrawn" {
   with_server(() => {
     class = three_teams()
-    expect class.student("al").delete("/rounds/1/students/al").status() == 204
+    class.withdraw_student("al", caller: "al")
     class.put_on("pink", ["ann"])
     expect class.teams()[3] == "red withdrawn: "
     expect class.refused_move("pink", ["al"]).text_at("error") == "team_handed_in"
@@ -81,7 +81,7 @@ test "a request that can't be carried out in full moves nobody" {
     expect form_team(class.teacher, 1, "green", ["ann", "nobody"]).status() == 400
     expect class.teacher.get("/rounds/1/report").body == before
 
-    expect class.teacher.post("/rounds/1/close", "").status() == 200
+    class.close()
     expect class.refused_move("green", ["ann"]).text_at("error") == "round_closed"
   })
 }
@@ -104,10 +104,10 @@ test "when a team's last two students are moved at once, one of them stays" {
 
 test "an unopened assignment keeps its name when its reader is moved, even to the team that it's of" {
   with_server(() => {
-    class = three_teams()
+    var class = three_teams()
     class.put_on("pink", ["al"])
     class.hand_in(["al"])
-    class.put_on("red", [classroom.enroll(class.teacher, "ed").name])
+    class.add_student("ed", team: "red")
     class.start()
     names = class.assignments("ann")
     team = each("blue", "green", "pink")
@@ -124,7 +124,7 @@ test "a moved student is never given a dataset of a team that they left, in any 
     class.put_on("pink", ["ann"])
     class.hand_in(["ann"])
     expect hand_in(class.student("al"), 1, "red", "a second try").status() == 200
-    expect class.student("cy").delete("/rounds/1/students/cy").status() == 204
+    class.withdraw_student("cy", caller: "cy")
     class.start()
     expect class.assignments("ann").is_empty()
     expect class.volunteer("ann").text_at("error") == "nothing_needed"
@@ -140,13 +140,13 @@ test "a moved student is never given a dataset of a team that they left, in any 
 
 test "opening a dataset is a pairing with an author who has left its team, then or now" {
   with_server(() => {
-    class = three_teams()
+    var class = three_teams()
     reader = class.start_ring().reader
     expect class.download(reader) == "red's data"
     class.put_on("pink", ["ann"])
 
     class.next_round(2, `{"title":"Sleep"}`, ["ann", reader])
-    class.put_on("ann", [classroom.enroll(class.teacher, "ed").name], 2)
+    class.add_student("ed", team: "ann", round: 2)
     class.hand_in(["ann", reader], 2)
     class.start(2)
     expect class.why_not("ann", 2) == [("own_team", 2), ("recent_pairing", 1)]
@@ -158,13 +158,6 @@ test "opening a dataset is a pairing with an author who has left its team, then 
 
 const everyone: List<Str> = ["ann", "al", "bo", "cy"]
 
-// Ed is put on pink, and hands in.
-fn Class.add_pink(edit self) {
-  @students["ed"] = classroom.enroll(@teacher, "ed")
-  @put_on("pink", ["ed"])
-  @hand_in(["ed"])
-}
-
 test "a student's reading goes with them" {
   with_server(() => {
     var class = three_teams()
@@ -172,7 +165,8 @@ test "a student's reading goes with them" {
     files = everyone.map(name => class.download(name))
     (ann, author) = (class.student("ann"), class.student(ring.author))
     id = class.send_check("ann", "looks right").text_at("id")
-    class.add_pink()
+    class.add_student("ed", team: "pink")
+    class.hand_in(["ed"])
 
     listed = ann.get("/assignments").body
     class.put_on("pink", ["ann"])
@@ -213,9 +207,7 @@ test "a student can't be moved to a team whose dataset they've opened, even by w
     expect class.refused_move(ring.author_team, ["ann", "al"]).text_at("error") == "team_handed_in"
 
     if each(false, true) { class.put_on("pink", ["ann"]) }
-    if each(false, true) {
-      expect class.teacher.delete("/rounds/1/teams/{ring.author_team}/dataset").status() == 204
-    }
+    if each(false, true) { class.withdraw_dataset(ring.author_team) }
 
     expect classroom.invite(class.teacher, "ed").status() == 201
     refused = class.refused_move(ring.author_team, ["ed", "ann"])
@@ -235,9 +227,7 @@ test "a move can't make two teams read each other, and an unopened assignment gi
       expect class.assignments(ring.author).is_empty()
     } else {
       _ = class.download(ring.author)
-      if each(false, true) {
-        expect class.teacher.delete("/rounds/1/students/{ring.author}").status() == 204
-      }
+      if each(false, true) { class.withdraw_student(ring.author) }
 
       refused = class.refused_move(ring.reader_team, ["ann"])
       expect refused.text_at("error") == "mutual_swap"
@@ -257,8 +247,7 @@ test "the team that a moved student has read is given neither their old team's d
     class.hand_in(["ann"])
     expect class.volunteer(ring.author).text_at("error") == "nothing_needed"
 
-    expect class.teacher.patch("/rounds/1", `{"reads_per_student":5,"readers_wanted":9}`).status()
-      == 200
+    class.change_settings(`{"reads_per_student":5,"readers_wanted":9}`)
     expect class.assignments(ring.author).size == 1
     for team in ["red", "pink"] {
       expect class.why_not(team).any(((reason, _)) => reason == "mutual_swap")

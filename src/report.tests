@@ -1,5 +1,5 @@
 import server/scenarios
-import ./classroom { Class, form_team, four_alone, hand_in, three_teams, with_server }
+import ./classroom { Class, four_alone, hand_in, three_teams, with_server }
 
 with scenarios
 
@@ -50,11 +50,11 @@ test "a team that comes after everyone has opened is short, until the teacher as
     expect seen.int_at("short_datasets.0.why_not.opened_their_share") == 2
     expect seen.int_at("short_datasets.0.why_not.mutual_swap") == 1
 
-    expect class.teacher.patch("/rounds/1", `{"reads_per_student":2}`).status() == 200
+    class.change_settings(`{"reads_per_student":2}`)
     expect class.teacher.get(path).json_at("short_datasets") == "[]"
 
     // Nobody opened it in time.
-    expect class.teacher.post("/rounds/1/close", "").status() == 200
+    class.close()
     expect class.teacher.get(path).json_at("short_datasets")
       == `[{"team":"di","readers":0,"wanted":1,"why_not":{}}]`
   })
@@ -66,7 +66,7 @@ test "a reader who withdraws counts only once they have sent a check" {
     class.hand_in(["ann", "bo"])
     class.start()
     _ = class.download("al")
-    expect class.student("al").delete("/rounds/1/students/al").status() == 204
+    class.withdraw_student("al", caller: "al")
     seen = class.teacher.get(path)
     expect seen.text_at("short_datasets.1.team") == "bo"
       and seen.int_at("short_datasets.1.readers") == 1
@@ -83,13 +83,13 @@ test "the report says when the search for assignments was cut short" {
     class = Class(`{"title":"Heights","reads_per_student":5}`, [])
     for name in List.filled_by(10, number => "student-{number}") {
       expect classroom.invite(class.teacher, name).status() == 201
-      expect form_team(class.teacher, 1, name, [name]).status() == 200
+      class.put_on(name, [name])
       expect classroom.hand_in(class.teacher, 1, name, name).status() == 200
     }
 
     class.start()
     expect class.teacher.get(path).json_at("is_best_possible") == "false"
-    expect class.teacher.patch("/rounds/1", `{"reads_per_student":1}`).status() == 200
+    class.change_settings(`{"reads_per_student":1}`)
     expect class.teacher.get(path).json_at("is_best_possible") == "true"
   })
 }
@@ -118,7 +118,7 @@ test "last round's reader is kept from a new file as a recent pairing, and from 
 
     expect hand_in(class.student(author), 2, author, "{author}'s data").status() == 200
     expect class.why_not(author, 2) == [("already_received", 1), ("own_team", 1)]
-    expect class.teacher.patch("/rounds/2", `{"recent_rounds":0}`).status() == 200
+    class.change_settings(`{"recent_rounds":0}`, 2)
     expect class.why_not(author, 2) == [("already_received", 1), ("own_team", 1)]
   })
 }
@@ -149,7 +149,7 @@ test "the report shows when a team's present file has no reader" {
     expect hand_in(ann, 1, "red", "red's data").status() == 200
     expect version_and_unread(class) == (4, "[]")
     expect hand_in(ann, 1, "red", "the right file").status() == 200
-    expect class.teacher.post("/rounds/1/close", "").status() == 200
+    class.close()
     expect version_and_unread(class) == (5, `["red"]`)
   })
 }

@@ -45,7 +45,7 @@ test "a recent pairing is avoided until the teacher allows it, even past a false
     author = class.start_ring_of_three().author
     class.next_round(2, `{"title":"A false start"}`, [])
     class.next_round(3, `{"title":"Sleep"}`, ["ann", author])
-    expect form_team(class.teacher, 3, "ann", ["di"]).status() == 200
+    class.put_on("ann", ["di"], 3)
     class.hand_in(["ann", author], 3)
 
     // Only one team can read the other, and it's Ann's if she may, as that gives more readers.
@@ -62,7 +62,7 @@ test "a file that's handed in again goes to neither its author nor its reader" w
     class = four_alone()
     ring = class.start_ring_of_three()
     class.next_round(2, `{"title":"Again","recent_rounds":0}`, ["ann", "di"])
-    expect form_team(class.teacher, 2, "ann", [ring.author, ring.reader]).status() == 200
+    class.put_on("ann", [ring.author, ring.reader], 2)
     expect hand_in(class.student("ann"), 2, "ann", "ann's data").status() == 200
     class.hand_in(["di"], 2)
     class.start(2)
@@ -85,12 +85,11 @@ test "a pairing is recent for exactly as many rounds as the teacher says" with s
       class.next_round(trial, `{"title":"Nothing is opened"}`, ["ann", ring.author])
 
       // With Di, Ann's team has more readers to give, so it's the one that reads if she may.
-      expect form_team(class.teacher, trial, "ann", ["di"]).status() == 200
+      class.put_on("ann", ["di"], trial)
       class.hand_in(["ann", ring.author], trial)
       class.start(trial)
       for recent in 0..=10 {
-        expect class.teacher.patch("/rounds/{trial}", "\{\"recent_rounds\":{recent}}").status()
-          == 200
+        class.change_settings("\{\"recent_rounds\":{recent}}", trial)
         expect class.assignments("ann", trial).size == if age <= recent { 0 } else { 1 }
       }
 

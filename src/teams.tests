@@ -46,7 +46,7 @@ test "a student withdraws from a round, and the teacher can seat them again" wit
     class.hand_in(["ann", "bo", "cy", "di"])
     class.start()
     expect ann.delete("/rounds/1/students/bo").status() == 404
-    expect ann.delete("/rounds/1/students/ann").status() == 204
+    class.withdraw_student("ann", caller: "ann")
     expect ann.get("/rounds").json_at("rounds.0.is_withdrawn") == "true"
     expect class.assignments("ann").is_empty()
     expect ann.get("/rounds/1/teams/ann/dataset").status() == 404
@@ -56,7 +56,7 @@ test "a student withdraws from a round, and the teacher can seat them again" wit
     expect downloads.sorted() == ["bo's data", "cy's data", "di's data"]
 
     expect form_team(class.teacher, 1, "bo", ["ann"]).text_at("error") == "team_handed_in"
-    expect form_team(class.teacher, 1, "ann", ["ann"]).status() == 200
+    class.put_on("ann", ["ann"])
     expect class.assignments("ann").size == 1
   })
 }
@@ -67,7 +67,7 @@ test "a reader who leaves without checking is replaced" with scenarios {
     class.hand_in(["ann", "bo", "cy", "di"])
     class.start()
     abandoned = class.download("ann")
-    expect class.teacher.delete("/rounds/1/students/ann").status() == 204
+    class.withdraw_student("ann")
     expect class.download("ann") == abandoned
     expect ["bo", "cy", "di"].map(name => class.download(name)).has(abandoned)
   })
@@ -86,7 +86,7 @@ test "checks from readers who have left free their replacement for another datas
     class.start()
     for name in ["al", "amy"] {
       expect class.download(name) == "bo's data"
-      expect class.teacher.delete("/rounds/1/students/{name}").status() == 204
+      class.withdraw_student(name)
     }
 
     class.hand_in(["cy", "di"])

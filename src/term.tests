@@ -166,8 +166,7 @@ fn Term.withdraw_dataset(edit self, student: Str) {
   }
 
   by_teacher = @withdrawn.has(student) or @rng.below(2) == 0
-  client = if by_teacher { @class.teacher } else { @class.student(student) }
-  expect client.delete("/rounds/{@round}/teams/{team}/dataset").status() == 204
+  @class.withdraw_dataset(team, if by_teacher { "teacher" } else { student }, @round)
   _ = @offered.swap_remove(team)
 }
 
@@ -217,7 +216,7 @@ fn Term.send_check(edit self, assignment: Str) {
 
 fn Term.move_deadline(edit self) {
   if @rng.below(4) == 0 {
-    expect @class.teacher.patch("/rounds/{@round}", `{"checks_due":null}`).status() == 200
+    @class.change_settings(`{"checks_due":null}`, @round)
     @due_hour = none
     return
   }
@@ -277,7 +276,7 @@ fn Term.begin_round(edit self) {
 
 fn Term.next_round(edit self) {
   pairs = pairs_in(@seen())
-  expect @class.teacher.post("/rounds/{@round}/close", "").status() == 200
+  @class.close(@round)
   @check_marks(pairs, is_closed: true)
   @check_unread(@seen())
 
@@ -296,21 +295,20 @@ fn Term.next_round(edit self) {
 
 fn Term.step(edit self) {
   (student, pair) = (@pick(students), @rng.choice(pairs_in(@seen())))
-  teacher = @class.teacher
   match @rng.below(22) {
     0 | 1 => @seat(student)
     2..=4 => @hand_in(student)
     5..=7 => if pair is some(chosen) { @open(chosen) }
     8 => if pair is some(chosen) { @send_check(chosen.assignment) }
     9 => {
-      expect teacher.delete("/rounds/{@round}/students/{student}").status() == 204
+      @class.withdraw_student(student, round: @round)
       _ = @withdrawn.add(student)
     }
     10 => @withdraw_dataset(student)
     11 => {
       @recent_rounds = @rng.below(4)
       patch = "\{\"recent_rounds\":{@recent_rounds}}"
-      expect teacher.patch("/rounds/{@round}", patch).status() == 200
+      @class.change_settings(patch, @round)
     }
     12 | 13 => @move_deadline()
     14 | 15 => {
@@ -323,7 +321,7 @@ fn Term.step(edit self) {
       @reads = 1 + @rng.below(2)
       @readers_wanted = 1 + @rng.below(4)
       patch = json.object().put("reads_per_student", @reads).put("readers_wanted", @readers_wanted)
-      expect teacher.patch("/rounds/{@round}", patch.finish()).status() == 200
+      @class.change_settings(patch.finish(), @round)
     }
   }
 }
