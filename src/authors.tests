@@ -6,7 +6,7 @@ import server/saved_state
 import server/scenarios { kill, run_command, start, stored_rows }
 import ./classroom { Class, hand_in, three_teams, with_server }
 import ./main
-import ./state { database, Assignment }
+import ./state { database, Receipt, State }
 
 with scenarios
 
@@ -154,6 +154,45 @@ test "when two students open each other's work at once, only one of them gets it
   })
 }
 
+test "an extra takes back the assignment that it bars" {
+  with_server(() => {
+    var class = Class(`{"title":"Heights"}`, [("red", ["ann", "al"]), ("blue", ["bo"])])
+    class.hand_in(["ann", "bo"])
+    class.put_on("pink", ["ann"])
+    class.hand_in(["ann"])
+    class.start()
+    expect class.download("al") == "pink's data" and class.download("ann") == "blue's data"
+    class.send_checks(["ann"])
+    class.add_student("cy", team: "green")
+    class.hand_in(["cy"])
+    expect class.team_read_by("cy") == "red" and class.team_read_by("bo") == "green"
+
+    cys = class.assignments("cy")[0]
+    extra = class.volunteer("ann").text_at("name")
+    expect class.student("ann").get("/assignments/{extra}/data").body == "green's data"
+    expect class.student("cy").post("/assignments/{cys}/open", "").status() == 404
+    expect class.assignments("cy").is_empty()
+    expect class.why_not("red") == [("mutual_swap", 2), ("own_team", 2)]
+  })
+}
+
+test "a swap between students doesn't follow a file into a later round" {
+  with_server(() => {
+    var class = Class(`{"title":"Heights"}`, [("red", ["ann", "al"])])
+    class.hand_in(["ann"])
+    class.next_round(2, `{"title":"Again"}`, [])
+    class.put_on("red", ["al"], 2)
+    class.put_on("pink", ["ann"], 2)
+    class.add_student("cy", team: "green", round: 2)
+    expect hand_in(class.student("al"), 2, "red", "red's data").status() == 200
+    class.hand_in(["ann", "cy"], 2)
+    class.start(2)
+    expect class.download("ann", 2) == "green's data 2"
+    expect class.download("cy", 2) == "red's data"
+    expect class.download("al", 2) == "pink's data 2"
+  })
+}
+
 test "in whatever order everyone opens, no two students get each other's work" (seed: u32) {
   with_server(() => {
     class = three_teams(`{"title":"Heights","reads_per_student":5}`)
@@ -180,44 +219,75 @@ test "in whatever order everyone opens, no two students get each other's work" (
   })
 }
 
-// Saves what an earlier release did when Ann was moved to the team that reads red: she has nothing
-// to read, and her new teammate keeps red's dataset.
-fn move_ann_as_before() {
+// What an earlier release saved when Ann was moved to the team that reads red: she has nothing to
+// read, and her new teammate keeps red's dataset.
+fn move_as_before(edit state: State, ann: Str) {
+  team = state.assignments.all_with_key(it => it.team, (1, "red")).values()[0].reader_team
+  for key in state.assignments.all().under((1, ann)).keys() { state.assignments.remove(key) }
+  state.departures.put((1, "red", ann), ())
+  _ = state.seats.update((1, ann), seat => seat.team = team)
+}
+
+// What it saved when Cy opened red's dataset: his receipt, with no other assignment moved.
+fn open_as_before(edit state: State, cy: Str, now: Moment) {
+  (number, version) = state.latest_version((1, "red"))
+  receipt = Receipt { version: number, sha256: version.upload.file.sha256, at: now }
+  expect state.assignments.update((1, cy, "red"), assignment => assignment.receipt = receipt)
+}
+
+fn save_as_before(step: Str) {
   with saved_state.Store = database.open() {
     database.change(rules.no_caller(), (state, tx) => {
       ann = tx.members.by_name("ann")?.id else panic("Ann has no account")
-      team = state.assignments.all_with_key(it => it.team, (1, "red")).values()[0].reader_team
-      for key in state.assignments.all().under((1, ann)).keys() { state.assignments.remove(key) }
-      state.departures.put((1, "red", ann), ())
-      _ = state.seats.update((1, ann), seat => seat.team = team)
+      cy = tx.members.by_name("cy")?.id else panic("Cy has no account")
+      match step {
+        "move-ann" => move_as_before(edit state, ann)
+        "open-cys" => open_as_before(edit state, cy, tx.now)
+        else => panic("there's no such step")
+      }
     })
   }
 }
 
-fn earlier_release(_name: Str) -> u8 {
-  move_ann_as_before() catch _ { return 1 }
+fn earlier_release(step: Str) -> u8 {
+  save_as_before(step) catch _ { return 1 }
   0
 }
 
-test "an unopened assignment that an earlier release saved obeys today's rules" {
-  scenarios.run(
-    main.main,
-    settings: classroom.teacher_settings,
-    other_programs: earlier_release,
-    () => {
-      class = three_teams()
-      ring = class.start_ring()
-      (name, als) = (class.assignments(ring.reader)[0], class.assignments("al")[0])
-      _ = class.download("al")
-      kill()
-      expect run_command("", program: "earlier").exit_code == 0
+fn with_earlier_release(scene: fn()) {
+  settings = classroom.teacher_settings
+  scenarios.run(main.main, settings: settings, other_programs: earlier_release, scene)
+}
 
-      start([])
-      expect class.student(ring.reader).post("/assignments/{name}/open", "").status() == 404
-      expect class.assignments(ring.reader).is_empty()
-      expect class.student("al").get("/assignments/{als}/data").body == "{ring.author_team}'s data"
-    },
-  )
+// Has the earlier release take this step, and then starts today's on its data.
+fn upgrade_after(step: Str) {
+  kill()
+  expect run_command("", program: step).exit_code == 0
+  start([])
+}
+
+test "an unopened assignment that an earlier release saved obeys today's rules" {
+  with_earlier_release(() => {
+    class = three_teams()
+    ring = class.start_ring()
+    (name, als) = (class.assignments(ring.reader)[0], class.assignments("al")[0])
+    _ = class.download("al")
+    upgrade_after("move-ann")
+    expect class.student(ring.reader).post("/assignments/{name}/open", "").status() == 404
+    expect class.assignments(ring.reader).is_empty()
+    expect class.student("al").get("/assignments/{als}/data").body == "{ring.author_team}'s data"
+  })
+}
+
+test "a swap between students that an earlier release left half open is taken back" {
+  with_earlier_release(() => {
+    class = class_with_a_waiting_swap()
+    (anns, cys) = (class.assignments("ann")[0], class.assignments("cy")[0])
+    upgrade_after("open-cys")
+    expect class.student("ann").post("/assignments/{anns}/open", "").status() == 404
+    expect class.assignments("ann").is_empty()
+    expect class.student("cy").get("/assignments/{cys}/data").body == "red's data"
+  })
 }
 
 test "a restart leaves assignments that obey the rules alone" {

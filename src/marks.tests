@@ -1,5 +1,5 @@
 import server/scenarios { kill, start, wait }
-import ./classroom { Class, four_alone, three_teams, with_server }
+import ./classroom { Class, each_alone, four_alone, three_teams, with_server }
 
 with scenarios
 
@@ -101,6 +101,43 @@ test "an assignment that was dropped by a withdrawal counts until its student ta
     class.withdraw_student("ann", caller: "ann")
     expect class.marks_of("ann") == "ann,pink,yes,0,0,0,0,0,0"
     expect class.marks_of("al") == "al,red,no,0,0,0,0,1,0"
+  })
+}
+
+// Bo has two overdue assignments when his dataset is first withdrawn, and one the second time.
+fn class_with_two_withdrawals() -> Class {
+  names = ["ann", "bo", "cy", "di", "ed"]
+  class = each_alone(`{"title":"Heights","reads_per_student":2}`, names)
+  class.hand_in(names)
+  class.start()
+  class.set_deadline(-1h)
+  class.withdraw_dataset("bo")
+  expect class.marks_of("bo") == "bo,bo,no,0,0,0,0,2,0"
+
+  class.hand_in(["bo"])
+  _ = class.download("bo")
+  class.withdraw_dataset("bo")
+  class
+}
+
+test "a second withdrawal drops only the assignments that are still unopened" {
+  with_server(() => {
+    class = class_with_two_withdrawals()
+    expect class.marks_of("bo") == "bo,bo,no,0,0,1,0,1,0"
+    class.close()
+    expect class.marks_of("bo") == "bo,bo,no,0,0,1,0,1,0"
+  })
+}
+
+test "what a withdrawal dropped outlasts a restart, and can still be made up" {
+  with_server(() => {
+    class = class_with_two_withdrawals()
+    paths = ["/rounds/1/report", "/rounds/1/marks"]
+    before = paths.map(path => class.teacher.get(path).body)
+    start([])
+    expect paths.map(path => class.teacher.get(path).body) == before
+    class.hand_in(["bo"])
+    expect class.marks_of("bo") == "bo,bo,no,0,0,2,0,0,0"
   })
 }
 

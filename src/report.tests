@@ -123,6 +123,45 @@ test "last round's reader is kept from a new file as a recent pairing, and from 
   })
 }
 
+test "a student is counted under the first reason that applies" {
+  with_server(() => {
+    class = three_teams()
+    ring = class.start_ring()
+    expect class.download(ring.reader) == "red's data"
+    class.next_round(2, `{"title":"Again"}`, [])
+    class.put_on("red", ["al"], 2)
+    class.put_on("blue", [ring.reader], 2)
+    expect hand_in(class.student("al"), 2, "red", "red's data").status() == 200
+    class.hand_in([ring.reader], 2)
+    class.start(2)
+    expect class.why_not("red", 2) == [("already_received", 1), ("own_team", 1)]
+
+    class.put_on("blue", ["ann"], 2)
+    expect class.why_not("red", 2) == [("own_team", 3)]
+  })
+}
+
+test "a withdrawn dataset has a latest version, a missing one has none, and neither is unread" {
+  with_server(() => {
+    var class = three_teams()
+    expect hand_in(class.student("ann"), 1, "red", "a second try").status() == 200
+    class.add_student("di", team: "pink")
+    for team in ["red", "green"] { class.withdraw_dataset(team) }
+    class.start()
+
+    expect class.report().teams.map(team => (team.team, team.dataset, team.latest_version)) == [
+      ("blue", :handed_in, some(1)),
+      ("green", :withdrawn, some(1)),
+      ("pink", :missing, none),
+      ("red", :withdrawn, some(2)),
+    ]
+
+    seen = class.teacher.get(path)
+    expect not seen.json_at("teams.2").contains("latest_version")
+    expect seen.json_at("unread_datasets") == `["blue"]`
+  })
+}
+
 // Red's latest version and the unread datasets, in a report that has no short ones.
 fn version_and_unread(class: Class) -> (Int, Text) {
   seen = class.teacher.get(path)

@@ -1,6 +1,6 @@
 // The teacher's account follows the settings that the server is started with.
 import random
-import server/scenarios { TestClient, kill, run_command, start }
+import server/scenarios { TestClient, anonymous, kill, run_command, start }
 import ./classroom { enroll, log_in, send_login, three_teams, with_server }
 
 with scenarios
@@ -48,6 +48,19 @@ test "with a password that isn't acceptable, the server says why and doesn't sta
 
     start([])
     expect teacher.get("/students").status() == 200
+  })
+}
+
+test "a password with no name changes nothing, and logging out ends only that session" {
+  with_server(() => {
+    first = log_in("teacher")
+    restart_as("", "a new password")
+    expect send_login("teacher", "a new password").status() == 401
+
+    second = log_in("teacher")
+    expect second.post("/logout", "").status() == 204
+    expect second.get("/students").status() == 401 and first.get("/students").status() == 200
+    expect anonymous().get("/healthz").status() == 200
   })
 }
 
