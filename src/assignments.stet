@@ -7,8 +7,9 @@ import json { Json }
 import server/http { Request, Response, SignedIn }
 import server/verbs { Verbs }
 import ./access { Viewer }
+import ./balance
 import ./deadline { Status }
-import ./exchange
+import ./lapses
 import ./state { database, Assignment, AssignmentKey, Receipt, State, Version, stays_fair }
 
 pub fn add_routes(edit router: http.Router<Text>) {
@@ -66,7 +67,7 @@ fn mark_opened(edit state: State, viewer: Viewer, name: Str, now: Moment) {
   // One of this dataset's authors may have been waiting for the reader's work, which is now barred.
   if state.reciprocals(key).is_empty() { return }
   spec opened = state
-  exchange.rebalance(edit state, key.0, now)
+  balance.rebalance(edit state, key.0, now)
   proof stays_fair(opened, state, key)
 }
 
@@ -94,7 +95,7 @@ data AssignmentView { name: Text, round: Int, opened_at: Moment?, status: Status
 data AssignmentList is Json { assignments: List<AssignmentView> }
 
 fn list(caller: SignedIn<Text>, request: Request) -> AssignmentList {
-  now = exchange.save_catch_up(caller)
+  now = lapses.save_catch_up(caller)
   database.read(request, state => AssignmentList { assignments: views_for(state, caller.id, now) })
 }
 
@@ -144,7 +145,7 @@ pub proof fn opening_shows_only_contents(name: Text, one: Version, other: Versio
 fn open(caller: SignedIn<Text>, request: Request, name: Str) -> Response {
   database.write(request, caller, (state, tx) => {
     viewer = access.viewer_for(caller)
-    if viewer.assignment(state, name).1.receipt is none { exchange.catch_up(edit state, tx.now) }
+    if viewer.assignment(state, name).1.receipt is none { lapses.catch_up(edit state, tx.now) }
     mark_opened(edit state, viewer, name, tx.now)
     http.json_of(200, opened_view(name, received(state, viewer, name)))
   })

@@ -6,8 +6,8 @@ import server/http { Request, Response, SignedIn }
 import server/verbs { Verbs }
 import ./access { Viewer }
 import ./assignments
+import ./balance
 import ./deadline
-import ./exchange
 import ./state { database, Check, State }
 import ./uploads { Upload }
 
@@ -51,7 +51,7 @@ pub fn add(edit state: State, viewer: Viewer, name: Str, sent: Upload, new_id: S
 
   // Without this step, the claim about `is_valid` takes a long search.
   prove if (old state).is_valid() { state.is_valid() and state.is_valid_outside(key.0) }
-  if not was_counted { exchange.rebalance(edit state, key.0, sent.at) }
+  if not was_counted { balance.rebalance(edit state, key.0, sent.at) }
   new_id
 }
 

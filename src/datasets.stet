@@ -5,8 +5,9 @@ import multipart
 import server/http { Request, Response, SignedIn }
 import server/verbs { Verbs }
 import ./access
+import ./balance
 import ./deadline
-import ./exchange
+import ./lapses
 import ./state { database, Dataset, Notes, State, TeamKey, Version }
 import ./uploads { Format }
 
@@ -58,7 +59,7 @@ pub fn hand_in(edit state: State, team: TeamKey, version: Version) -> Int {
 
   dataset.is_withdrawn = false
   state.datasets.put(team, dataset)
-  exchange.rebalance(edit state, round, version.upload.at)
+  balance.rebalance(edit state, round, version.upload.at)
   dataset.latest_version
 }
 
@@ -79,7 +80,7 @@ pub fn withdraw(edit state: State, team: TeamKey, now: Moment) {
     if overdue > 0 { state.forfeits.put(student, overdue) }
   }
 
-  exchange.rebalance(edit state, team.0, now)
+  balance.rebalance(edit state, team.0, now)
 }
 
 data VersionView is Json {
@@ -118,7 +119,7 @@ fn upload(caller: SignedIn<Text>, round: Int, team: Str, form: multipart.Form) -
 fn delete(caller: SignedIn<Text>, request: Request, round: Int, team: Str) -> Response {
   database.write(request, caller, (state, tx) => {
     key = access.viewer_for(caller).team(state, round, team)
-    exchange.catch_up(edit state, tx.now)
+    lapses.catch_up(edit state, tx.now)
     withdraw(edit state, key, tx.now)
     http.empty(204)
   })

@@ -1,13 +1,10 @@
-// Turns a round's rows into a problem for the planner, and saves its answer.
-import codec
-import server/rules
-import server/saved_state
+// Works out who takes part in a round, and which obstacles keep each student from each dataset. The
+// planner, the report and extras all go by this. Nothing here changes a row.
 import ./deadline
 import ./plan { Problem, Reader }
-import ./planner
-import ./state { database, Assignment, AssignmentKey, Settings, State, TeamKey, VersionKey }
+import ./state { Assignment, AssignmentKey, Settings, State, TeamKey, VersionKey }
 
-part proofs/obstacles, proofs/saving
+part proofs/obstacles
 
 // Why a student may not be given a dataset, whatever else is rearranged.
 pub type Obstacle = own_team | already_received | mutual_swap | recent_pairing
@@ -29,12 +26,12 @@ fn Student.bar(edit self, dataset: Size, obstacle: Obstacle) {
 // Who takes part in a round now. Only a team that has a dataset to give gets any to read. A team's
 // number is its position in `teams`.
 pub type Exchange {
-  round: Int,
+  pub readonly round: Int,
   settings: Settings,
   pub readonly teams: List<Text>,
-  team_numbers: Map<Text, Size>,
+  pub readonly team_numbers: Map<Text, Size>,
   pub readonly students: List<Student> = [],
-  student_numbers: Map<Text, Size> = Map(),
+  pub readonly student_numbers: Map<Text, Size> = Map(),
   fixed_readers: List<Size> = [],  // for each dataset, those who have opened it and still count
 }
 
@@ -354,7 +351,8 @@ fn Exchange.bar_pairings(edit self, state: State, earlier: Int) {
   }
 }
 
-fn Exchange.problem(self) -> Problem {
+// The same in numbers, for the planner.
+pub fn Exchange.problem(self) -> Problem {
   readers = @students.map(student => Reader {
     team: student.team,
     room: max(@settings.reads_per_student - student.opened_count, 0),
@@ -364,150 +362,3 @@ fn Exchange.problem(self) -> Problem {
 
   Problem { readers, fixed_readers: @fixed_readers, readers_wanted: @settings.readers_wanted }
 }
-
-// Call this in each change that affects who may read what.
-pub fn rebalance(edit state: State, number: Int, now: Moment) {
-  claim if (old state).is_valid_outside(number) { state.is_valid() }
-  claim state.is_rearranged(old state)
-
-  var round = state.rounds.get(number) else panic("a round that doesn't exist can't be rebalanced")
-  if round.phase is not :exchanging { return }
-
-  exchange = Exchange(state, number, round.settings, now)
-  arranged = planner.arrange(exchange.problem())
-  spec before = state
-  prove exchange.accepts(arranged.hands)
-  save(edit state, exchange, arranged.hands)
-  prove if before.is_valid_outside(number) { state.is_valid() } by {
-    saving_makes_valid(before, state, exchange, arranged.hands)
-  }
-
-  for student in state.forfeits.all().under(number).keys() {
-    if exchange.student_numbers.has(student.1) { state.forfeits.remove(student) }
-  }
-
-  round.is_best_possible = arranged.is_best_possible
-  round.balanced_at = now
-  state.rounds.put(number, round)
-}
-
-// The open round, if one of its readers has lapsed since it was last rebalanced.
-fn outdated_round(state: State, now: Moment) -> Int? {
-  number = try state.current_round()
-  round = try state.rounds.get(number)
-  then = try round.balanced_at
-  if not deadline.is_past_due(round.settings, max(then, now)) { return none }
-
-  is_outdated = state.assignments.all().under(number).to_list().any(((key, assignment)) => {
-    assignment.receipt is not none
-      and deadline.counts_as_reader(state, key, then) != deadline.counts_as_reader(state, key, now)
-  })
-
-  if is_outdated { number } else { none }
-}
-
-// A reader lapses without any request. So call this before a change relies on where the unopened
-// assignments are.
-pub fn catch_up(edit state: State, now: Moment) {
-  claim if (old state).is_valid() { state.is_valid() }
-  claim state.is_rearranged(old state)
-
-  if outdated_round(state, now) is some(number) { rebalance(edit state, number, now) }
-}
-
-// The same, for a route that shows unopened assignments, which then has to be a `write`. This saves
-// nothing unless a reader has lapsed, and returns the time that the route should go by.
-pub fn save_catch_up(caller: any saved_state.Author) -> Moment {
-  now = Clock.now()
-  if outdated_round(database.state(), now) is none { return now }
-  database.change(caller, (state, tx) => {
-    catch_up(edit state, tx.now)
-    tx.now
-  })
-}
-
-// The open round, if it has an unopened assignment that's barred to its reader.
-fn round_with_barred_assignment(state: State, now: Moment) -> Int? {
-  number = try state.current_round()
-  has_barred = Exchange(state, number, state.settings(number), now).students.any(student => {
-    student.unopened.any(dataset => student.obstacles[dataset] is not none)
-  })
-
-  if has_barred { number } else { none }
-}
-
-// An earlier release may have saved unopened assignments that this one bars, so call this before
-// serving. It saves nothing unless there are some.
-pub fn rebalance_old_data() {
-  number = round_with_barred_assignment(database.state(), Clock.now()) else return
-  database.change(rules.no_caller(), (state, tx) => rebalance(edit state, number, tx.now))
-}
-
-// A new assignment takes the name of one that its reader lost. So their links keep working, and
-// they can't tell from a change of name that they now read the team that came late.
-fn save(edit state: State, exchange: Exchange, hands: [List<Size>]) {
-  proved require exchange.has_seats_of(state) and exchange.numbers_each_team()
-  proved require exchange.knows_assignments(state) and exchange.accepts(hands)
-  claim every key: AssignmentKey { is_saved(old state, state, exchange, hands, key) }
-
-  var freed_names = Map<Text, List<Text>>()
-  rows = state.assignments.all().under(exchange.round).to_list()
-  for at, (key, assignment) in rows {
-    invariant every each: AssignmentKey {
-      is_saved(old state, state, exchange, hands, each)
-        or (identical(state.assignments.row(each), (old state).assignments.row(each))
-          and any later in at..rows.size { rows[later].0 == each })
-    }
-
-    if assignment.receipt is not none { continue }
-    (_, reader, team) = key
-    if exchange.student_numbers.get(reader) is some(student)
-        and exchange.team_numbers.get(team) is some(dataset)
-        and hands[student].has(dataset) {
-      reader_team = exchange.teams[exchange.students[student].team]  // They may have been moved.
-      if reader_team != assignment.reader_team {
-        state.assignments.put(key, Assignment { ..assignment, reader_team })
-      }
-    } else {
-      state.assignments.remove(key)
-      freed_names.get_or_insert(reader, []).push(assignment.name)
-    }
-  }
-
-  for id, number in exchange.student_numbers {
-    invariant every key: AssignmentKey { is_saved(old state, state, exchange, hands, key) }
-
-    invariant every key: AssignmentKey {
-      if _rest.has(key.1) and state.assignments.row(key) is not none {
-        (old state).assignments.row(key) is not none
-      }
-    }
-
-    student = exchange.students[number]
-    spec earlier = state
-    for at, dataset in hands[number] {
-      invariant every key: AssignmentKey {
-        if state.assignments.row(key) is not none and earlier.assignments.row(key) is none {
-          key.1 == id and any done in 0..at { exchange.teams.get(hands[number][done]) == key.2 }
-        }
-      }
-
-      invariant every key: AssignmentKey { is_saved(old state, state, exchange, hands, key) }
-
-      if student.unopened.has(dataset) { continue }
-      name = freed_names.get_or_insert(id, []).pop() else neutral_name()
-      assignment = Assignment { name, reader_team: exchange.teams[student.team] }
-      assign(edit state, (exchange.round, id, exchange.teams[dataset]), assignment)
-    }
-  }
-}
-
-// `insert` would panic on a reader who has this dataset already, and so refuse a valid request.
-fn assign(edit state: State, key: AssignmentKey, take assignment: Assignment) {
-  proved require state.assignments.row(key) is none
-
-  state.assignments.insert(key, assignment)
-}
-
-// This isn't `tx.new_id()`, which would show when the assignment was made.
-pub fn neutral_name() -> Text { "dataset-{codec.hex(Random.bytes(8))}" }

@@ -6,8 +6,10 @@ import server/http { Request, Response, SignedIn }
 import server/verbs { Verbs }
 import ./access { Viewer }
 import ./assignments { Opened }
+import ./balance
 import ./deadline { is_short, reader_count }
 import ./exchange
+import ./lapses
 import ./state { database, Assignment, AssignmentKey, Receipt, State, same_receipts }
 
 pub fn add_routes(edit router: http.Router<Text>) {
@@ -123,11 +125,11 @@ fn give(edit state: State, viewer: Viewer, round: Int, now: Moment) -> Text {
   }
 
   key: AssignmentKey = (round, viewer.id, choose(state, viewer, round, now))
-  name = exchange.neutral_name()
+  name = balance.neutral_name()
   add(edit state, key, name, now)
   spec added = state
   spec file = added.assignments.row(key)?.receipt?.sha256 else ""
-  exchange.rebalance(edit state, round, now)
+  balance.rebalance(edit state, round, now)
   proof same_receipts(added, state, file, key.1)
   prove state.assignments.row(key)?.receipt is some(receipt)
     and state.is_impartial(key, receipt.sha256)
@@ -141,7 +143,7 @@ data ExtraView is Json { name: Text, opened: Flat<Opened> }
 fn volunteer(caller: SignedIn<Text>, request: Request, round: Int) -> Response {
   database.write(request, caller, (state, tx) => {
     viewer = access.viewer_for(caller)
-    exchange.catch_up(edit state, tx.now)
+    lapses.catch_up(edit state, tx.now)
     name = give(edit state, viewer, round, tx.now)
     opened = assignments.opened_view(name, assignments.received(state, viewer, name))
     http.json_of(201, ExtraView { name, opened: Flat(opened) })

@@ -29,9 +29,9 @@ import ./accounts
 import ./assignments
 import ./checks
 import ./datasets
-import ./exchange
 import ./extras
 import ./marks
+import ./old_data
 import ./report
 import ./rounds
 import ./state { database }
@@ -72,7 +72,7 @@ fn main() {
   http_config.validate(host)
   with saved_state.Store = database.open(store_options) {
     teacher.apply_settings()
-    exchange.rebalance_old_data()
+    old_data.take_back_barred_assignments()
     cores.each(config.core_count(port), _ => {
       http.serve(
         host,

@@ -4,7 +4,7 @@ import error
 import server/http { Request, Response, Staff }
 import server/verbs { Verbs }
 import ./deadline
-import ./exchange
+import ./lapses
 import ./state { database, Seat, SeatKey, State }
 
 pub fn add_routes(edit router: http.Router<Text>) { router.write("GET /rounds/:round/marks", show) }
@@ -62,7 +62,7 @@ fn sheet(state: State, round: Int, now: Moment) -> Text {
 }
 
 fn show(teacher: Staff<Text>, request: Request, round: Int) -> Response {
-  now = exchange.save_catch_up(teacher)
+  now = lapses.save_catch_up(teacher)
   text = database.read(request, state => sheet(state, round, now))
   http.bytes(200, "text/csv; charset=utf-8", text.into_bytes()).as_attachment("marks-{round}.csv")
 }

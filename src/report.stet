@@ -6,6 +6,7 @@ import server/http { Request, Staff }
 import server/verbs { Verbs }
 import ./deadline { Status }
 import ./exchange { Exchange, Obstacle }
+import ./lapses
 import ./state { database, Phase, Round, Settings, State, TeamKey }
 
 pub fn add_routes(edit router: http.Router<Text>) {
@@ -46,7 +47,7 @@ pub data ReaderReport {
 }
 
 fn show(teacher: Staff<Text>, request: Request, round: Int) -> Report {
-  now = exchange.save_catch_up(teacher)
+  now = lapses.save_catch_up(teacher)
   database.read(request, state => report(state, round, now))
 }
 

@@ -4,7 +4,8 @@ import json { Json }
 import server/http { Created, Reply, Request, Response, SignedIn, Staff }
 import server/verbs { Verbs }
 import ./access
-import ./exchange
+import ./balance
+import ./lapses
 import ./state { database, AssignmentKey, Phase, Round, SeatKey, Settings, State }
 
 pub fn add_routes(edit router: http.Router<Text>) {
@@ -57,7 +58,7 @@ fn start_exchange(teacher: Staff<Text>, request: Request, round: Int) -> Respons
   database.write(request, teacher, (state, tx) => {
     started = Round { ..state.open_round(round), phase: :exchanging }
     state.rounds.put(round, started)
-    exchange.rebalance(edit state, round, tx.now)
+    balance.rebalance(edit state, round, tx.now)
     http.json_of(200, view(round, started))
   })
 }
@@ -72,7 +73,7 @@ fn change_settings(
     var changed = state.open_round(round)
     changed.settings = patch.applied_to(changed.settings)
     state.rounds.put(round, changed)
-    exchange.rebalance(edit state, round, tx.now)
+    balance.rebalance(edit state, round, tx.now)
     http.json_of(200, view(round, changed))
   })
 }
@@ -109,7 +110,7 @@ pub fn close_round(edit state: State, number: Int) -> Round {
 
 fn close(teacher: Staff<Text>, request: Request, round: Int) -> Response {
   database.write(request, teacher, (state, tx) => {
-    exchange.catch_up(edit state, tx.now)
+    lapses.catch_up(edit state, tx.now)
     http.json_of(200, view(round, close_round(edit state, round)))
   })
 }

@@ -6,7 +6,7 @@ import server/members { Members }
 import server/verbs { Verbs }
 import ./access
 import ./accounts
-import ./exchange
+import ./balance
 import ./state { database, AssignmentKey, DepartureKey, Seat, SeatKey, State, TeamKey }
 
 part proofs/moving
@@ -149,7 +149,7 @@ fn put_on_team(edit state: State, class: Members, team: TeamKey, names: [Text], 
   }
 
   prove if (old state).is_valid() { state.is_valid_outside(team.0) }
-  exchange.rebalance(edit state, team.0, now)
+  balance.rebalance(edit state, team.0, now)
 }
 
 pub fn withdraw_student(edit state: State, round: Int, student: Str, now: Moment) {
@@ -160,7 +160,7 @@ pub fn withdraw_student(edit state: State, round: Int, student: Str, now: Moment
     fail error.not_found()
   }
 
-  exchange.rebalance(edit state, round, now)
+  balance.rebalance(edit state, round, now)
 }
 
 fn is_team_name(name: Str) -> Bool {

@@ -1,4 +1,5 @@
-// The terms in which exchange.stet claims that it has found the obstacles that the rules need.
+// The terms in which exchange.stet claims that it has found the obstacles that the rules need, and
+// in which balance.stet relies on that.
 part of exchange
 
 // Nothing found so far keeps this student from this dataset.
@@ -9,7 +10,7 @@ spec fn Exchange.allows(self, id: Text, dataset: Int) -> Bool {
 }
 
 // Each student's number leads to a record that has their team, and a place for each dataset.
-spec fn Exchange.has_seats_of(self, state: State) -> Bool {
+pub spec fn Exchange.has_seats_of(self, state: State) -> Bool {
   (every team, number in @team_numbers { @teams.get(number) == team })
     and every id, number in @student_numbers {
       @students.get(number) is some(student)
@@ -20,7 +21,7 @@ spec fn Exchange.has_seats_of(self, state: State) -> Bool {
 }
 
 // This dataset's file is new to everyone who may be given it, and isn't their team's work.
-spec fn Exchange.is_safe(self, state: State, dataset: Int) -> Bool {
+pub spec fn Exchange.is_safe(self, state: State, dataset: Int) -> Bool {
   @teams.get(dataset) is some(team) and every id: Text {
     if @allows(id, dataset) {
       state.offered_file(@round, team) is some(file)
@@ -31,12 +32,12 @@ spec fn Exchange.is_safe(self, state: State, dataset: Int) -> Bool {
   }
 }
 
-spec fn Exchange.numbers_each_team(self) -> Bool {
+pub spec fn Exchange.numbers_each_team(self) -> Bool {
   every number, team in @teams { @team_numbers.get(team) == number }
 }
 
 // Nobody may be given the work of a student who has opened theirs.
-spec fn Exchange.avoids_opened_swaps(self, state: State) -> Bool {
+pub spec fn Exchange.avoids_opened_swaps(self, state: State) -> Bool {
   every dataset, team in @teams {
     every id: Text {
       if @allows(id, dataset) { state.is_unreciprocated((@round, id, team)) }
@@ -95,12 +96,34 @@ spec fn Exchange.knows_of(self, key: AssignmentKey, assignment: Assignment) -> B
   }
 }
 
-spec fn Exchange.knows_assignments(self, state: State) -> Bool {
+pub spec fn Exchange.knows_assignments(self, state: State) -> Bool {
   every key: AssignmentKey {
     if key.0 == @round and state.assignments.row(key) is some(assignment) {
       @knows_of(key, assignment)
     }
   }
+}
+
+// What the planner promises, in terms of students and obstacles.
+pub spec fn Exchange.accepts(self, hands: [List<Size>]) -> Bool {
+  hands.size == @students.size and every one, reader in @students {
+    (every at, dataset in hands[one] {
+      reader.obstacles.get(dataset) == some(none)
+        and every earlier in 0..at { hands[one][earlier] != dataset }
+    })
+      and every other, author in @students {
+        if reader.team != author.team and hands[one].has(author.team) {
+          not hands[other].has(reader.team)
+        }
+      }
+  }
+}
+
+// The planner gave this team's dataset to this student.
+pub spec fn Exchange.is_planned(self, hands: [List<Size>], id: Text, team: Text) -> Bool {
+  @student_numbers.get(id) is some(number)
+    and hands.get(number) is some(hand)
+    and any dataset in hand { @teams.get(dataset) == team }
 }
 
 // The same people take part as in `earlier`, and none of its obstacles has been lifted.

@@ -1,27 +1,5 @@
 // Why saving the planner's answer leaves every unopened assignment safe to open.
-part of exchange
-
-// What the planner promises, in terms of students and obstacles.
-spec fn Exchange.accepts(self, hands: [List<Size>]) -> Bool {
-  hands.size == @students.size and every one, reader in @students {
-    (every at, dataset in hands[one] {
-      reader.obstacles.get(dataset) == some(none)
-        and every earlier in 0..at { hands[one][earlier] != dataset }
-    })
-      and every other, author in @students {
-        if reader.team != author.team and hands[one].has(author.team) {
-          not hands[other].has(reader.team)
-        }
-      }
-  }
-}
-
-// The planner gave this team's dataset to this student.
-spec fn Exchange.is_planned(self, hands: [List<Size>], id: Text, team: Text) -> Bool {
-  @student_numbers.get(id) is some(number)
-    and hands.get(number) is some(hand)
-    and any dataset in hand { @teams.get(dataset) == team }
-}
+part of balance
 
 // This row is as it should be once `hands` has been saved.
 spec fn is_saved(
