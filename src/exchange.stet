@@ -2,7 +2,7 @@
 // planner, the report and extras all go by this. Nothing here changes a row.
 import ./deadline
 import ./plan { Problem, Reader }
-import ./state { Assignment, AssignmentKey, Settings, State, TeamKey, VersionKey }
+import ./state { Assignment, AssignmentKey, Settings, State, VersionKey }
 
 part proofs/obstacles
 
@@ -52,9 +52,10 @@ pub fn Exchange.new(state: State, round: Int, settings: Settings, now: Moment) -
   }
 
   exchange.add_assignments(state, now)
-  exchange.bar_swaps(state)
+  datasets_by = exchange.datasets_by_author(state)
+  exchange.bar_swaps(state, datasets_by)
   for earlier in recent_rounds(state, round, settings.recent_rounds) {
-    exchange.bar_pairings(state, earlier)
+    exchange.bar_pairings(state, earlier, datasets_by)
   }
 
   exchange
@@ -163,10 +164,11 @@ fn Exchange.add_assignments(edit self, state: State, now: Moment) {
 
 // Keeps the authors of an opened dataset from each one that its reader is an author of. That covers
 // a swap between teams, since a reader is an author for both their present team and any they left.
-fn Exchange.bar_swaps(edit self, state: State) {
+fn Exchange.bar_swaps(edit self, state: State, datasets_by: DatasetsByAuthor) {
+  proved require every dataset in 0..@teams.size { @lists_authors(state, datasets_by, dataset) }
   claim @narrows(old self) and @avoids_opened_swaps(state)
 
-  work = @readers_work(state)
+  work = @readers_work(state, datasets_by)
   for team, datasets in work {
     invariant every done, barred in work {
       _rest.has(done) or @keeps_authors_from(state, done, barred)
@@ -190,12 +192,16 @@ fn Exchange.bar_authors(edit self, state: State, team: Str, datasets: Set<Size>)
 }
 
 // For each team, the datasets in the exchange that have an author who has opened theirs.
-fn Exchange.readers_work(self, state: State) -> Map<Text, Set<Size>> {
+fn Exchange.readers_work(
+  self,
+  state: State,
+  datasets_by: DatasetsByAuthor,
+) -> Map<Text, Set<Size>> {
+  proved require every dataset in 0..@teams.size { @lists_authors(state, datasets_by, dataset) }
   claim every key: AssignmentKey {
     if key.0 == @round and state.is_opened(key) { @has_readers_work(state, result, key) }
   }
 
-  datasets_by = @datasets_by_author(state)
   var work = Map<Text, Set<Size>>()
   rows = state.assignments.all().under(@round).to_list()
   for at, ((_, reader, team), assignment) in rows {
@@ -212,7 +218,9 @@ fn Exchange.readers_work(self, state: State) -> Map<Text, Set<Size>> {
 }
 
 // The datasets in the exchange that each student is an author of.
-fn Exchange.datasets_by_author(self, state: State) -> Map<Text, List<Size>> {
+type DatasetsByAuthor = Map<Text, List<Size>>
+
+fn Exchange.datasets_by_author(self, state: State) -> DatasetsByAuthor {
   claim every dataset in 0..@teams.size { @lists_authors(state, result, dataset) }
 
   var datasets_by = Map<Text, List<Size>>()
@@ -243,8 +251,8 @@ fn Exchange.bar_known_file(edit self, state: State, dataset: Size) {
   claim @narrows(old self) and @is_safe(state, dataset)
 
   sha256 = state.latest_version((@round, @teams[dataset])).1.upload.file.sha256
-  @bar_all(teammates_of(state, @round, authors_of(state, sha256)), dataset, :own_team)
-  @bar_all(readers_of(state, sha256), dataset, :already_received)
+  @bar_all(teammates_of(state, @round, file_authors(state, sha256)), dataset, :own_team)
+  @bar_all(file_recipients(state, sha256), dataset, :already_received)
 }
 
 fn Exchange.bar_all(edit self, ids: [Text], dataset: Size, obstacle: Obstacle) {
@@ -253,7 +261,8 @@ fn Exchange.bar_all(edit self, ids: [Text], dataset: Size, obstacle: Obstacle) {
   for id in ids { @bar(id, dataset, obstacle) }
 }
 
-fn authors_of(state: State, sha256: Str) -> List<Text> {
+// The authors of every dataset, in any round, that has had these bytes as a version.
+fn file_authors(state: State, sha256: Str) -> List<Text> {
   claim every id: Text { result.has(id) or state.is_not_own(id, sha256) }
 
   teams = Set.of(state.versions_with(sha256).map(key => (key.0, key.1)))
@@ -299,21 +308,14 @@ fn teammates_of(state: State, round: Int, ids: [Text]) -> List<Text> {
       }
     }
 
-    mates.append(members_of(state, (round, team)))
+    mates.append(state.members((round, team)))
   }
 
   mates
 }
 
-fn members_of(state: State, team: TeamKey) -> List<Text> {
-  claim every id: Text {
-    if state.seats.row((team.0, id))?.team == team.1 { result.has(id) }
-  }
-
-  state.seats_of(team).map(((key, _)) => key.1)
-}
-
-fn readers_of(state: State, sha256: Str) -> List<Text> {
+// Everyone who has opened these bytes in any round, whether or not they count as a reader.
+fn file_recipients(state: State, sha256: Str) -> List<Text> {
   claim every id: Text { result.has(id) or state.is_not_received(id, sha256) }
 
   state.assignments.all_by(it => it.received).under(sha256).keys().map(key => key.1)
@@ -326,29 +328,28 @@ fn recent_rounds(state: State, round: Int, count: Size) -> List<Int> {
   copy earlier.filter(number => state.assignments.count_under(number) > 0).last_items(count)
 }
 
-// Each team in a round with each of its authors, who include those who have been moved off it.
-fn authors_in(state: State, round: Int) -> List<(Text, Text)> {
-  members = state.seats.all().under(round).map(row => (row.value().team, row.key().1))
-  members + state.departures.all().under(round).keys().map(((_, team, id)) => (team, id))
-}
-
 // Keeps each student from any dataset that has an author whose data they opened in that round.
-fn Exchange.bar_pairings(edit self, state: State, earlier: Int) {
+fn Exchange.bar_pairings(edit self, state: State, earlier: Int, datasets_by: DatasetsByAuthor) {
   claim @narrows(old self)
 
-  datasets_by = @datasets_by_author(state)
-  var teams_now = Map<Text, Set<Size>>()  // where each of that round's teams has gone
-  for (team, id) in authors_in(state, earlier) {
-    if datasets_by.get(id) is some(datasets) {
-      teams_now.get_or_insert(team, Set()).extend(datasets)
-    }
-  }
-
+  var successors = Map<Text, Set<Size>>()  // the datasets that share an author with each old one
   for (_, reader, team) in state.assignments.all().under(earlier).keys() {
     student = @student_numbers.get(reader) else continue
-    datasets = teams_now.get(team) else continue
+    datasets = successors.get_or_insert_by(team, () => {
+      datasets_of(state.authors((earlier, team)), datasets_by)
+    })
+
     for dataset in datasets { @students[student].bar(dataset, :recent_pairing) }
   }
+}
+
+fn datasets_of(authors: [Text], datasets_by: DatasetsByAuthor) -> Set<Size> {
+  var datasets = Set<Size>()
+  for id in authors {
+    if datasets_by.get(id) is some(theirs) { datasets.extend(theirs) }
+  }
+
+  datasets
 }
 
 // The same in numbers, for the planner.

@@ -170,12 +170,18 @@ pub fn State.seats_of(self, team: TeamKey) -> List<(SeatKey, Seat)> {
   @seats.all_with_key(it => it.team, team).to_list()
 }
 
+// The ids of those who are on a team now, including any who have withdrawn.
+pub fn State.members(self, team: TeamKey) -> List<Text> {
+  claim every id: Text { result.has(id) == (@seats.row((team.0, id))?.team == team.1) }
+
+  @seats.all_with_key(it => it.team, team).keys().map(key => key.1)
+}
+
 // The ids of a dataset's authors, who are its team and anyone who left that after it had handed in.
 pub fn State.authors(self, team: TeamKey) -> List<Text> {
   claim every id: Text { result.has(id) == @worked_on(team.0, id, team.1) }
 
-  members = @seats.all_with_key(it => it.team, team).keys().map(key => key.1)
-  members + @departures.all().under(team).keys().map(key => key.2)
+  @members(team) + @departures.all().under(team).keys().map(key => key.2)
 }
 
 // The assignments in which an author of this one's dataset reads the work of this one's reader.

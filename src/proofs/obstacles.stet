@@ -57,7 +57,7 @@ spec fn Exchange.keeps_authors_from(self, state: State, team: Text, datasets: Se
 spec fn Exchange.lists_authors(
   self,
   state: State,
-  datasets_by: Map<Text, List<Size>>,
+  datasets_by: DatasetsByAuthor,
   dataset: Int,
 ) -> Bool {
   team = @teams.get(dataset) else return true
