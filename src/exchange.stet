@@ -6,7 +6,8 @@ import ./state { Assignment, AssignmentKey, Settings, State, VersionKey }
 
 part proofs/obstacles
 
-// Why a student may not be given a dataset, whatever else is rearranged.
+// Why a student may not be given a dataset, whatever else is rearranged. The order matters: if
+// several apply, the report's `why_not` gives the one that comes first here.
 pub type Obstacle = own_team | already_received | mutual_swap | recent_pairing
 
 pub data Student {
@@ -18,9 +19,9 @@ pub data Student {
   obstacles: List<Obstacle?>,  // for each dataset
 }
 
-// The first obstacle that's found is the one that the teacher is told.
 fn Student.bar(edit self, dataset: Size, obstacle: Obstacle) {
-  if @obstacles[dataset] is none { @obstacles[dataset] = obstacle }
+  if @obstacles[dataset] is some(found) and Int(found) <= Int(obstacle) { return }
+  @obstacles[dataset] = obstacle
 }
 
 // Who takes part in a round now. Only a team that has a dataset to give gets any to read. A team's
@@ -45,6 +46,7 @@ pub fn Exchange.new(state: State, round: Int, settings: Settings, now: Moment) -
   var exchange = Exchange { round, settings, teams, team_numbers: Map() }
   for number, team in teams { exchange.add_team(state, number, team) }
 
+  // The order of the cases in `Obstacle` decides `why_not`, so these steps may come in any order.
   for dataset in 0..teams.size {
     invariant every done in 0..dataset { exchange.is_safe(state, done) }
 
