@@ -1,4 +1,5 @@
-// The stored data, and the rules that every change to it has to pass.
+// The stored tables, and the lookups that several modules share. rules.stet has the rules that
+// every change to them has to pass, and valid.stet has what the proofs know about them.
 import error
 import json { Json }
 import time
@@ -6,7 +7,7 @@ import server/saved_state { Tx }
 import server/store
 import ./uploads { Upload }
 
-part valid
+part rules, valid
 
 pub type Title = Text where 1 <= it.size <= 200
 pub type Notes = Text where it.size <= 20_000
@@ -259,205 +260,4 @@ pub fn State.versions_with(self, sha256: Str) -> List<VersionKey> {
 // An assignment's checks and their ids, oldest first.
 pub fn State.checks_of(self, key: AssignmentKey) -> List<(Text, Check)> {
   @checks.all_with_key(it => it.assignment, key).to_list()
-}
-
-fn gives_no_own_file(before: State, after: State) -> Bool {
-  claim if after.has_opened_impartially(before) { result }
-
-  after.assignments.all_changes(before.assignments, ((_, reader, _), _, now) => {
-    receipt = now?.receipt else return true
-    after.versions_with(receipt.sha256).all(((round, team, _)) => {
-      after.seats.get((round, reader))?.team != team
-        and not after.departures.has((round, team, reader))
-    })
-  })
-}
-
-fn gives_no_teammates_file(before: State, after: State) -> Bool {
-  claim if after.has_opened_impartially(before) { result }
-
-  after.assignments.all_changes(before.assignments, ((round, reader, _), _, now) => {
-    receipt = now?.receipt else return true
-    seat = after.seats.get((round, reader)) else return true
-    after.versions_with(receipt.sha256).all(key => {
-      after.authors((key.0, key.1)).all(id => after.seats.get((round, id))?.team != seat.team)
-    })
-  })
-}
-
-fn opens_no_reciprocal(before: State, after: State) -> Bool {
-  claim if after.has_opened_impartially(before) { result }
-
-  after.assignments.all_changes(before.assignments, (key, _, now) => {
-    now?.receipt is none
-      or after.reciprocals(key).all(other => after.assignments.get(other)?.receipt is none)
-  })
-}
-
-// Nobody who is now on the team that's read has been given the reader's present team's dataset.
-fn State.is_one_way(self, key: AssignmentKey) -> Bool {
-  claim if @is_valid() and @assignments.row(key) is not none { result }
-
-  (round, reader, team) = key
-  @seats.get((round, reader)) is some(seat) and @readings(round, team, seat.team).is_empty()
-}
-
-fn makes_no_swap_with_movers(before: State, after: State) -> Bool {
-  claim if after.is_valid() { result }
-
-  assigned = after.assignments.all_changes(before.assignments, (key, _, now) => {
-    // This is slow with large teams, and adds nothing to the rule on swaps until someone has moved.
-    now is none or after.departures.count_under(key.0) == 0 or after.is_one_way(key)
-  })
-
-  assigned and after.seats.all_changes(before.seats, (key, was, now) => {
-    was?.team == now?.team
-      or after.assignments.all().under(key).keys().all(each => after.is_one_way(each))
-  })
-}
-
-pub State is saved_state.Stored {
-  keeps_members = true
-  keeps_files = true
-
-  // This runs after every change, and nothing is saved if a rule is broken. It's also proved that
-  // no route can break those that use `keeps_rule`, or those that are listed at the end.
-  fn rules(before: State, after: State, edit tx: Tx) {
-    // A new table won't compile until it's listed here.
-    State {
-      rounds,
-      seats,
-      departures,
-      datasets,
-      versions,
-      assignments,
-      checks,
-      forfeits: _,
-      teacher_passwords: _,
-    } = after
-
-    // Earlier rounds are then fixed history, which a hand-out can rely on.
-    one_at_a_time = rounds.all_changes(before.rounds, (number, was, _) => match was {
-      some(round) => round.phase is not :closed
-      none => number == 1 or rounds.get(number - 1)?.phase == :closed
-    })
-
-    tx.guard_rule("only the latest round is open, and a closed one stays closed", one_at_a_time)
-
-    // Otherwise a student could move away from their own file, and then be handed it.
-    authors_stay = departures.all_old_rows(before.departures, _ => false)
-      and seats.all_changes(before.seats, ((round, student), was, now) => {
-        seat = was else return true
-        now?.team == seat.team
-          or not before.datasets.has((round, seat.team))
-          or (now is not none and departures.has((round, seat.team, student)))
-      })
-
-    kept_authors_stay =
-      tx.keeps_rule("whoever leaves a team that has handed in stays its author", authors_stay)
-    proved require kept_authors_stay
-
-    teams_stay = seats.all_changes(before.seats, ((round, _), was, now) => {
-      team: TeamKey = (round, was?.team else return true)
-      now?.team == team.1 or not datasets.has(team) or seats.count_by(it => it.team, team) > 0
-    })
-
-    kept_teams_stay = tx.keeps_rule("a team that has handed in keeps a student", teams_stay)
-    proved require kept_teams_stay
-
-    // The rules above know by its dataset's row that a team has handed in.
-    datasets_stay = datasets.all_changes(before.datasets, (_, _, now) => now is not none)
-      and versions.all_changes(
-        before.versions,
-        ((round, team, _), _, _) => datasets.has((round, team)),
-      )
-    kept_datasets_stay = tx.keeps_rule("a team that has handed in has a dataset", datasets_stay)
-    proved require kept_datasets_stay
-
-    versions_stay = versions.all_old_rows(before.versions, _ => false)
-    kept_versions_stay = tx.keeps_rule("a version never changes", versions_stay)
-    proved require kept_versions_stay
-
-    from_other_teams = assignments.all_changes(
-      before.assignments,
-      ((round, reader, team), _, now) => {
-        assignment = now else return true
-        seats.get((round, reader))?.team == assignment.reader_team
-          and assignment.reader_team != team
-          and datasets.has((round, assignment.reader_team))
-      },
-    )
-
-    tx.guard_rule("a reader is on another team, which has handed in", from_other_teams)
-
-    no_swaps = assignments.all_changes(before.assignments, ((round, _, team), _, now) => {
-      assignment = now else return true
-      assignments.count_by(it => it.link, (round, team, assignment.reader_team)) == 0
-    })
-
-    tx.guard_rule("no two teams read each other", no_swaps)
-
-    // The rule above goes by where each reader was. This one has their reading move with them.
-    no_moved_swaps = makes_no_swap_with_movers(before, after)
-    tx.guard_rule("as the teams are now, none reads itself or its reader", no_moved_swaps)
-
-    // Those two are about teams, and a moved student is an author for more than one.
-    no_student_swaps = opens_no_reciprocal(before, after)
-    tx.guard_rule("nobody opens the work of someone who has opened theirs", no_student_swaps)
-
-    opened_stay =
-      assignments.all_old_rows(before.assignments, assignment => assignment.receipt is none)
-    kept_opened_stay = tx.keeps_rule("an opened assignment never changes", opened_stay)
-    proved require kept_opened_stay
-
-    true_receipts = assignments.all_changes(before.assignments, ((round, _, team), _, now) => {
-      receipt = now?.receipt else return true
-      versions.get((round, team, receipt.version))?.upload.file.sha256 == receipt.sha256
-    })
-
-    kept_true_receipts =
-      tx.keeps_rule("a receipt names a stored version of that team's dataset", true_receipts)
-    proved require kept_true_receipts
-
-    // These three go by the bytes, since a file can come back in a later round.
-    never_own_file = gives_no_own_file(before, after)
-    tx.guard_rule("nobody receives a file that a team of theirs handed in", never_own_file)
-
-    never_teammates_file = gives_no_teammates_file(before, after)
-    tx.guard_rule("nobody receives the work of someone on their team", never_teammates_file)
-
-    never_twice = assignments.all_changes(before.assignments, ((_, reader, _), _, now) => {
-      receipt = now?.receipt else return true
-      assignments.count_by(it => it.received, (receipt.sha256, reader)) == 1
-    })
-
-    tx.guard_rule("nobody receives the same file twice", never_twice)
-
-    right_version = checks.all_changes(before.checks, (_, _, now) => {
-      check = now else return true
-      assignments.get(check.assignment)?.receipt?.version == check.version
-    })
-
-    kept_right_version =
-      tx.keeps_rule("a check is of the version that its reader received", right_version)
-    proved require kept_right_version
-
-    checks_stay = checks.all_old_rows(before.checks, _ => false)
-    kept_checks_stay = tx.keeps_rule("a check never changes", checks_stay)
-    proved require kept_checks_stay
-
-    // These rules depend on what earlier changes saved, which valid.stet describes.
-    if not tx.skips_proof {
-      proved require if before.is_valid() { after.is_valid() }
-      proved require if before.is_valid() { one_at_a_time }
-      proved require if before.is_valid() { from_other_teams }
-      proof reverse_links_are_empty(after)
-      proved require if before.is_valid() { no_swaps }
-      proved require if before.is_valid() { no_moved_swaps }
-      proved require if before.is_valid() { no_student_swaps }
-      proved require if before.is_valid() { never_own_file }
-      proved require if before.is_valid() { never_teammates_file }
-      proved require if before.is_valid() { never_twice }
-    }
-  }
 }
