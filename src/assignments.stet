@@ -27,7 +27,7 @@ fn add_receipt(edit state: State, key: AssignmentKey, assignment: Assignment, no
   // The other assignments are still safe, unless they're the reverse of this one.
   claim if (old state).is_valid() {
     state.is_valid() or any other: AssignmentKey {
-      state.assignments.row(other) is not none and state.are_reciprocal(key, other)
+      state.assignments.row(other) is not none and state.is_student_swap(key, other)
     }
   }
 
@@ -65,7 +65,7 @@ fn mark_opened(edit state: State, viewer: Viewer, name: Str, now: Moment) {
   add_receipt(edit state, key, assignment, now)
 
   // One of this dataset's authors may have been waiting for the reader's work, which is now barred.
-  if state.reciprocals(key).is_empty() { return }
+  if state.student_swaps_with(key).is_empty() { return }
   spec opened = state
   balance.rebalance(edit state, key.0, now)
   proof stays_fair(opened, state, key)

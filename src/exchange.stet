@@ -38,9 +38,9 @@ pub type Exchange {
 
 pub fn Exchange.new(state: State, round: Int, settings: Settings, now: Moment) -> Exchange {
   claim result.round == round and result.has_seats_of(state)
-  claim result.numbers_each_team() and result.avoids_opened_swaps(state)
+  claim result.numbers_each_team() and result.avoids_student_swaps(state)
   claim result.knows_assignments(state)
-  claim every dataset in 0..result.teams.size { result.is_safe(state, dataset) }
+  claim every dataset in 0..result.teams.size { result.avoids_known_file(state, dataset) }
 
   teams = teams_taking_part(state, round)
   var exchange = Exchange { round, settings, teams, team_numbers: Map() }
@@ -48,14 +48,14 @@ pub fn Exchange.new(state: State, round: Int, settings: Settings, now: Moment) -
 
   // The order of the cases in `Obstacle` decides `why_not`, so these steps may come in any order.
   for dataset in 0..teams.size {
-    invariant every done in 0..dataset { exchange.is_safe(state, done) }
+    invariant every done in 0..dataset { exchange.avoids_known_file(state, done) }
 
     exchange.bar_known_file(state, dataset)
   }
 
   exchange.add_assignments(state, now)
   datasets_by = exchange.datasets_by_author(state)
-  exchange.bar_swaps(state, datasets_by)
+  exchange.bar_student_swaps(state, datasets_by)
   for earlier in recent_rounds(state, round, settings.recent_rounds) {
     exchange.bar_pairings(state, earlier, datasets_by)
   }
@@ -166,9 +166,9 @@ fn Exchange.add_assignments(edit self, state: State, now: Moment) {
 
 // Keeps the authors of an opened dataset from each one that its reader is an author of. That covers
 // a swap between teams, since a reader is an author for both their present team and any they left.
-fn Exchange.bar_swaps(edit self, state: State, datasets_by: DatasetsByAuthor) {
+fn Exchange.bar_student_swaps(edit self, state: State, datasets_by: DatasetsByAuthor) {
   proved require every dataset in 0..@teams.size { @lists_authors(state, datasets_by, dataset) }
-  claim @narrows(old self) and @avoids_opened_swaps(state)
+  claim @narrows(old self) and @avoids_student_swaps(state)
 
   work = @readers_work(state, datasets_by)
   for team, datasets in work {
@@ -250,7 +250,7 @@ fn Exchange.bar(edit self, id: Str, dataset: Size, obstacle: Obstacle) {
 // A file may be handed in again in a later round, when the teams are different.
 fn Exchange.bar_known_file(edit self, state: State, dataset: Size) {
   proved require @has_seats_of(state)
-  claim @narrows(old self) and @is_safe(state, dataset)
+  claim @narrows(old self) and @avoids_known_file(state, dataset)
 
   sha256 = state.latest_version((@round, @teams[dataset])).1.upload.file.sha256
   @bar_all(teammates_of(state, @round, file_authors(state, sha256)), dataset, :own_team)

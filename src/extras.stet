@@ -51,12 +51,13 @@ fn choose(state: State, viewer: Viewer, round: Int, now: Moment) -> Text {
     fail error.conflict("send a check of each of your assignments first", code: "unfinished")
   }
 
-  // The obstacles leave out a swap with an unopened assignment, as the planner could move that.
-  one_way = allowed.filter(team => {
+  // The obstacles leave out a swap between teams with an unopened assignment, as the planner could
+  // move that.
+  without_swaps = allowed.filter(team => {
     state.assignments.count_by(it => it.link, (round, team, seat.team)) == 0
   })
 
-  neediest(state, round, one_way, now)
+  neediest(state, round, without_swaps, now)
     else fail error.conflict("there's nothing more for you to read", code: "nothing_needed")
 }
 

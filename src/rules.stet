@@ -48,10 +48,10 @@ pub State is saved_state.Stored {
     no_recorded_swap = makes_no_recorded_swap(before, after)
     tx.guard_rule("no two teams read each other", no_recorded_swap)
 
-    no_present_swap = makes_no_swap_with_movers(before, after)
+    no_present_swap = makes_no_present_swap(before, after)
     tx.guard_rule("as the teams are now, none reads itself or its reader", no_present_swap)
 
-    no_student_swap = opens_no_reciprocal(before, after)
+    no_student_swap = opens_no_student_swap(before, after)
     tx.guard_rule("nobody opens the work of someone who has opened theirs", no_student_swap)
 
     opened_stay = tx.keeps_rule("an opened assignment never changes", keeps_opened(before, after))
@@ -156,22 +156,22 @@ fn makes_no_recorded_swap(before: State, after: State) -> Bool {
 }
 
 // This has a student's reading move with them to a new team.
-fn makes_no_swap_with_movers(before: State, after: State) -> Bool {
+fn makes_no_present_swap(before: State, after: State) -> Bool {
   claim if after.is_valid() { result }
 
   assigned = after.assignments.all_changes(before.assignments, (key, _, now) => {
     // This is slow with large teams, and until someone has moved, the recorded teams are the same.
-    now is none or after.departures.count_under(key.0) == 0 or after.is_one_way(key)
+    now is none or after.departures.count_under(key.0) == 0 or after.is_in_no_present_swap(key)
   })
 
   assigned and after.seats.all_changes(before.seats, (key, was, now) => {
     was?.team == now?.team
-      or after.assignments.all().under(key).keys().all(each => after.is_one_way(each))
+      or after.assignments.all().under(key).keys().all(each => after.is_in_no_present_swap(each))
   })
 }
 
 // Nobody who is now on the team that's read has been given the reader's present team's dataset.
-fn State.is_one_way(self, key: AssignmentKey) -> Bool {
+fn State.is_in_no_present_swap(self, key: AssignmentKey) -> Bool {
   claim if @is_valid() and @assignments.row(key) is not none { result }
 
   (round, reader, team) = key
@@ -179,12 +179,12 @@ fn State.is_one_way(self, key: AssignmentKey) -> Bool {
 }
 
 // A moved student is an author for more than one team, so two students can swap when no teams do.
-fn opens_no_reciprocal(before: State, after: State) -> Bool {
+fn opens_no_student_swap(before: State, after: State) -> Bool {
   claim if after.has_opened_impartially(before) { result }
 
   after.assignments.all_changes(before.assignments, (key, _, now) => {
     now?.receipt is none
-      or after.reciprocals(key).all(other => after.assignments.get(other)?.receipt is none)
+      or after.student_swaps_with(key).all(other => after.assignments.get(other)?.receipt is none)
   })
 }
 

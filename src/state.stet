@@ -186,9 +186,9 @@ pub fn State.authors(self, team: TeamKey) -> List<Text> {
 }
 
 // The assignments in which an author of this one's dataset reads the work of this one's reader.
-pub fn State.reciprocals(self, key: AssignmentKey) -> List<AssignmentKey> {
+pub fn State.student_swaps_with(self, key: AssignmentKey) -> List<AssignmentKey> {
   claim every other: AssignmentKey {
-    result.has(other) == (@assignments.row(other) is not none and @are_reciprocal(key, other))
+    result.has(other) == (@assignments.row(other) is not none and @is_student_swap(key, other))
   }
 
   (round, reader, team) = key
@@ -196,11 +196,11 @@ pub fn State.reciprocals(self, key: AssignmentKey) -> List<AssignmentKey> {
   authors = @authors((round, team))
   for at, author in authors {
     invariant every other in found {
-      @assignments.row(other) is not none and @are_reciprocal(key, other)
+      @assignments.row(other) is not none and @is_student_swap(key, other)
     }
 
     invariant every other: AssignmentKey {
-      if @assignments.row(other) is not none and @are_reciprocal(key, other) {
+      if @assignments.row(other) is not none and @is_student_swap(key, other) {
         found.has(other) or any later in at..authors.size { authors[later] == other.1 }
       }
     }

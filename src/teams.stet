@@ -51,7 +51,7 @@ type Clash = own_team | mutual_swap
 // assignments don't matter, since rebalancing moves them out of the way.
 fn clash(state: State, team: TeamKey, student: Str) -> Clash? {
   claim if state.seats.row((team.0, student))?.team == team.1 {
-    (result is not none) == state.has_opened_swap(team.0, student)
+    (result is not none) == state.has_opened_present_swap(team.0, student)
   }
 
   (round, own) = team
@@ -63,7 +63,7 @@ fn clash(state: State, team: TeamKey, student: Str) -> Clash? {
         and state.seats.row((round, student))?.team == own
         and state.seats.row((round, key.1)) is some(seat)
         and opened.has(seat.team) {
-      state.is_swap((round, student, seat.team), key)
+      state.is_present_swap((round, student, seat.team), key)
     }
   }
 
@@ -132,7 +132,7 @@ fn put_on_team(edit state: State, class: Members, team: TeamKey, names: [Text], 
   // Everyone is seated first, so that a request that would empty a team is always told so.
   seated = seat_all(edit state, class, team, names)
   for index, student in seated {
-    invariant every done in 0..index { not state.has_opened_swap(team.0, seated[done]) }
+    invariant every done in 0..index { not state.has_opened_present_swap(team.0, seated[done]) }
 
     if seated[..index].has(student) { continue }  // A request may repeat a name thousands of times.
     match clash(state, team, student) {

@@ -2,6 +2,13 @@
 // keeps this true, and so that none can break a rule that depends on what the planner did earlier.
 //
 // Only proofs use these. They read the rows directly, and not through an index or a route's helper.
+//
+// Two assignments can be a swap in three senses, which only differ once a student has been moved.
+// Names here and in rules.stet say which one they mean.
+// - In a recorded swap, each one's `reader_team` is the team that the other reads.
+// - In a present swap, each one's reader is now on the team that the other reads.
+// - In a student swap, each one's reader is an author of the dataset that the other reads. Unlike
+//   the others, it's allowed while both assignments are unopened.
 part of state
 
 // The hash of a version's file.
@@ -43,20 +50,22 @@ pub spec fn State.is_not_received(self, student: Text, file: Text) -> Bool {
 }
 
 // Each of these readers is an author of the dataset that the other reads.
-pub spec fn State.are_reciprocal(self, one: AssignmentKey, other: AssignmentKey) -> Bool {
+pub spec fn State.is_student_swap(self, one: AssignmentKey, other: AssignmentKey) -> Bool {
   one.0 == other.0 and @worked_on(one.0, one.1, other.2) and @worked_on(one.0, other.1, one.2)
 }
 
 // No author of this assignment's dataset has opened one that its reader is an author of.
-pub spec fn State.is_unreciprocated(self, key: AssignmentKey) -> Bool {
+pub spec fn State.completes_no_student_swap(self, key: AssignmentKey) -> Bool {
   every other: AssignmentKey {
-    if @is_opened(other) { not @are_reciprocal(key, other) }
+    if @is_opened(other) { not @is_student_swap(key, other) }
   }
 }
 
 // This assignment's reader has no tie to the people behind this file.
 pub spec fn State.is_impartial(self, key: AssignmentKey, file: Text) -> Bool {
-  @is_not_own(key.1, file) and @is_not_teammates(key.0, key.1, file) and @is_unreciprocated(key)
+  @is_not_own(key.1, file)
+    and @is_not_teammates(key.0, key.1, file)
+    and @completes_no_student_swap(key)
 }
 
 // Opening this assignment now would give its reader a new file, which they have no tie to.
@@ -66,6 +75,7 @@ pub spec fn State.is_safe_to_open(self, key: AssignmentKey) -> Bool {
     and @is_not_received(key.1, file)
 }
 
+// In the proofs, a waiting assignment is one that's unopened.
 pub spec fn State.is_waiting(self, key: AssignmentKey) -> Bool {
   @assignments.row(key) is some(assignment) and assignment.receipt is none
 }
@@ -76,7 +86,7 @@ pub spec fn State.is_opened(self, key: AssignmentKey) -> Bool {
 
 // As the teams are now, each of these readers is on the team that the other reads. That's true of
 // an assignment and itself if it's of its reader's own team.
-pub spec fn State.is_swap(self, one: AssignmentKey, other: AssignmentKey) -> Bool {
+pub spec fn State.is_present_swap(self, one: AssignmentKey, other: AssignmentKey) -> Bool {
   one.0 == other.0
     and @assignments.row(one) is not none
     and @assignments.row(other) is not none
@@ -94,15 +104,15 @@ pub spec fn State.has_opened(self, round: Int, reading: Text, team: Text) -> Boo
   }
 }
 
-// Something that this student has opened is in a swap that no rearranging could end.
-pub spec fn State.has_opened_swap(self, round: Int, student: Text) -> Bool {
+// Something that this student has opened is in a present swap that no rearranging could end.
+pub spec fn State.has_opened_present_swap(self, round: Int, student: Text) -> Bool {
   any one: AssignmentKey {
     any other: AssignmentKey {
       one.0 == round
         and one.1 == student
         and @is_opened(one)
         and @is_opened(other)
-        and @is_swap(one, other)
+        and @is_present_swap(one, other)
     }
   }
 }
@@ -143,7 +153,7 @@ pub spec fn State.has_seated_readers(self) -> Bool {
 }
 
 // No two teams read each other in a round, going by the teams that the assignments record.
-pub spec fn State.has_no_swap(self) -> Bool {
+pub spec fn State.has_no_recorded_swap(self) -> Bool {
   every one: AssignmentKey {
     every other: AssignmentKey {
       if one.0 == other.0 and @assignments.row(one)?.reader_team == other.2 {
@@ -153,9 +163,18 @@ pub spec fn State.has_no_swap(self) -> Bool {
   }
 }
 
+pub spec fn State.has_no_present_swap(self) -> Bool {
+  every one: AssignmentKey {
+    every other: AssignmentKey { not @is_present_swap(one, other) }
+  }
+}
+
 // The part that holds all through a change, and not just once it has rebalanced.
 pub spec fn State.is_consistent(self) -> Bool {
-  @has_rounds_in_order() and @has_distinct_files() and @has_seated_readers() and @has_no_swap()
+  @has_rounds_in_order()
+    and @has_distinct_files()
+    and @has_seated_readers()
+    and @has_no_recorded_swap()
 }
 
 // This assignment records its reader's present team, and could be opened right now.
@@ -176,7 +195,9 @@ pub spec fn State.is_ready_outside(self, round: Int) -> Bool {
 pub spec fn State.is_valid_outside(self, round: Int) -> Bool {
   @is_ready_outside(round) and every one: AssignmentKey {
     every other: AssignmentKey {
-      if @is_swap(one, other) { one.0 == round and (@is_waiting(one) or @is_waiting(other)) }
+      if @is_present_swap(one, other) {
+        one.0 == round and (@is_waiting(one) or @is_waiting(other))
+      }
     }
   }
 }
@@ -187,9 +208,7 @@ pub spec fn State.is_valid(self) -> Bool {
     and (every key: AssignmentKey {
       if @is_waiting(key) { @is_ready(key) }
     })
-    and every one: AssignmentKey {
-      every other: AssignmentKey { not @is_swap(one, other) }
-    }
+    and @has_no_present_swap()
 }
 
 // Since `before`, the open round's unopened assignments may have been rearranged, and that's all.
@@ -255,10 +274,10 @@ pub proof fn same_receipts(before: State, after: State, file: Text, reader: Text
 
 pub proof fn new_state_is_valid() { claim State {}.is_valid() }
 
-// `State.rules` looks for a swap in an index, and this says that it finds none.
+// `State.rules` looks for a recorded swap in an index, and this says that it finds none.
 proof fn reverse_links_are_empty(state: State) {
   claim every key: AssignmentKey {
-    if state.has_no_swap() and state.assignments.row(key) is some(assignment) {
+    if state.has_no_recorded_swap() and state.assignments.row(key) is some(assignment) {
       state.assignments.rows_with(it => it.link, (key.0, key.2, assignment.reader_team)).size() == 0
     }
   } by {

@@ -21,7 +21,7 @@ pub spec fn Exchange.has_seats_of(self, state: State) -> Bool {
 }
 
 // This dataset's file is new to everyone who may be given it, and isn't their team's work.
-pub spec fn Exchange.is_safe(self, state: State, dataset: Int) -> Bool {
+pub spec fn Exchange.avoids_known_file(self, state: State, dataset: Int) -> Bool {
   @teams.get(dataset) is some(team) and every id: Text {
     if @allows(id, dataset) {
       state.offered_file(@round, team) is some(file)
@@ -37,10 +37,10 @@ pub spec fn Exchange.numbers_each_team(self) -> Bool {
 }
 
 // Nobody may be given the work of a student who has opened theirs.
-pub spec fn Exchange.avoids_opened_swaps(self, state: State) -> Bool {
+pub spec fn Exchange.avoids_student_swaps(self, state: State) -> Bool {
   every dataset, team in @teams {
     every id: Text {
-      if @allows(id, dataset) { state.is_unreciprocated((@round, id, team)) }
+      if @allows(id, dataset) { state.completes_no_student_swap((@round, id, team)) }
     }
   }
 }

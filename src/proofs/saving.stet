@@ -28,8 +28,8 @@ spec fn is_rebalanced(
     and before.rounds.row(exchange.round)?.phase == :exchanging
     and exchange.has_seats_of(before)
     and exchange.numbers_each_team()
-    and exchange.avoids_opened_swaps(before)
-    and (every dataset in 0..exchange.teams.size { exchange.is_safe(before, dataset) })
+    and exchange.avoids_student_swaps(before)
+    and (every dataset in 0..exchange.teams.size { exchange.avoids_known_file(before, dataset) })
     and exchange.accepts(hands)
     and identical(after.rounds, before.rounds)
     and identical(after.seats, before.seats)
@@ -39,7 +39,7 @@ spec fn is_rebalanced(
     and every key: AssignmentKey { is_saved(before, after, exchange, hands, key) }
 }
 
-proof fn stays_safe(
+proof fn stays_ready(
   before: State,
   after: State,
   exchange: Exchange,
@@ -52,7 +52,7 @@ proof fn stays_safe(
   prove if after.is_waiting(key) { before.is_safe_to_open(key) }
 }
 
-proof fn makes_no_swap(
+proof fn saves_no_recorded_swap(
   before: State,
   after: State,
   exchange: Exchange,
@@ -70,7 +70,7 @@ proof fn makes_no_swap(
   }
 }
 
-proof fn makes_no_present_swap(
+proof fn saves_no_present_swap(
   before: State,
   after: State,
   exchange: Exchange,
@@ -79,7 +79,7 @@ proof fn makes_no_present_swap(
   other: AssignmentKey,
 ) {
   require is_rebalanced(before, after, exchange, hands)
-  claim not after.is_swap(one, other)
+  claim not after.is_present_swap(one, other)
 
   if one.0 == exchange.round and after.is_waiting(one) {
     is_numbered(before, after, exchange, hands, one)
@@ -115,7 +115,7 @@ proof fn saving_makes_valid(before: State, after: State, exchange: Exchange, han
   prove every key: AssignmentKey {
     if after.is_waiting(key) { after.is_ready(key) }
   } by {
-    stays_safe(before, after, exchange, hands, key)
+    stays_ready(before, after, exchange, hands, key)
   }
 
   prove every one: AssignmentKey {
@@ -125,12 +125,12 @@ proof fn saving_makes_valid(before: State, after: State, exchange: Exchange, han
       }
     }
   } by {
-    makes_no_swap(before, after, exchange, hands, one, other)
+    saves_no_recorded_swap(before, after, exchange, hands, one, other)
   }
 
   prove every one: AssignmentKey {
-    every other: AssignmentKey { not after.is_swap(one, other) }
+    every other: AssignmentKey { not after.is_present_swap(one, other) }
   } by {
-    makes_no_present_swap(before, after, exchange, hands, one, other)
+    saves_no_present_swap(before, after, exchange, hands, one, other)
   }
 }
