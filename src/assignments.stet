@@ -18,13 +18,14 @@ pub fn add_routes(edit router: http.Router<Text>) {
   router.stream("GET /assignments/:name/data", download)
 }
 
-// Fixes an unopened assignment to its team's latest version.
-fn add_receipt(edit state: State, key: AssignmentKey, assignment: Assignment, now: Moment) {
+// Fixes an unopened assignment to its team's latest version. Extras are opened by this too.
+pub fn add_receipt(edit state: State, key: AssignmentKey, assignment: Assignment, now: Moment) {
   proved require identical(state.assignments.row(key), some(assignment)) and state.is_waiting(key)
   claim state.assignments.differs_only_at((old state).assignments, key) and state.is_opened(key)
-  claim if (old state).is_valid() { state.is_valid_outside(key.0) and state.is_fair_opening(key) }
+  claim if (old state).is_ready(key) { state.is_fair_opening(key) }
+  claim if (old state).is_valid() { state.is_valid_outside(key.0) }
 
-  // The other assignments are still safe, unless they're the reverse of this one.
+  // The other assignments are still safe, unless one makes a student swap with this one.
   claim if (old state).is_valid() {
     state.is_valid() or any other: AssignmentKey {
       state.assignments.row(other) is not none and state.is_student_swap(key, other)
@@ -34,7 +35,7 @@ fn add_receipt(edit state: State, key: AssignmentKey, assignment: Assignment, no
   (round, reader, team) = key
   (number, version) = state.latest_version((round, team))
   receipt = Receipt { version: number, sha256: version.upload.file.sha256, at: now }
-  prove if state.is_valid() {
+  prove if state.is_ready(key) {
     state.is_not_received(reader, receipt.sha256)
       and state.assignments.rows_with(it => it.received, (receipt.sha256, reader)).size() == 0
   }
@@ -44,19 +45,13 @@ fn add_receipt(edit state: State, key: AssignmentKey, assignment: Assignment, no
 
 // Opening an assignment again changes nothing.
 fn mark_opened(edit state: State, viewer: Viewer, name: Str, now: Moment) {
-  claim if succeeds and (old state).is_valid() { state.is_valid() }
+  claim if succeeds and (old state).is_valid() {
+    state.is_valid() and state.has_opened_fairly(old state)
+  }
+
   claim every key: AssignmentKey {
     if (old state).is_opened(key) {
       identical(state.assignments.row(key), (old state).assignments.row(key))
-    }
-  }
-
-  claim if succeeds and (old state).is_valid() {
-    every key: AssignmentKey {
-      if not (old state).is_opened(key) and state.assignments.row(key)?.receipt is some(receipt) {
-        state.is_fair_opening(key)
-          and state.assignments.count_by(it => it.received, (receipt.sha256, key.1)) == 1
-      }
     }
   }
 

@@ -10,7 +10,7 @@ import ./balance
 import ./deadline { is_short, reader_count }
 import ./exchange
 import ./lapses
-import ./state { database, Assignment, AssignmentKey, Receipt, State, same_receipts }
+import ./state { database, Assignment, AssignmentKey, State, stays_fair }
 
 pub fn add_routes(edit router: http.Router<Text>) {
   router.write("POST /rounds/:round/extra", volunteer)
@@ -75,44 +75,23 @@ spec fn may_add(state: State, key: AssignmentKey) -> Bool {
     }
 }
 
-// Saves an extra, which its reader has now opened.
+// Saves an extra as an unopened assignment, and opens it.
 fn add(edit state: State, key: AssignmentKey, name: Str, now: Moment) {
   proved require may_add(state, key)
   claim if (old state).is_valid() { state.is_valid_outside(key.0) }
   claim state.assignments.differs_only_at((old state).assignments, key)
-  claim state.assignments.row(key)?.receipt is some(receipt)
-    and state.is_impartial(key, receipt.sha256)
-    and state.assignments.rows_with(it => it.received, (receipt.sha256, key.1)).size() <= 1
+  claim state.is_fair_opening(key)
 
-  (round, reader, team) = key
-  seat = state.seats.get((round, reader)) else panic("a reader has no seat")
-  (number, version) = state.latest_version((round, team))
-  receipt = Receipt { version: number, sha256: version.upload.file.sha256, at: now }
-  prove state.is_not_received(reader, receipt.sha256)
-    and state.assignments.rows_with(it => it.received, (receipt.sha256, reader)).size() == 0
-
-  state.assignments.insert(key, Assignment {
-    name,
-    reader_team: seat.team,
-    receipt,
-    is_extra: true,
-  })
+  seat = state.seats.get((key.0, key.1)) else panic("a reader has no seat")
+  extra = Assignment { name, reader_team: seat.team, is_extra: true }
+  state.assignments.insert(key, extra)
+  assignments.add_receipt(edit state, key, extra, now)
 }
 
 // Gives the viewer an extra, and returns its name.
 fn give(edit state: State, viewer: Viewer, round: Int, now: Moment) -> Text {
   claim if succeeds and (old state).is_valid() { state.is_valid() }
-
-  // The reader has no tie to the file, and this is their only receipt for it.
-  claim if succeeds { state.has_opened_impartially(old state) }
-  claim if succeeds {
-    every key: AssignmentKey {
-      if (old state).assignments.row(key)?.receipt is none
-          and state.assignments.row(key)?.receipt is some(receipt) {
-        state.assignments.count_by(it => it.received, (receipt.sha256, key.1)) == 1
-      }
-    }
-  }
+  claim if succeeds { state.has_opened_fairly(old state) }
 
   // The viewer now has a dataset that was short, under this name and at its latest version.
   claim if succeeds {
@@ -129,13 +108,8 @@ fn give(edit state: State, viewer: Viewer, round: Int, now: Moment) -> Text {
   name = balance.neutral_name()
   add(edit state, key, name, now)
   spec added = state
-  spec file = added.assignments.row(key)?.receipt?.sha256 else ""
   balance.rebalance(edit state, round, now)
-  proof same_receipts(added, state, file, key.1)
-  prove state.assignments.row(key)?.receipt is some(receipt)
-    and state.is_impartial(key, receipt.sha256)
-    and state.assignments.rows_with(it => it.received, (receipt.sha256, key.1)).size() <= 1
-
+  proof stays_fair(added, state, key)
   name
 }
 

@@ -249,7 +249,16 @@ pub spec fn State.is_fair_opening(self, key: AssignmentKey) -> Bool {
     and @is_seated_author(key.0, key.1, assignment.reader_team)
     and assignment.reader_team != key.2
     and @is_impartial(key, receipt.sha256)
-    and @assignments.rows_with(it => it.received, (receipt.sha256, key.1)).size() <= 1
+    and @assignments.rows_with(it => it.received, (receipt.sha256, key.1)).size() == 1
+}
+
+// Every assignment that has been opened since `before` was opened fairly.
+pub spec fn State.has_opened_fairly(self, before: State) -> Bool {
+  every key: AssignmentKey {
+    if @is_opened(key) {
+      identical(before.assignments.row(key), @assignments.row(key)) or @is_fair_opening(key)
+    }
+  }
 }
 
 pub proof fn stays_fair(before: State, after: State, key: AssignmentKey) {
@@ -262,7 +271,7 @@ pub proof fn stays_fair(before: State, after: State, key: AssignmentKey) {
 }
 
 // Rearranging gives nobody another receipt for a file.
-pub proof fn same_receipts(before: State, after: State, file: Text, reader: Text) {
+proof fn same_receipts(before: State, after: State, file: Text, reader: Text) {
   require after.is_rearranged(before)
   claim after.assignments.rows_with(it => it.received, (file, reader)).size()
     == before.assignments.rows_with(it => it.received, (file, reader)).size()
