@@ -1,5 +1,6 @@
 // Rearranges a round's unopened assignments, by asking the planner and saving its answer.
 import codec
+import ./dropped
 import ./exchange { Exchange }
 import ./planner
 import ./state { Assignment, AssignmentKey, State }
@@ -23,10 +24,7 @@ pub fn rebalance(edit state: State, number: Int, now: Moment) {
     saving_makes_valid(before, state, exchange, arranged.hands)
   }
 
-  for student in state.forfeits.all().under(number).keys() {
-    if exchange.student_numbers.has(student.1) { state.forfeits.remove(student) }
-  }
-
+  dropped.clear_for_returning_students(edit state, exchange)
   round.is_best_possible = arranged.is_best_possible
   round.balanced_at = now
   state.rounds.put(number, round)

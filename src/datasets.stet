@@ -6,7 +6,7 @@ import server/http { Request, Response, SignedIn }
 import server/verbs { Verbs }
 import ./access
 import ./balance
-import ./deadline
+import ./dropped
 import ./lapses
 import ./state { database, Dataset, Notes, State, TeamKey, Version }
 import ./uploads { Format }
@@ -71,15 +71,7 @@ pub fn withdraw(edit state: State, team: TeamKey, now: Moment) {
     fail error.not_found()
   }
 
-  // Rebalancing takes back the team's unopened assignments, which mustn't clear a bad mark.
-  for (student, _) in state.seats_of(team) {
-    overdue = state.assignments.all().under(student).to_list().count(((key, assignment)) => {
-      assignment.receipt is none and deadline.status(state, key, now) is :overdue
-    })
-
-    if overdue > 0 { state.forfeits.put(student, overdue) }
-  }
-
+  dropped.record_at_withdrawal(edit state, team, now)
   balance.rebalance(edit state, team.0, now)
 }
 

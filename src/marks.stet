@@ -4,6 +4,7 @@ import error
 import server/http { Request, Response, Staff }
 import server/verbs { Verbs }
 import ./deadline
+import ./dropped
 import ./lapses
 import ./state { database, Seat, SeatKey, State }
 
@@ -26,7 +27,7 @@ fn marks_of(state: State, student: SeatKey, seat: Seat, now: Moment) -> Marks {
     student: seat.student_name,
     team: seat.team,
     withdrawn: if seat.is_withdrawn { "yes" } else { "no" },
-    dropped: seat.dropped + (state.forfeits.get(student) else 0),
+    dropped: dropped.count(state, student, seat),
   }
 
   for (key, assignment) in state.assignments.all().under(student).to_list() {

@@ -5,6 +5,7 @@ import server/http { Created, Reply, Request, Response, SignedIn, Staff }
 import server/verbs { Verbs }
 import ./access
 import ./balance
+import ./dropped
 import ./lapses
 import ./state { database, AssignmentKey, Phase, Round, SeatKey, Settings, State }
 
@@ -100,9 +101,7 @@ pub fn close_round(edit state: State, number: Int) -> Round {
 
     if state.assignments.get(key)?.receipt is not none { continue }
     state.assignments.remove(key)
-    if not state.seats.update((number, key.1), seat => seat.dropped += 1) {
-      panic("a reader has no seat")
-    }
+    dropped.record_at_closing(edit state, (number, key.1))
   }
 
   closed

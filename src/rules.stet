@@ -18,7 +18,7 @@ pub State is saved_state.Stored {
       versions: _,
       assignments: _,
       checks: _,
-      forfeits: _,
+      dropped_at_withdrawal: _,
       teacher_passwords: _,
     } = after
 

@@ -44,8 +44,10 @@ pub data Seat {
   student_name: Text,
   team: Text,
   is_withdrawn: Bool = false,
-  dropped: Int = 0,  // how many of their assignments were still unopened when the round closed
+  dropped_at_closing: Int = 0,  // See dropped.stet.
 }
+
+pub Seat is store.Row { dropped_at_closing as "dropped" }
 
 pub data SeatIndexes { team: store.Index<TeamKey> }
 
@@ -132,17 +134,14 @@ pub type State {
   pub assignments: store.Table<AssignmentKey, Assignment, store.InMemory, AssignmentIndexes> =
     store.Table(),
   pub checks: store.Table<Text, Check, store.InMemory, CheckIndexes> = store.Table(),
-
-  // How many overdue assignments a student lost when their team's dataset was withdrawn. The row is
-  // removed if they take part again, since they're then given a new share.
-  pub forfeits: store.Table<SeatKey, Int> = store.Table(),
+  pub dropped_at_withdrawal: store.Table<SeatKey, Int> = store.Table(),  // See dropped.stet.
 
   // For each teacher's id, a hash of the password that the settings last gave them. The library
   // doesn't show its own hash, so this is how a start knows whether the password has changed.
   pub teacher_passwords: store.Table<Text, Text> = store.Table(),
 }
 
-pub State is store.Tables
+pub State is store.Tables { dropped_at_withdrawal as "forfeits" }
 
 pub const database = saved_state.Database<State>.new()
 
