@@ -136,8 +136,7 @@ pub type State {
   pub checks: store.Table<Text, Check, store.InMemory, CheckIndexes> = store.Table(),
   pub dropped_at_withdrawal: store.Table<SeatKey, Int> = store.Table(),  // See dropped.stet.
 
-  // For each teacher's id, a hash of the password that the settings last gave them. The library
-  // doesn't show its own hash, so this is how a start knows whether the password has changed.
+  // For each teacher's id, a hash of the password that the settings last gave them.
   pub teacher_passwords: store.Table<Text, Text> = store.Table(),
 }
 
