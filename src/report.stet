@@ -179,15 +179,17 @@ fn has_reader_of_present_file(state: State, team: TeamKey, now: Moment) -> Bool 
 
 fn reasons(exchange: Exchange, dataset: Size, readers: [ReaderReport]) -> Map<Text, Int> {
   counted = Set.of(readers.filter(reader => reader.is_counted).map(reader => reader.student))
-  authors = exchange.students.filter(student => student.team == dataset)
-  read_by_authors = Set.of(authors.flat_map(author => author.unopened))
+
+  // A swap with an unopened assignment isn't an obstacle, since the planner could move that.
+  on_team = exchange.students.filter(student => student.team == dataset)
+  unopened_by_team = Set.of(on_team.flat_map(student => student.unopened))
   var counts = Map<Text, Int>()
   for student in exchange.students {
     if counted.has(student.name) { continue }
     counts.increment(match student.obstacles[dataset] {
       _ if student.opened.has(dataset) or student.unopened.has(dataset) => "no_check"
       some(obstacle) => obstacle.name
-      none if read_by_authors.has(student.team) => Obstacle.mutual_swap.name
+      none if unopened_by_team.has(student.team) => Obstacle.mutual_swap.name
       none if student.unopened.is_empty() => "opened_their_share"
       none => "needed_elsewhere"
     })

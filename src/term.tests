@@ -12,13 +12,13 @@ const teams: List<Text> = ["owls", "wrens", "jays", "larks", "terns"]
 
 data Row { student: Text, assignment: Text, status: Text, is_extra: Bool, is_counted: Bool }
 data TeamRows { team: Text, latest_version: Int?, readers: List<Row> }
-data Short { team: Text, readers: Int, wanted: Int, why_not: Map<Text, Int> }
-data Waiting { student: Text, datasets: Int, wanted: Int }
+data ShortDataset { team: Text, readers: Int, wanted: Int, why_not: Map<Text, Int> }
+data ShortStudent { student: Text, datasets: Int, wanted: Int }
 
 data Seen is Json {
   teams: List<TeamRows>,
-  short_datasets: List<Short>,
-  short_students: List<Waiting>,
+  short_datasets: List<ShortDataset>,
+  short_students: List<ShortStudent>,
   unread_datasets: List<Text>,
 }
 
@@ -418,7 +418,9 @@ fn Term.check_round(self) {
     others =
       teams.filter(team => @may_read(pairs, student, team) and mine.all(pair => pair.team != team))
     share = @share(pairs, student)
-    expect share.size >= @reads or others.is_empty()  // Nobody waits while there's work for them.
+
+    // Nobody is short while there's work for them.
+    expect share.size >= @reads or others.is_empty()
     for pair in mine.filter(each => not @downloads.has(each.assignment)) {
       expect @may_read(pairs, student, pair.team) and share.size <= @reads
 
@@ -486,11 +488,11 @@ fn Term.check_shortages(self, seen: Seen, pairs: [Pair]) {
       why_not.increment(@why_not(pairs, student, team))
     }
 
-    Short { team, readers: @reader_count(pairs, team), wanted: @readers_wanted, why_not }
+    ShortDataset { team, readers: @reader_count(pairs, team), wanted: @readers_wanted, why_not }
   })
 
   shares = active.sorted().map(student => {
-    Waiting { student, datasets: @share(pairs, student).size, wanted: @reads }
+    ShortStudent { student, datasets: @share(pairs, student).size, wanted: @reads }
   })
 
   expect seen.short_datasets == datasets.filter(dataset => dataset.readers < dataset.wanted)
