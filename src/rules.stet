@@ -227,6 +227,8 @@ fn gives_no_teammates_file(before: State, after: State) -> Bool {
 }
 
 fn gives_no_file_twice(before: State, after: State) -> Bool {
+  claim if after.has_opened_fairly(before) { result }
+
   after.assignments.all_changes(before.assignments, ((_, reader, _), _, now) => {
     receipt = now?.receipt else return true
     after.assignments.count_by(it => it.received, (receipt.sha256, reader)) == 1

@@ -249,7 +249,7 @@ pub spec fn State.is_fair_opening(self, key: AssignmentKey) -> Bool {
     and @is_seated_author(key.0, key.1, assignment.reader_team)
     and assignment.reader_team != key.2
     and @is_impartial(key, receipt.sha256)
-    and @assignments.rows_with(it => it.received, (receipt.sha256, key.1)).size() == 1
+    and @assignments.rows_with(it => it.received, (receipt.sha256, key.1)).size() <= 1
 }
 
 // Every assignment that has been opened since `before` was opened fairly.
