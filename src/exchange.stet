@@ -335,23 +335,17 @@ fn Exchange.bar_pairings(edit self, state: State, earlier: Int, datasets_by: Dat
   claim @narrows(old self)
 
   var successors = Map<Text, Set<Size>>()  // the datasets that share an author with each old one
+  for (team, id) in state.authors_in_round(earlier) {
+    if datasets_by.get(id) is some(datasets) {
+      successors.get_or_insert(team, Set()).extend(datasets)
+    }
+  }
+
   for (_, reader, team) in state.assignments.all().under(earlier).keys() {
     student = @student_numbers.get(reader) else continue
-    datasets = successors.get_or_insert_by(team, () => {
-      datasets_of(state.authors((earlier, team)), datasets_by)
-    })
-
+    datasets = successors.get(team) else continue
     for dataset in datasets { @students[student].bar(dataset, :recent_pairing) }
   }
-}
-
-fn datasets_of(authors: [Text], datasets_by: DatasetsByAuthor) -> Set<Size> {
-  var datasets = Set<Size>()
-  for id in authors {
-    if datasets_by.get(id) is some(theirs) { datasets.extend(theirs) }
-  }
-
-  datasets
 }
 
 // The same in numbers, for the planner.

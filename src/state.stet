@@ -183,6 +183,15 @@ pub fn State.authors(self, team: TeamKey) -> List<Text> {
   @members(team) + @departures.all().under(team).keys().map(key => key.2)
 }
 
+// `authors` for every team in a round, as pairs of a team and an id. One pass over a large round is
+// much faster than asking about each of its teams.
+pub fn State.authors_in_round(self, round: Int) -> List<(Text, Text)> {
+  claim every pair: (Text, Text) { result.has(pair) == @worked_on(round, pair.1, pair.0) }
+
+  members = @seats.all().under(round).to_list().map(((key, seat)) => (seat.team, key.1))
+  members + @departures.all().under(round).keys().map(key => (key.1, key.2))
+}
+
 // The assignments in which an author of this one's dataset reads the work of this one's reader.
 pub fn State.student_swaps_with(self, key: AssignmentKey) -> List<AssignmentKey> {
   claim every other: AssignmentKey {
