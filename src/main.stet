@@ -2,8 +2,11 @@
 //
 // What must never happen, and what stops it. NOTES.md has the rules in full.
 // - Someone gets their own or a teammate's work, or the same file twice, or two teams or students
-//   swap. exchange.stet keeps those from the planner, and `State.rules` refuses any change that has
-//   one. It's proved that no route tries, since each leaves the rows as valid.stet describes them.
+//   swap. exchange.stet keeps those from the planner, and `State.rules`, in rules.stet, refuses any
+//   change that has one. It's proved that no route tries, since each leaves the rows as valid.stet
+//   describes them. old_data.stet takes back any unopened ones that an earlier release allowed.
+// - Someone is given the work of an author whom they read recently. exchange.stet keeps that from
+//   the planner too, which is only tested.
 // - Moving a student does one of those, or loses work. teams.stet records whom a team has lost, and
 //   refuses a move that clashes with what's been opened. It has claims about both.
 // - An opened assignment changes, or a check comes loose from its version. `State.rules` refuses
