@@ -5,12 +5,12 @@
 //   swap. exchange.stet keeps those from the planner, and `State.rules`, in rules.stet, refuses any
 //   change that has one. It's proved that no route tries, since each leaves the rows as valid.stet
 //   describes them. old_data.stet takes back any unopened ones that an earlier release allowed.
-// - Someone is given the work of an author whom they read recently. exchange.stet keeps that from
-//   the planner too, which is only tested.
 // - Moving a student does one of those, or loses work. teams.stet records whom a team has lost, and
 //   refuses a move that clashes with what's been opened. It has claims about both.
 // - An opened assignment changes, or a check comes loose from its version. `State.rules` refuses
 //   those too, and it's proved that no route tries.
+// - Someone is given the work of an author whom they read recently. exchange.stet keeps that from
+//   the planner, which is only tested.
 // - A short dataset goes unreported, or an extra goes to one that isn't short. report.stet and
 //   extras.stet both count by `deadline.readers`, and have claims about that.
 // - A file that nobody reads goes unreported. report.stet has claims about that too.
