@@ -103,15 +103,14 @@ test "readers who open during a late submission keep what they were first sent" 
     early = ["ann", "bo", "cy"]
     class.hand_in(early)
     class.start()
-    (first, late) = simulate(
+    (first, _) = simulate(
       only: [],
       () => tasks.all(
         () => tasks.map_index(3, at => class.download(early[at])),
-        () => classroom.hand_in(class.student("di"), 1, "di", "di's data"),
+        () => class.hand_in(["di"]),
       ),
     )
 
-    expect late.status() == 200
     expect early.map(name => class.download(name)) == first and Set.of(first).size == 3
     for at, name in early { expect first[at] != "{name}'s data" }
   })

@@ -51,7 +51,8 @@ test "an extra isn't a teammate's work, and what was opened before they joined s
       ("pink", ["di"]),
     ])
 
-    class.hand_in(["ann", "cy", "di"])
+    senders = [("red", "ann"), ("green", "cy"), ("pink", "di")]
+    for (team, name) in senders { class.hand_in([name], team: team) }
     class.start()
     for name in ["ann", "al", "cy", "di"] { _ = class.download(name) }
 
@@ -62,10 +63,10 @@ test "an extra isn't a teammate's work, and what was opened before they joined s
     }
 
     class.add_student("bo", team: "blue")
-    class.hand_in(["bo"])
+    class.hand_in(["bo"], team: "blue")
     expect class.download("bo") == "{first}'s data"
     id = class.send_check("bo", "looks right").text_at("id")
-    class.hand_in(["ann", "cy", "di"])
+    for (team, name) in senders { class.hand_in([name], team: team) }
 
     class.put_on("blue", ["ann"])
     files = class.read_everything("bo")
@@ -85,7 +86,8 @@ test "a file that comes back in a later round isn't given to its author's teamma
     class.put_on("red", ["al"], 2)
     class.put_on("blue", ["ann", "bo"], 2)
     expect hand_in(class.student("al"), 2, "red", "red's data").status() == 200
-    class.hand_in(["bo", "cy", "di", "ed"], 2)
+    class.hand_in(["bo"], 2, team: "blue")
+    class.hand_in(["cy", "di", "ed"], 2)
     class.start(2)
 
     red = class.report(2).teams.first_where(team => team.team == "red") else panic("red is gone")
@@ -100,7 +102,7 @@ test "a moved student isn't given the work of someone who has opened theirs" {
     ring = class.start_ring()
     expect class.download(ring.reader) == "red's data"
     class.put_on("pink", ["ann"])
-    class.hand_in(["ann"])
+    class.hand_in(["ann"], team: "pink")
     if each(false, true) { class.withdraw_dataset("red") }
 
     class.change_settings(`{"reads_per_student":5}`)
@@ -114,9 +116,10 @@ test "a moved student isn't given the work of someone who has opened theirs" {
 fn class_with_a_waiting_swap() -> Class {
   class =
     Class(`{"title":"Heights","readers_wanted":1}`, [("red", ["ann", "al"]), ("green", ["cy"])])
-  class.hand_in(["ann", "cy"])
+  class.hand_in(["ann"], team: "red")
+  class.hand_in(["cy"], team: "green")
   class.put_on("pink", ["ann"])
-  class.hand_in(["ann"])
+  class.hand_in(["ann"], team: "pink")
   class.start()
   expect class.team_read_by("ann") == "green" and class.team_read_by("cy") == "red"
   class
@@ -157,14 +160,15 @@ test "when two students open each other's work at once, only one of them gets it
 test "an extra takes back the assignment that it bars" {
   with_server(() => {
     var class = Class(`{"title":"Heights"}`, [("red", ["ann", "al"]), ("blue", ["bo"])])
-    class.hand_in(["ann", "bo"])
+    class.hand_in(["ann"], team: "red")
+    class.hand_in(["bo"], team: "blue")
     class.put_on("pink", ["ann"])
-    class.hand_in(["ann"])
+    class.hand_in(["ann"], team: "pink")
     class.start()
     expect class.download("al") == "pink's data" and class.download("ann") == "blue's data"
     class.send_checks(["ann"])
     class.add_student("cy", team: "green")
-    class.hand_in(["cy"])
+    class.hand_in(["cy"], team: "green")
     expect class.team_read_by("cy") == "red" and class.team_read_by("bo") == "green"
 
     cys = class.assignments("cy")[0]
@@ -179,13 +183,14 @@ test "an extra takes back the assignment that it bars" {
 test "a swap between students doesn't follow a file into a later round" {
   with_server(() => {
     var class = Class(`{"title":"Heights"}`, [("red", ["ann", "al"])])
-    class.hand_in(["ann"])
+    class.hand_in(["ann"], team: "red")
     class.next_round(2, `{"title":"Again"}`, [])
     class.put_on("red", ["al"], 2)
     class.put_on("pink", ["ann"], 2)
     class.add_student("cy", team: "green", round: 2)
     expect hand_in(class.student("al"), 2, "red", "red's data").status() == 200
-    class.hand_in(["ann", "cy"], 2)
+    class.hand_in(["ann"], 2, team: "pink")
+    class.hand_in(["cy"], 2, team: "green")
     class.start(2)
     expect class.download("ann", 2) == "green's data 2"
     expect class.download("cy", 2) == "red's data"
@@ -197,7 +202,7 @@ test "in whatever order everyone opens, no two students get each other's work" (
   with_server(() => {
     class = three_teams(`{"title":"Heights","reads_per_student":5}`)
     class.put_on("pink", ["ann"])
-    class.hand_in(["ann"])
+    class.hand_in(["ann"], team: "pink")
     class.start()
 
     var rng = random.new(seed), got = Set<(Text, Text)>()

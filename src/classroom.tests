@@ -90,24 +90,22 @@ pub fn four_alone(settings: Str = `{"title":"Heights","readers_wanted":1}`) -> C
 // Ann and Al are on red, Bo is on blue and Cy is on green. Each team has handed in "TEAM's data".
 pub fn three_teams(settings: Str = `{"title":"Heights"}`) -> Class {
   class = Class(settings, [("red", ["ann", "al"]), ("blue", ["bo"]), ("green", ["cy"])])
-  class.hand_in(["ann", "bo", "cy"])
+  for (name, team) in [("ann", "red"), ("bo", "blue"), ("cy", "green")] {
+    class.hand_in([name], team: team)
+  }
+
   class
 }
 
-// Each of these students hands in "TEAM's data" for the team that they're on. After the first
-// round the file ends with the round's number, so that it's a new one.
-pub fn Class.hand_in(self, students: [Str], round: Int = 1) {
+// Each of these students hands in "TEAM's data", for the team that has their own name unless
+// another is given. After the first round the file ends with the round's number, so that it's a new
+// one.
+pub fn Class.hand_in(self, students: [Str], round: Int = 1, team: Str? = none) {
   for student in students {
-    team = @team_of(student)
-    contents = if round == 1 { "{team}'s data" } else { "{team}'s data {round}" }
-    expect hand_in(@student(student), round, team, contents).status() == 200
+    name = team else student
+    contents = if round == 1 { "{name}'s data" } else { "{name}'s data {round}" }
+    expect hand_in(@student(student), round, name, contents).status() == 200
   }
-}
-
-// A student's team in their latest round.
-fn Class.team_of(self, student: Str) -> Text {
-  listed = @student(student).get("/rounds")
-  listed.text_at("rounds.{listed.int_at("rounds.size") - 1}.my_team")
 }
 
 pub fn Class.put_on(self, team: Str, students: [Str], round: Int = 1) {
@@ -164,27 +162,28 @@ pub fn Class.download(self, student: Str, round: Int = 1) -> Text {
 // the reader's, which reads Ann's. The author and the reader are each alone on their team.
 pub data Ring { author: Text, author_team: Text, reader: Text, reader_team: Text }
 
-// Starts a first round in which three teams have handed in, and finds which way they read.
+// Works out the direction, from the team that Ann reads. Bo and Cy are on the other two teams.
+fn Ring.new(read_by_ann: Str, bos_team: Str, cys_team: Str) -> Ring {
+  if read_by_ann == bos_team {
+    return Ring { author: "bo", author_team: bos_team, reader: "cy", reader_team: cys_team }
+  }
+
+  expect read_by_ann == cys_team
+  Ring { author: "cy", author_team: cys_team, reader: "bo", reader_team: bos_team }
+}
+
+// Starts the round of `three_teams`, and opens nothing.
 pub fn Class.start_ring(self) -> Ring {
   @start()
-  author_team = @team_read_by("ann")
-  author = @only_student_on(author_team)
-  reader_team = @team_read_by(author)
-  Ring { author, author_team, reader: @only_student_on(reader_team), reader_team }
+  Ring(@team_read_by("ann"), bos_team: "blue", cys_team: "green")
 }
 
-fn Class.only_student_on(self, team: Str) -> Text {
-  students = @report().teams.filter(each => each.team == team).flat_map(each => each.students)
-  expect students.size == 1
-  students[0]
-}
-
-// Ann, Bo and Cy hand in, the round starts, and only Ann opens her assignment.
+// Ann, Bo and Cy hand in, the round starts, and only Ann opens her assignment. Simulations begin
+// with this, and they try fewer faults for each request that's added to it.
 pub fn Class.start_ring_of_three(self) -> Ring {
   @hand_in(["ann", "bo", "cy"])
-  ring = @start_ring()
-  expect @download("ann") == "{ring.author_team}'s data"
-  ring
+  @start()
+  Ring(@download("ann").trim_suffix("'s data"), bos_team: "bo", cys_team: "cy")
 }
 
 // Sends a check of the student's first assignment.

@@ -70,7 +70,7 @@ test "withdrawing a dataset doesn't erase an overdue assignment, nor count it tw
     expect class.marks_of("bo") == waiting
     class.withdraw_dataset("blue", caller: "bo")
     expect class.marks_of("bo") == withdrawn and class.marks_of("cy") == "cy,green,no,0,0,0,0,0,0"
-    class.hand_in(["bo"])
+    class.hand_in(["bo"], team: "blue")
     expect class.marks_of("bo") == waiting
 
     for _ in 0..2 { class.withdraw_dataset("blue", caller: "bo") }

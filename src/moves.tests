@@ -106,7 +106,7 @@ test "an unopened assignment keeps its name when its reader is moved, even to th
   with_server(() => {
     var class = three_teams()
     class.put_on("pink", ["al"])
-    class.hand_in(["al"])
+    class.hand_in(["al"], team: "pink")
     class.add_student("ed", team: "red")
     class.start()
     names = class.assignments("ann")
@@ -122,7 +122,7 @@ test "a moved student is never given a dataset of a team that they left, in any 
     class = three_teams(`{"title":"Heights","reads_per_student":5,"readers_wanted":9}`)
     class.put_on("blue", ["ann"])
     class.put_on("pink", ["ann"])
-    class.hand_in(["ann"])
+    class.hand_in(["ann"], team: "pink")
     expect hand_in(class.student("al"), 1, "red", "a second try").status() == 200
     class.withdraw_student("cy", caller: "cy")
     class.start()
@@ -166,7 +166,7 @@ test "a student's reading goes with them" {
     (ann, author) = (class.student("ann"), class.student(ring.author))
     id = class.send_check("ann", "looks right").text_at("id")
     class.add_student("ed", team: "pink")
-    class.hand_in(["ed"])
+    class.hand_in(["ed"], team: "pink")
 
     listed = ann.get("/assignments").body
     class.put_on("pink", ["ann"])
@@ -244,7 +244,7 @@ test "the team that a moved student has read is given neither their old team's d
     _ = class.download(ring.author)
     class.send_checks([ring.author])
     class.put_on("pink", ["ann"])
-    class.hand_in(["ann"])
+    class.hand_in(["ann"], team: "pink")
     expect class.volunteer(ring.author).text_at("error") == "nothing_needed"
 
     class.change_settings(`{"reads_per_student":5,"readers_wanted":9}`)

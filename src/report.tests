@@ -132,7 +132,7 @@ test "a student is counted under the first reason that applies" {
     class.put_on("red", ["al"], 2)
     class.put_on("blue", [ring.reader], 2)
     expect hand_in(class.student("al"), 2, "red", "red's data").status() == 200
-    class.hand_in([ring.reader], 2)
+    class.hand_in([ring.reader], 2, team: "blue")
     class.start(2)
     expect class.why_not("red", 2) == [("already_received", 1), ("own_team", 1)]
 
